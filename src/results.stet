@@ -1,0 +1,44 @@
+// The importer's result lines. Their fields are separated by tabs:
+//
+//     ok        ROW  SCHOOL
+//     rejected  ROW  SCHOOL  REASON  [anything else]
+import system
+
+// Where a result is: its line in the importer's output, and the row number that it gives.
+pub data Place { line: Size, row_number: Int? }
+
+pub data Row {
+  place: Place,
+  school: Text?,     // None if it was blank.
+  rejection: Text?,  // The reason, or none if the row was accepted.
+}
+
+pub fn Row.is_rejected(self) -> Bool { @rejection is not none }
+
+const no_reason = "(no reason given)"
+
+// Returns none for a line that isn't a result. A result with damaged fields still counts, since a
+// shifted column is just what would damage them.
+pub fn parse(line: [u8], line_number: Size) -> Row? {
+  (status, some(fields)) = line.cut('\t') else return none
+  if status != "ok" and status != "rejected" { return none }
+
+  (number, after_number) = next_field(fields)
+  (school, after_school) = next_field(after_number)
+  (reason, _) = next_field(after_school)
+  Row {
+    place: Place { line: line_number, row_number: number.to_int() },
+    school: name(school),
+    rejection: if status == "ok" { none } else { name(reason) else no_reason },
+  }
+}
+
+fn next_field(fields: [u8]) -> ([u8], [u8]) {
+  (field, rest) = fields.cut('\t')
+  (field.trim(), rest else [])
+}
+
+// Bytes that aren't UTF-8 are escaped and not replaced, so different names stay different.
+fn name(field: [u8]) -> Text? {
+  if field.is_empty() { none } else { system.decode_file_name(field) }
+}

@@ -1,0 +1,24 @@
+test "an accepted row and a rejected one" {
+  expect parse("ok\t7\tNorth High", 9)
+    == Row { place: Place { line: 9, row_number: 7 }, school: "North High", rejection: none }
+  expect parse("rejected\t8\t North High \tbad_date\t31/31/2009", 10)
+    == Row { place: Place { line: 10, row_number: 8 }, school: "North High", rejection: "bad_date" }
+}
+
+test "other lines aren't results" {
+  expect parse(each("", "ok", "ok, starting", "okay\t1\tNorth", "1\tok\tNorth"), 1) is none
+}
+
+test "a result with damaged fields still counts" {
+  expect parse(each("rejected\t", "rejected\tSmith\t \t"), 3)
+    == Row { place: Place { line: 3, row_number: none }, school: none, rejection: no_reason }
+}
+
+test "names that aren't UTF-8 stay different" {
+  expect parse(concat(["ok\t1\t", [0xc8]]), 1) != parse(concat(["ok\t1\t", [0xc9]]), 1)
+}
+
+test "whatever follows the status, the row counts with that status" (rest: List<u8>) {
+  expect parse(concat(["ok\t", rest]), 1) is some(row) and not row.is_rejected()
+  expect parse(concat(["rejected\t", rest]), 1) is some(other) and other.is_rejected()
+}

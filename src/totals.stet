@@ -1,0 +1,58 @@
+// Counts of rows, by school and by reason.
+import ./results { Row }
+
+// What a rate counts: all rejections, or those with one reason.
+pub type Measure = any_reason | reason(Text)
+
+pub fn Measure.counts(self, row: Row) -> Bool {
+  match self {
+    :any_reason => row.is_rejected()
+    :reason(reason) => row.rejection == reason
+  }
+}
+
+pub type Tally {
+  pub readonly rows: Size = 0,
+  pub readonly rejected: Size = 0,
+  pub readonly by_reason: Map<Text, Size> = Map(),
+}
+  claim @rejected <= @rows
+  claim @rejected == @by_reason.values().sum()
+
+pub fn Tally.new() -> Tally { Tally {} }
+
+fn Tally.add(edit self, row: Row) {
+  @rows += 1
+  if row.rejection is some(reason) {
+    @rejected += 1
+    @by_reason.get_or_insert(reason, 0) += 1
+  }
+}
+
+pub fn Tally.count(self, measure: Measure) -> Size {
+  match measure {
+    :any_reason => @rejected
+    :reason(reason) => @by_reason.get(reason) else 0
+  }
+}
+
+pub type Totals {
+  pub readonly all: Tally = Tally {},
+  pub readonly by_school: Map<Text, Tally> = Map(),
+  pub readonly without_school: Tally = Tally {},
+}
+  claim @all.rows == @by_school.values().sum(tally => tally.rows) + @without_school.rows
+  claim @all.rejected == @by_school.values().sum(tally => tally.rejected) + @without_school.rejected
+
+pub fn Totals.new() -> Totals { Totals {} }
+
+pub fn Totals.add(edit self, row: Row) {
+  claim @all.rows == old @all.rows + 1
+  claim @all.rejected == old @all.rejected + if row.rejection is none { 0 } else { 1 }
+
+  @all.add(row)
+  match row.school {
+    some(school) => @by_school.get_or_insert_by(school, Tally.new).add(row)
+    none => @without_school.add(row)
+  }
+}
