@@ -1,0 +1,102 @@
+// These tests run the real main on a simulated machine, with a scripted importer. The scripts in
+// test/ use real processes.
+import exec { Script, ScriptStep }
+import server/scenarios { CommandResult, main_host, read_file, run_command }
+
+with scenarios
+
+fn with_importer(script: Script, scene: fn()) {
+  scenarios.run(main, autostart: false, files: [("taken", "earlier results")], () => {
+    Exec.only_scripts = true
+    Exec.register("importer", script)
+    scene()
+  })
+}
+
+fn printing(output: Str) -> Script { Script { steps: [:stdout(output)] } }
+
+test "a finished import is saved and reported" {
+  output = "starting\nok\t1\tNorth\nrejected\t2\tSouth\tbad_date\r\nok\t3\tSouth\nok\t4\t"
+  with_importer(printing(output), () => {
+    expect run_command("--results out importer --fast a.csv") == CommandResult {
+      stdout: """
+        OK: the import finished.
+
+        Rows reported: 4 (3 accepted, 1 rejected)
+        Lines that weren't results: 1
+
+        Reason    Rejected  Out of   Rate
+        bad_date         1       4  25.0%
+
+        School       Rejected  Out of   Rate
+        South               1       2  50.0%
+        North               0       1   0.0%
+        (no school)         0       1   0.0%
+
+        """,
+    }
+
+    expect read_file("out") == output
+    expect Exec.calls == [["importer", "--fast", "a.csv"]]
+  })
+}
+
+test "a line counts once, wherever the output is split" {
+  output = "ok\t1\tNorth\r\nrejected\t2\tNorth\tbad_date\n"
+  at = each(0..output.size)
+  with_importer(
+    Script { steps: [:stdout(output[..at]), :sleep(1s), :stdout(output[at..])] },
+    () => {
+      printed = run_command("--results out importer").stdout
+      expect printed.contains("Rows reported: 2 (1 accepted, 1 rejected)\n\n")
+      expect printed.ends_with("\nNorth          1       2  50.0%\n")
+    },
+  )
+}
+
+test "long tables are cut short, and still add up" {
+  output = List.filled_by(30, n => "rejected\t{n}\tschool {n}\treason {n}\n").join("")
+  with_importer(printing(output), () => {
+    printed = run_command("--results out importer").stdout
+    expect printed.contains("\n(11 more)        11      30  36.7%\n")
+    expect printed.contains("\n(11 more)        11      11  100.0%\n")
+  })
+}
+
+test "an importer that fails, or prints no results, isn't reported as fine" {
+  with_importer(Script { steps: [:stdout("hello\n")], code: 7 }, () => {
+    run = run_command("--results out importer")
+    expect run.exit_code == 4
+    expect run.stdout.contains("The importer failed with exit code 7.\nIt printed no result lines.")
+  })
+}
+
+test "a full disk is reported, and doesn't stop the import" {
+  with_importer(
+    Script { steps: [:stdout("ok\t1\tA\n"), :sleep(1s), :stdout("ok\t2\tA\n")] },
+    () => {
+      main_host().edit_disk(disk => disk.free_bytes = 0)
+      run = run_command("--results out importer")
+      expect run.exit_code == 4 and run.stdout.contains("Its results weren't all saved: ")
+      expect run.stdout.contains("Rows reported: 2 ")
+    },
+  )
+}
+
+test "earlier results are never replaced" {
+  with_importer(printing("ok\t1\tNorth\n"), () => {
+    expect run_command("--results taken importer").exit_code == 2
+    expect read_file("taken") == "earlier results" and Exec.calls.is_empty()
+  })
+}
+
+test "an importer that can't start leaves no results file" {
+  with_importer(printing(""), () => {
+    expect run_command("--results out missing") == CommandResult {
+      exit_code: 2,
+      stderr: "import-guard: can't run missing: no such file or folder\n",
+    }
+
+    expect read_file("out") is none
+  })
+}

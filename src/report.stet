@@ -1,0 +1,128 @@
+// The report on an import, and its exit code.
+import printf
+import unicode
+import ./supervisor { Outcome }
+import ./totals { Tally, Totals }
+
+pub table Verdict | exit_code: u8 | headline: Str {
+  fine            | 0             | "OK: the import finished."
+  incomplete      | 4             | "CHECK: the import didn't go as it should."
+}
+
+pub fn verdict(outcome: Outcome) -> Verdict {
+  if faults(outcome).is_empty() { :fine } else { :incomplete }
+}
+
+pub fn write(outcome: Outcome) -> Text {
+  summary = [verdict(outcome).headline] + faults(outcome)
+  sections: List<Text> = [
+    paragraph(summary),
+    paragraph(overall(outcome)),
+    reason_table(outcome.totals.all),
+    school_table(outcome.totals),
+  ]
+
+  sections.filter(section => not section.is_empty()).join("\n")
+}
+
+// Names come from the import file, so they mustn't be able to control a terminal.
+fn paragraph(lines: [Text]) -> Text {
+  lines.map(line => "{printf.replace_control_chars(line)}\n").join("")
+}
+
+// What went wrong with the importer, or with watching it, whatever its rows were like.
+fn faults(outcome: Outcome) -> List<Text> {
+  var lines = List<Text>()
+  match outcome.ending.exit {
+    :exited(0) => {}
+    :exited(code) => lines.push("The importer failed with exit code {code}.")
+    :killed(signal) => lines.push("The importer was killed by signal {signal}.")
+    :unknown => lines.push("The importer wasn't seen to end, and may still be running.")
+  }
+
+  if not outcome.ending.was_read_to_end {
+    lines.push(
+      "Its output didn't end. Part of it may still be running, with rows not counted here."
+    )
+  }
+
+  if outcome.totals.all.rows == 0 { lines.push("It printed no result lines.") }
+  if outcome.save_failure is some(e) { lines.push("Its results weren't all saved: {e}") }
+  lines
+}
+
+fn overall(outcome: Outcome) -> List<Text> {
+  all = outcome.totals.all
+  accepted = all.rows - all.rejected
+  var lines: List<Text> = [
+    "Rows reported: {all.rows.with_commas()} ({accepted.with_commas()} accepted, {all.rejected.with_commas()} rejected)",
+  ]
+
+  if outcome.other_lines > 0 {
+    lines.push("Lines that weren't results: {outcome.other_lines.with_commas()}")
+  }
+
+  lines
+}
+
+// A line of a table, whose rate is `rejected` out of `rows`.
+data Entry { name: Text, rows: Size, rejected: Size }
+
+// A shifted column can make up a school or a reason for every row.
+const max_entries = 20
+
+fn worst_first(entries: [Entry]) -> List<Entry> {
+  entries.sorted_by(entry => (-entry.rejected, entry.name[..]))
+}
+
+fn reason_table(all: Tally) -> Text {
+  var entries =
+    worst_first(all.by_reason.map((name, rejected) => { Entry { name, rows: all.rows, rejected } }))
+
+  if entries.size > max_entries {
+    rest = entries.split_off(max_entries - 1)
+    rejected = rest.sum(entry => entry.rejected)
+    entries.push(Entry { name: "({rest.size.with_commas()} more)", rows: all.rows, rejected })
+  }
+
+  format_table("Reason", entries)
+}
+
+fn school_table(counted: Totals) -> Text {
+  var entries = worst_first(counted.by_school.map((name, tally) => {
+    Entry { name, rows: tally.rows, rejected: tally.rejected }
+  }))
+
+  if entries.size > max_entries {
+    rest = entries.split_off(max_entries - 1)
+    entries.push(Entry {
+      name: "({rest.size.with_commas()} more)",
+      rows: rest.sum(entry => entry.rows),
+      rejected: rest.sum(entry => entry.rejected),
+    })
+  }
+
+  blank = counted.without_school
+  if blank.rows > 0 {
+    entries.push(Entry { name: "(no school)", rows: blank.rows, rejected: blank.rejected })
+  }
+
+  format_table("School", entries)
+}
+
+fn format_table(title: Str, entries: [Entry]) -> Text {
+  if entries.is_empty() { return "" }
+  var rows: List<List<Text>> = [[title, "Rejected", "Out of", "Rate"]]
+  for entry in entries {
+    rows.push([
+      entry.name,
+      entry.rejected.with_commas(),
+      entry.rows.with_commas(),
+      percent(entry.rejected, entry.rows),
+    ])
+  }
+
+  unicode.format_table(rows, [:left, :right, :right, :right])
+}
+
+fn percent(part: Int, whole: Int) -> Text { "{(100.0 * F64(part) / F64(whole)).to_fixed(1)}%" }

@@ -1,0 +1,24 @@
+#!/bin/sh
+# Imports that run to their end.
+set -eu
+. "$(dirname "$0")/helpers.sh"
+
+echo "The importer gets its input and its arguments, and keeps its errors."
+printf 'ok\t1\tNorth\nrejected\t2\tSouth\tbad_date\n' > rows
+guard 0 sh -c 'cat; echo "$1" >&2' sh '--an argument' < rows
+cmp rows results
+expect_total rows
+grep -qx -- '--an argument' errors
+
+echo "A worker that outlives the importer's script is waited for."
+guard 0 sh -c '(sleep 1; cat rows) &'
+expect_total rows
+
+echo "An importer that closes its output is waited for."
+guard 4 sh -c 'cat rows; exec >&-; sleep 0.3; exit 9'
+expect_report 'failed with exit code 9'
+
+echo "An importer that crashes is reported, with its rows."
+guard 4 sh -c 'cat rows; kill -KILL $$'
+expect_report 'killed by signal 9'
+expect_total rows
