@@ -1,6 +1,7 @@
 // The importer as a tree of processes: starting it, reading its output and stopping it.
 import exec
 import net
+import sockets
 import system
 import tasks
 import unix
@@ -12,11 +13,18 @@ pub type Exit = exited(Int) | killed(Int) | unknown
 
 pub data Ending {
   exit: Exit,
+  outlasted_grace: Bool,
   // False if a process that's out of our reach still has the output open, or it couldn't be read.
   was_read_to_end: Bool,
 }
 
-pub type Event = output(List<u8>) | ended(Ending)
+pub type Event =
+  | output(List<u8>)
+  | interrupted(unix.SignalKind)  // This program got the signal, and the importer didn't.
+  | needs_terminal                // It tried to use the terminal, and the system suspended it.
+  | ended(Ending)
+
+type Phase = running | stopping(kill_at: MonotonicTime) | killed
 
 type Output = open | closed | broken
 
@@ -24,13 +32,17 @@ type Output = open | closed | broken
 pub type Importer {
   child: exec.Child,
   stream: net.ConnId,
+  grace: Duration,
+  phase: Phase = :running,
   output: Output = :open,
   exit: Exit? = none,
+  events: Deque<Event> = Deque(),
 }
 
 const chunk_bytes = 64 << 10
 
-pub fn Importer.start(program: Setting, arguments: [Text]) -> Importer {
+// `grace` is how long it gets to shut down, between SIGTERM and SIGKILL.
+pub fn Importer.start(program: Setting, arguments: [Text], grace: Duration) -> Importer {
   options = exec.Start {
     // It runs in the background, where reading a terminal would suspend it.
     input: if Terminal.is_terminal(:input) { :discard } else { :inherit },
@@ -39,6 +51,9 @@ pub fn Importer.start(program: Setting, arguments: [Text]) -> Importer {
     passes_inherited_fds: true,
     // It hasn't ended until all that it started has, since a worker may outlive its script.
     group: :tree(forever),
+    // If this program is killed, the import mustn't go on unwatched.
+    parent_death_signal: :term,
+    ends_group: :after(grace),
   }
 
   child = match exec.start(exec.any_program(program, arguments), options) {
@@ -48,28 +63,66 @@ pub fn Importer.start(program: Setting, arguments: [Text]) -> Importer {
   }
 
   stream = Exec.stream(child, :output) else panic("the output is a pipe")
-  Importer { child, stream }
+  Importer { child, stream, grace }
+}
+
+// Asks the importer to shut down. Keep calling `next`, which reads the rest of its output, and
+// kills it if it takes too long.
+pub fn Importer.stop(edit self) {
+  if @phase is not :running { return }
+  @phase = :stopping(Clock.monotonic() + @grace)
+  @send(:term)
+  @send(:cont)  // A suspended process can't act on SIGTERM.
+}
+
+fn Importer.send(self, signal: unix.SignalKind) {
+  if @exit is not none { return }
+  if Exec.signal(@child, signal, group: true) is :failed(cause) and not Exec.has_ended(@child) {
+    Log.line("import-guard: can't signal the importer: {cause}")
+  }
 }
 
 // Waits for the next event. `ended` is the last, and comes only after all of the output.
-pub fn Importer.next(edit self) -> Event {
-  var bytes = List<u8>()
-  while bytes.is_empty() {
+pub fn Importer.next(edit self, signals: sockets.SignalQueue) -> Event {
+  loop {
+    if @events.pop_front() is some(event) { return event }
     if @exit is some(exit) { return @drain(exit) }
-    @wait(edit bytes)
+    @kill_if_overdue()
+    @wait(signals)
   }
-
-  :output(bytes)
 }
 
-fn Importer.wait(edit self, edit bytes: List<u8>) {
-  (output, status) = tasks.race(() => @read(edit bytes), () => Exec.wait(@child))
+fn Importer.time_left(self) -> Duration {
+  if @phase is :stopping(kill_at) { kill_at - Clock.monotonic() } else { forever }
+}
+
+fn Importer.kill_if_overdue(edit self) {
+  if @time_left() > 0s { return }
+  @phase = :killed
+  @send(:kill)
+}
+
+// Several things may happen in one wait, so they're queued.
+fn Importer.wait(edit self, signals: sockets.SignalQueue) {
+  var bytes = List<u8>()
+  time_left = @time_left()
+  (output, status, signal) = tasks.race(
+    () => @read(edit bytes),
+    () => Exec.wait(@child),
+    () => signals.next(wait: time_left),
+  )
+
   @output = output
+  if not bytes.is_empty() { @events.push_back(:output(bytes)) }
+  if signal is some(received) { @events.push_back(:interrupted(received)) }
   match status {
     :exited(code) => @exit = :exited(code)
-    :killed(signal) => @exit = :killed(signal)
+    :killed(number) => @exit = :killed(number)
     :closed | :malformed => @exit = :unknown
-    :stopped(_) | :timed_out | :canceled => {}
+    :stopped(number) => if unix.SignalKind.of_number(number) is some(:ttin | :ttou) {
+      @events.push_back(:needs_terminal)
+    }
+    :timed_out | :canceled => {}
   }
 }
 
@@ -100,5 +153,5 @@ fn Importer.drain(edit self, exit: Exit) -> Event {
     }
   }
 
-  :ended(Ending { exit, was_read_to_end: @output is :closed })
+  :ended(Ending { exit, outlasted_grace: @phase is :killed, was_read_to_end: @output is :closed })
 }

@@ -1,7 +1,8 @@
 // These tests run the real main on a simulated machine, with a scripted importer. The scripts in
 // test/ use real processes.
 import exec { Script, ScriptStep }
-import server/scenarios { CommandResult, main_host, read_file, run_command }
+import tasks
+import server/scenarios { CommandResult, main_host, read_file, run_command, start_command }
 
 with scenarios
 
@@ -98,5 +99,26 @@ test "an importer that can't start leaves no results file" {
     }
 
     expect read_file("out") is none
+  })
+}
+
+test "a signal stops the importer, and what it prints until it's killed is counted" {
+  steps: List<ScriptStep> = [
+    :stdout("ok\t1\tA\n"),
+    :sleep(5s),
+    :stdout("ok\t2\tA\n"),
+    :sleep(1h),
+    :stdout("ok\t3\tA\n"),
+  ]
+  with_importer(Script { steps, ignores_signals: true }, () => {
+    process = start_command("--results out importer")
+    _ = tasks.sleep(1s)
+    process.signal(:term)
+    expect process.wait_for_exit(9s) is none and not Exec.signals.has(:kill)
+    expect process.wait_for_exit(2s) == 143
+    expect process.stdout()
+      .contains("interrupted by SIGTERM.\nThe importer didn't shut down in time")
+    expect process.stdout().contains("Rows reported: 2 ")
+    expect process.stdout().contains("read after it was told to stop: 1\n")
   })
 }

@@ -33,8 +33,23 @@ fn paragraph(lines: [Text]) -> Text {
 // What went wrong with the importer, or with watching it, whatever its rows were like.
 fn faults(outcome: Outcome) -> List<Text> {
   var lines = List<Text>()
+  match outcome.stop?.cause {
+    some(:interrupted(signal)) =>
+      lines.push("The import was interrupted by SIG{signal.name.upper_ascii()}.")
+    some(:needs_terminal) =>
+      lines.push("The importer tried to use the terminal, so it was stopped.")
+    none => {}
+  }
+
+  if outcome.ending.outlasted_grace {
+    lines.push(
+      "The importer didn't shut down in time and was killed, so it may not have reported its last rows."
+    )
+  }
+
   match outcome.ending.exit {
     :exited(0) => {}
+    :exited(_) | :killed(_) if outcome.stop is not none => {}
     :exited(code) => lines.push("The importer failed with exit code {code}.")
     :killed(signal) => lines.push("The importer was killed by signal {signal}.")
     :unknown => lines.push("The importer wasn't seen to end, and may still be running.")
@@ -57,6 +72,12 @@ fn overall(outcome: Outcome) -> List<Text> {
   var lines: List<Text> = [
     "Rows reported: {all.rows.with_commas()} ({accepted.with_commas()} accepted, {all.rejected.with_commas()} rejected)",
   ]
+
+  if outcome.stop is some(stop) {
+    lines.push(
+      "Of those, read after it was told to stop: {(all.rows - stop.rows_before).with_commas()}"
+    )
+  }
 
   if outcome.other_lines > 0 {
     lines.push("Lines that weren't results: {outcome.other_lines.with_commas()}")

@@ -1,41 +1,72 @@
-// Follows an import to its end: saves the importer's output, and counts its results.
+// Follows an import to its end: saves the importer's output, counts its results, and stops it when
+// there's cause to.
 import io
+import sockets
 import streams
 import system
+import unix
 import ./importer { Ending, Importer }
 import ./results
 import ./totals { Totals }
 
+pub type StopCause = interrupted(unix.SignalKind) | needs_terminal
+
+// Why the importer was told to stop, and how many rows had been counted by then.
+pub data Stop { cause: StopCause, rows_before: Size }
+
 // All that's known about an import once it's over.
-pub data Outcome { totals: Totals, other_lines: Size, ending: Ending, save_failure: io.Error? }
+pub data Outcome {
+  totals: Totals,
+  other_lines: Size,
+  stop: Stop?,
+  ending: Ending,
+  save_failure: io.Error?,
+}
 
 type Supervisor {
+  importer: Importer,
   lines: streams.LineReader = streams.LineReader.new(system.no_limit),
   totals: Totals = Totals.new(),
   other_lines: Size = 0,
+  stop: Stop? = none,
   save_failure: io.Error? = none,
 }
 
-pub fn supervise(take running: Importer, results_file: io.File) -> Outcome {
-  var supervisor = Supervisor {}
+// Stopping the importer doesn't end the loop, so what it prints while it shuts down is handled like
+// the rest.
+pub fn supervise(
+  take running: Importer,
+  results_file: io.File,
+  signals: sockets.SignalQueue,
+) -> Outcome {
+  var supervisor = Supervisor { importer: running }
   loop {
-    match running.next() {
+    match supervisor.importer.next(signals) {
       :output(bytes) => {
         supervisor.count(bytes, has_ended: false)
         supervisor.save(() => results_file.add(bytes))
       }
+      :interrupted(signal) => supervisor.stop_for(:interrupted(signal))
+      :needs_terminal => supervisor.stop_for(:needs_terminal)
       :ended(ending) => {
         supervisor.count([], has_ended: true)
         supervisor.save(() => results_file.sync())
         return Outcome {
           totals: supervisor.totals,
           other_lines: supervisor.other_lines,
+          stop: supervisor.stop,
           ending,
           save_failure: supervisor.save_failure,
         }
       }
     }
   }
+}
+
+fn Supervisor.stop_for(edit self, cause: StopCause) {
+  if @stop is not none { return }
+  @stop = Stop { cause, rows_before: @totals.all.rows }
+  @importer.stop()
 }
 
 fn Supervisor.count(edit self, take bytes: List<u8>, has_ended: Bool) {

@@ -20,3 +20,15 @@ expect_total() {
   reported=$(sed -n 's/^Rows reported: \([0-9,]*\).*/\1/p' report | tr -d ,)
   [ "$reported" = "$(wc -l < "$1")" ] || fail "$1 has $(wc -l < "$1") lines"
 }
+
+# wait_for TEST...: waits up to twenty seconds for the test to pass.
+wait_for() {
+  for _ in $(seq 400); do
+    if "$@"; then return; fi
+    sleep 0.05
+  done
+  fail "still not true: $*"
+}
+
+# is_gone FILE: the process whose id is in FILE has ended.
+is_gone() { [ -s "$1" ] && ! grep -qs '^State:.[^Z]' "/proc/$(cat "$1")/status"; }

@@ -1,0 +1,48 @@
+#!/bin/sh
+# Stopping real importers, some of which don't cooperate.
+set -eu
+. "$(dirname "$0")/helpers.sh"
+
+# interrupt SIGNAL CODE GRACE SCRIPT: runs the script as the importer, signals the program once the
+# script has written the file pid, and checks how the program ends.
+interrupt() {
+  rm -f results pid
+  "$PROGRAM" --results results --grace "$3" sh -c "$4" > report 2> errors &
+  wait_for test -s pid
+  kill "-$1" $!
+  code=0
+  wait $! || code=$?
+  [ "$code" = "$2" ] || fail "expected exit code $2, but got $code"
+}
+
+awk 'BEGIN { for (row = 1; row <= 50000; row++) print "ok\t" row "\tNorth" }' > rows
+idle='while :; do sleep 0.05; done'
+
+echo "Results printed during shutdown are counted, even if they fill the pipe many times."
+interrupt INT 130 1m "trap 'cat rows; exit' TERM; echo \$\$ > pid; $idle"
+expect_total rows
+cmp rows results
+
+echo "So are those of a worker whose script has already exited."
+interrupt TERM 143 1m "sh -c \"trap 'sleep 0.5; cat rows; exit' TERM; echo \\\$\\\$ > pid; $idle\" & wait"
+expect_total rows
+
+echo "A suspended importer is woken, so that it can shut down."
+interrupt TERM 143 1m "trap 'cat rows; exit' TERM; (sleep 0.3; echo \$\$ > pid) & kill -STOP \$\$; $idle"
+expect_total rows
+
+echo "An importer that ignores SIGTERM and prints without a pause is killed."
+interrupt TERM 143 300ms "trap '' TERM; echo \$\$ > pid; exec yes \"\$(head -1 rows)\""
+expect_report "didn't shut down in time"
+is_gone pid || fail "the importer is still running"
+
+echo "A worker that left the process group is killed too, whether or not its script is still there."
+for script_end in wait exit; do
+  interrupt TERM 143 300ms "setsid sh -c 'trap \"\" TERM; echo \$\$ > pid; exec sleep 100' & $script_end"
+  is_gone pid || fail "the worker is still running"
+done
+
+echo "If the program itself is killed, the importer is told to stop."
+interrupt KILL 137 1m "trap 'touch stopped; exit' TERM; echo \$\$ > pid; exec 2> /dev/null; $idle"
+wait_for is_gone pid
+test -e stopped
