@@ -1,20 +1,27 @@
-// import-guard --results FILE IMPORTER [ARGUMENT...]
+// import-guard [--good PATH]... --results FILE IMPORTER [ARGUMENT...]
 import cli
 import io
 import sockets
+import ./history
+import ./limits { Factor, Limits, Margin }
+import ./totals { Totals }
 import ./importer { Importer }
 import ./report
 import ./supervisor
 
 // Runs an importer, and stops it if its rejections show that the whole file is wrong.
 data Options {
-  results: cli.File,   // a new file, to save the importer's output in
-  grace: Grace = 10s,  // how long the importer gets to shut down before it's killed
+  good: List<cli.File>,  // the results of an earlier good import, or a folder of them
+  results: cli.File,     // a new file, to save the importer's output in
+  factor: Factor = 2,    // a rate's limit is this many times the usual rate, plus the margin
+  margin: Margin = 10,   // in percentage points
+  grace: Grace = 10s,    // how long the importer gets to shut down before it's killed
   importer: cli.Setting,
   arguments: cli.Rest,
 }
 
 Options is cli.Cli {
+  good as "--good PATH"
   results as "--results FILE"
   grace as "--grace DURATION"
   importer as "IMPORTER"
@@ -25,7 +32,20 @@ type Grace = Duration where it >= 0s
 
 const not_started: u8 = 2
 
-fn guard(options: Options, signals: sockets.SignalQueue) -> u8 {
+// Otherwise the next run would take this import for a good one, however it went.
+data ResultsAmongGood {}
+
+fn read_limits(options: Options) -> Limits {
+  var earlier = Totals.new()
+  for good in options.good {
+    if io.is_within(options.results.path(), good.path()) { fail ResultsAmongGood {} }
+    history.read(edit earlier, good.path())
+  }
+
+  Limits { history: earlier, factor: options.factor, margin: options.margin }
+}
+
+fn guard(options: Options, rates: Limits, signals: sockets.SignalQueue) -> u8 {
   // An existing file may be the only record of an earlier import, so it's never replaced.
   results_file = io.create_new(options.results.path(), replacing: none) catch e {
     return io.report(not_started, "import-guard: {e}")
@@ -38,7 +58,7 @@ fn guard(options: Options, signals: sockets.SignalQueue) -> u8 {
   }
 
   outcome = supervisor.supervise(running, results_file, signals)
-  io.write_stdout(report.write(outcome)) catch e {
+  io.write_stdout(report.write(outcome, rates)) catch e {
     return io.report(report.Verdict.incomplete.exit_code, "import-guard: the report was lost: {e}")
   }
 
@@ -49,5 +69,13 @@ fn guard(options: Options, signals: sockets.SignalQueue) -> u8 {
 
 fn main() -> u8 {
   options = cli.read<Options>("import-guard") catch e { return cli.report(e) }
-  sockets.receive_signals([:int, :term, :hup, :quit], signals => guard(options, signals))
+  rates = read_limits(options) catch e {
+    return io.report(not_started, match e {
+      io.Error(cause) => "import-guard: {cause}"
+      history.NoResults(empty) => "import-guard: {empty.path} has no result lines"
+      ResultsAmongGood(_) => "import-guard: --results can't be among the --good imports"
+    })
+  }
+
+  sockets.receive_signals([:int, :term, :hup, :quit], signals => guard(options, rates, signals))
 }

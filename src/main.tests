@@ -7,7 +7,18 @@ import server/scenarios { CommandResult, main_host, read_file, run_command, star
 with scenarios
 
 fn with_importer(script: Script, scene: fn()) {
-  scenarios.run(main, autostart: false, files: [("taken", "earlier results")], () => {
+  files: List<(Str, [u8])> = [
+    ("taken", "earlier results"),
+    ("good/2025", "ok\t1\tNorth\nok\t2\tSouth\nok\t3\tSouth\nok\t4\tSouth\nok\t5\tSouth\n"),
+    (
+      "good/2026",
+      "ok\t1\tNorth\nok\t2\tNorth\nok\t3\tNorth\nok\t4\tNorth\nrejected\t5\tSouth\tbad_date\n",
+    ),
+    ("good/.hidden", "rejected\t1\tNorth\tbad_date\n"),
+    ("empty/.hidden", ""),
+  ]
+
+  scenarios.run(main, autostart: false, files: files, () => {
     Exec.only_scripts = true
     Exec.register("importer", script)
     scene()
@@ -19,19 +30,20 @@ fn printing(output: Str) -> Script { Script { steps: [:stdout(output)] } }
 test "a finished import is saved and reported" {
   output = "starting\nok\t1\tNorth\nrejected\t2\tSouth\tbad_date\r\nok\t3\tSouth\nok\t4\t"
   with_importer(printing(output), () => {
-    expect run_command("--results out importer --fast a.csv") == CommandResult {
+    expect run_command("--good good --results out importer --fast a.csv") == CommandResult {
       stdout: """
         OK: the import finished.
 
         Rows reported: 4 (3 accepted, 1 rejected)
         Lines that weren't results: 1
+        Rows in earlier good imports: 10 (10.0% rejected)
 
-        Reason    Rejected  Out of   Rate
-        bad_date         1       4  25.0%
+        Reason    Rejected  Out of   Rate  Usual
+        bad_date         1       4  25.0%  10.0%
 
-        School       Rejected  Out of   Rate
-        South               1       2  50.0%
-        North               0       1   0.0%
+        School       Rejected  Out of   Rate  Usual
+        South               1       2  50.0%  10.0%
+        North               0       1   0.0%  10.0%
         (no school)         0       1   0.0%
 
         """,
@@ -49,8 +61,8 @@ test "a line counts once, wherever the output is split" {
     Script { steps: [:stdout(output[..at]), :sleep(1s), :stdout(output[at..])] },
     () => {
       printed = run_command("--results out importer").stdout
-      expect printed.contains("Rows reported: 2 (1 accepted, 1 rejected)\n\n")
-      expect printed.ends_with("\nNorth          1       2  50.0%\n")
+      expect printed.contains("Rows reported: 2 (1 accepted, 1 rejected)\nNo earlier good imports")
+      expect printed.ends_with("\nNorth          1       2  50.0%   0.0%\n")
     },
   )
 }
@@ -120,5 +132,27 @@ test "a signal stops the importer, and what it prints until it's killed is count
       .contains("interrupted by SIGTERM.\nThe importer didn't shut down in time")
     expect process.stdout().contains("Rows reported: 2 ")
     expect process.stdout().contains("read after it was told to stop: 1\n")
+  })
+}
+
+test "several earlier imports can be named" {
+  with_importer(printing("ok\t1\tNorth\n"), () => {
+    printed = run_command("--good good/2025 --good good/.hidden --results out importer").stdout
+    expect printed.contains("Rows in earlier good imports: 6 (16.7% rejected)")
+  })
+}
+
+test "nothing is imported if the history or the options are wrong" {
+  (arguments, message) = each(
+    ("--good missing --results out", "no such file"),
+    ("--good taken --results out", "taken has no result lines"),
+    ("--good empty --results out", "empty has no result lines"),
+    ("--good good --results good/2027", "can't be among the --good imports"),
+    ("--margin 0 --results out", "--margin"),
+  )
+
+  with_importer(printing(""), () => {
+    run = run_command("{arguments} importer")
+    expect run.exit_code == 2 and run.stderr.contains(message) and Exec.calls.is_empty()
   })
 }

@@ -1,6 +1,7 @@
 // The report on an import, and its exit code.
 import printf
 import unicode
+import ./limits { Limits, Rate }
 import ./supervisor { Outcome }
 import ./totals { Tally, Totals }
 
@@ -13,13 +14,13 @@ pub fn verdict(outcome: Outcome) -> Verdict {
   if faults(outcome).is_empty() { :fine } else { :incomplete }
 }
 
-pub fn write(outcome: Outcome) -> Text {
+pub fn write(outcome: Outcome, rates: Limits) -> Text {
   summary = [verdict(outcome).headline] + faults(outcome)
   sections: List<Text> = [
     paragraph(summary),
-    paragraph(overall(outcome)),
-    reason_table(outcome.totals.all),
-    school_table(outcome.totals),
+    paragraph(overall(outcome, rates)),
+    reason_table(outcome.totals.all, rates),
+    school_table(outcome.totals, rates),
   ]
 
   sections.filter(section => not section.is_empty()).join("\n")
@@ -66,7 +67,7 @@ fn faults(outcome: Outcome) -> List<Text> {
   lines
 }
 
-fn overall(outcome: Outcome) -> List<Text> {
+fn overall(outcome: Outcome, rates: Limits) -> List<Text> {
   all = outcome.totals.all
   accepted = all.rows - all.rejected
   var lines: List<Text> = [
@@ -83,11 +84,20 @@ fn overall(outcome: Outcome) -> List<Text> {
     lines.push("Lines that weren't results: {outcome.other_lines.with_commas()}")
   }
 
+  earlier = rates.history.all
+  lines.push(
+    if earlier.rows == 0 {
+      "No earlier good imports were given, so no rejections count as usual."
+    } else {
+      "Rows in earlier good imports: {earlier.rows.with_commas()} ({percent(earlier.rejected, earlier.rows)} rejected)"
+    }
+  )
+
   lines
 }
 
 // A line of a table, whose rate is `rejected` out of `rows`.
-data Entry { name: Text, rows: Size, rejected: Size }
+data Entry { name: Text, rows: Size, rejected: Size, usual: Rate? = none }
 
 // A shifted column can make up a school or a reason for every row.
 const max_entries = 20
@@ -96,9 +106,10 @@ fn worst_first(entries: [Entry]) -> List<Entry> {
   entries.sorted_by(entry => (-entry.rejected, entry.name[..]))
 }
 
-fn reason_table(all: Tally) -> Text {
-  var entries =
-    worst_first(all.by_reason.map((name, rejected) => { Entry { name, rows: all.rows, rejected } }))
+fn reason_table(all: Tally, rates: Limits) -> Text {
+  var entries = worst_first(all.by_reason.map((name, rejected) => {
+    Entry { name, rows: all.rows, rejected, usual: rates.usual(none, :reason(name)) }
+  }))
 
   if entries.size > max_entries {
     rest = entries.split_off(max_entries - 1)
@@ -109,9 +120,14 @@ fn reason_table(all: Tally) -> Text {
   format_table("Reason", entries)
 }
 
-fn school_table(counted: Totals) -> Text {
+fn school_table(counted: Totals, rates: Limits) -> Text {
   var entries = worst_first(counted.by_school.map((name, tally) => {
-    Entry { name, rows: tally.rows, rejected: tally.rejected }
+    Entry {
+      name,
+      rows: tally.rows,
+      rejected: tally.rejected,
+      usual: rates.usual(name, :any_reason),
+    }
   }))
 
   if entries.size > max_entries {
@@ -133,17 +149,18 @@ fn school_table(counted: Totals) -> Text {
 
 fn format_table(title: Str, entries: [Entry]) -> Text {
   if entries.is_empty() { return "" }
-  var rows: List<List<Text>> = [[title, "Rejected", "Out of", "Rate"]]
+  var rows: List<List<Text>> = [[title, "Rejected", "Out of", "Rate", "Usual"]]
   for entry in entries {
     rows.push([
       entry.name,
       entry.rejected.with_commas(),
       entry.rows.with_commas(),
       percent(entry.rejected, entry.rows),
+      entry.usual.map(rate => percent(rate, limits.one)) else "",
     ])
   }
 
-  unicode.format_table(rows, [:left, :right, :right, :right])
+  unicode.format_table(rows, [:left, :right, :right, :right, :right])
 }
 
 fn percent(part: Int, whole: Int) -> Text { "{(100.0 * F64(part) / F64(whole)).to_fixed(1)}%" }

@@ -1,0 +1,44 @@
+// How many rejections are usual, and how many are too many.
+import ./totals { Measure, Totals }
+
+// A share of rows, in millionths. Rates are whole numbers so that their sums are exact.
+pub type Rate = Int where 0 <= it <= one
+pub const one = 1_000_000
+pub const one_percent = 10_000
+
+pub type Factor = Int where 1 <= it <= 100
+pub type Margin = Int where 1 <= it <= 50
+
+// With fewer earlier rows than this, a school's own rate says too little.
+const min_school_history = 100
+
+pub data Limits {
+  history: Totals,  // Of the earlier good imports.
+  factor: Factor,
+  margin: Margin,  // In percentage points.
+}
+
+// With no school, this is the rate over all schools. With no history, it's 0.
+pub fn Limits.usual(self, school: Str?, measure: Measure) -> Rate {
+  if school is some(name) and @history.by_school.get(name) is some(own) {
+    if own.rows >= min_school_history { return share(own.count(measure), own.rows) }
+  }
+
+  share(@history.all.count(measure), @history.all.rows)
+}
+
+fn share(part: Size, whole: Size) -> Rate {
+  if whole == 0 { 0 } else { (part * one).ceil_div(whole) }
+}
+
+// The highest rate that's tolerated where `usual` is the usual one.
+pub fn Limits.above(self, usual: Rate) -> Rate {
+  // The usual rate is always tolerated, and so is the margin.
+  claim result >= usual and result >= @margin * one_percent
+
+  // However poor the history is, losing every row is over the limit, unless that's usual too.
+  claim result < one or usual == one
+
+  halfway_to_all = (usual + one) / 2
+  min(usual * @factor + @margin * one_percent, halfway_to_all)
+}
