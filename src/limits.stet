@@ -1,4 +1,5 @@
 // How many rejections are usual, and how many are too many.
+import ./results { Row }
 import ./totals { Measure, Totals }
 
 // A share of rows, in millionths. Rates are whole numbers so that their sums are exact.
@@ -41,4 +42,11 @@ pub fn Limits.above(self, usual: Rate) -> Rate {
 
   halfway_to_all = (usual + one) / 2
   min(usual * @factor + @margin * one_percent, halfway_to_all)
+}
+
+// How far one row puts a rate over its limit, in millionths of a row. Some rows are over the limit
+// if these add up to more than 0, so each is judged by what's usual for its own school.
+pub fn Limits.excess(self, row: Row, measure: Measure) -> Int {
+  limit = @above(@usual(row.school, measure))
+  if measure.counts(row) { one - limit } else { -limit }
 }

@@ -15,6 +15,8 @@ pub data Row {
 
 pub fn Row.is_rejected(self) -> Bool { @rejection is not none }
 
+pub fn Row.is_from(self, school: Str) -> Bool { @school == school }
+
 const no_reason = "(no reason given)"
 
 // Returns none for a line that isn't a result. A result with damaged fields still counts, since a

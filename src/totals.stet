@@ -56,3 +56,7 @@ pub fn Totals.add(edit self, row: Row) {
     none => @without_school.add(row)
   }
 }
+
+pub fn Totals.schools_worst_first(self) -> List<Text> {
+  @by_school.keys().sorted_by(school => -@by_school[school].rejected)
+}
