@@ -66,6 +66,8 @@ pub fn Importer.start(program: Setting, arguments: [Text], grace: Duration) -> I
   Importer { child, stream, grace }
 }
 
+pub fn Importer.has_ended(self) -> Bool { @exit is not none or Exec.has_ended(@child) }
+
 // Asks the importer to shut down. Keep calling `next`, which reads the rest of its output, and
 // kills it if it takes too long.
 pub fn Importer.stop(edit self) {
@@ -76,8 +78,8 @@ pub fn Importer.stop(edit self) {
 }
 
 fn Importer.send(self, signal: unix.SignalKind) {
-  if @exit is not none { return }
-  if Exec.signal(@child, signal, group: true) is :failed(cause) and not Exec.has_ended(@child) {
+  if @has_ended() { return }
+  if Exec.signal(@child, signal, group: true) is :failed(cause) and not @has_ended() {
     Log.line("import-guard: can't signal the importer: {cause}")
   }
 }

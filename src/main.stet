@@ -3,19 +3,22 @@ import cli
 import io
 import sockets
 import ./history
-import ./limits { Factor, Limits, Margin }
-import ./totals { Totals }
 import ./importer { Importer }
+import ./limits { Factor, Limits, Margin }
+import ./monitor { Monitor }
+import ./recent { WindowSize }
 import ./report
 import ./supervisor
+import ./totals { Totals }
 
 // Runs an importer, and stops it if its rejections show that the whole file is wrong.
 data Options {
-  good: List<cli.File>,  // the results of an earlier good import, or a folder of them
-  results: cli.File,     // a new file, to save the importer's output in
-  factor: Factor = 2,    // a rate's limit is this many times the usual rate, plus the margin
-  margin: Margin = 10,   // in percentage points
-  grace: Grace = 10s,    // how long the importer gets to shut down before it's killed
+  good: List<cli.File>,        // the results of an earlier good import, or a folder of them
+  results: cli.File,           // a new file, to save the importer's output in
+  min_rows: WindowSize = 500,  // a rate is taken over this many rows, and never over fewer
+  factor: Factor = 2,          // a rate's limit is this many times the usual rate, plus the margin
+  margin: Margin = 10,         // in percentage points
+  grace: Grace = 10s,          // how long the importer gets to shut down before it's killed
   importer: cli.Setting,
   arguments: cli.Rest,
 }
@@ -45,7 +48,7 @@ fn read_limits(options: Options) -> Limits {
   Limits { history: earlier, factor: options.factor, margin: options.margin }
 }
 
-fn guard(options: Options, rates: Limits, signals: sockets.SignalQueue) -> u8 {
+fn guard(options: Options, take rates: Limits, signals: sockets.SignalQueue) -> u8 {
   // An existing file may be the only record of an earlier import, so it's never replaced.
   results_file = io.create_new(options.results.path(), replacing: none) catch e {
     return io.report(not_started, "import-guard: {e}")
@@ -57,8 +60,9 @@ fn guard(options: Options, rates: Limits, signals: sockets.SignalQueue) -> u8 {
     return io.report(not_started, "import-guard: can't run {options.importer.text()}: {e.reason}")
   }
 
-  outcome = supervisor.supervise(running, results_file, signals)
-  io.write_stdout(report.write(outcome, rates)) catch e {
+  judge = Monitor.new(rates, options.min_rows)
+  outcome = supervisor.supervise(running, judge, results_file, signals)
+  io.write_stdout(report.write(outcome)) catch e {
     return io.report(report.Verdict.incomplete.exit_code, "import-guard: the report was lost: {e}")
   }
 

@@ -156,3 +156,55 @@ test "nothing is imported if the history or the options are wrong" {
     expect run.exit_code == 2 and run.stderr.contains(message) and Exec.calls.is_empty()
   })
 }
+
+// Result lines for these row numbers, from North, South and West in turn.
+fn result_lines(first: Int, last: Int, is_rejected: fn(Str) -> Bool) -> Text {
+  var lines = ""
+  for number in first..=last {
+    school = ["North", "South", "West"][number % 3]
+    status = if is_rejected(school) { "rejected" } else { "ok" }
+    lines.add("{status}\t{number}\t{school}\tbad_date\n")
+  }
+
+  lines
+}
+
+test "a general failure stops the importer, and rows printed during its shutdown are included" {
+  steps: List<ScriptStep> = [
+    :stdout(result_lines(1, 90, _ => false) + result_lines(91, 111, _ => true)),
+    :sleep(1s),
+    :stdout(result_lines(112, 120, _ => true)),
+  ]
+
+  with_importer(Script { steps, ignores_signals: true }, () => {
+    run = run_command("--good good --results out --min-rows 30 importer")
+    expect run.exit_code == 1 and Exec.signals.has(:term) and not Exec.signals.has(:kill)
+    expect run.stdout == """
+      GENERAL FAILURE: the rejections aren't confined to one school.
+      At row 105, 15 of the last 30 rows had been rejected.
+      That's 50.0%, where 10.0% is usual and 30.0% is the limit.
+      The importer was told to stop.
+
+      Rows reported: 120 (90 accepted, 30 rejected)
+      Of those, read after it was told to stop: 9
+      Rows in earlier good imports: 10 (10.0% rejected)
+
+      Reason    Rejected  Out of   Rate  Usual
+      bad_date        30     120  25.0%  10.0%
+
+      School  Rejected  Out of   Rate  Usual
+      North         10      40  25.0%  10.0%
+      South         10      40  25.0%  10.0%
+      West          10      40  25.0%  10.0%
+
+      """
+  })
+}
+
+test "a general failure that shows only at the very end is reported as too late to stop" {
+  with_importer(printing(result_lines(1, 47, _ => true)), () => {
+    run = run_command("--results out --min-rows 31 importer")
+    expect run.exit_code == 1 and Exec.signals.is_empty()
+    expect run.stdout.contains("The importer had already ended, so it couldn't be stopped.")
+  })
+}

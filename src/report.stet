@@ -1,29 +1,56 @@
 // The report on an import, and its exit code.
 import printf
 import unicode
+import ./diagnosis { Diagnosis }
 import ./limits { Limits, Rate }
-import ./supervisor { Outcome }
-import ./totals { Tally, Totals }
+import ./results { Place }
+import ./supervisor { Outcome, Stop }
+import ./totals { Measure, Tally, Totals }
 
 pub table Verdict | exit_code: u8 | headline: Str {
   fine            | 0             | "OK: the import finished."
+  general_failure | 1             | "GENERAL FAILURE: the rejections aren't confined to one school."
   incomplete      | 4             | "CHECK: the import didn't go as it should."
 }
 
 pub fn verdict(outcome: Outcome) -> Verdict {
+  if outcome.monitor.general_failure is not none { return :general_failure }
   if faults(outcome).is_empty() { :fine } else { :incomplete }
 }
 
-pub fn write(outcome: Outcome, rates: Limits) -> Text {
-  summary = [verdict(outcome).headline] + faults(outcome)
+pub fn write(outcome: Outcome) -> Text {
+  monitor = outcome.monitor
+  var summary: List<Text> = [verdict(outcome).headline]
+  if monitor.general_failure is some(failure) { summary += explain(failure) }
   sections: List<Text> = [
-    paragraph(summary),
-    paragraph(overall(outcome, rates)),
-    reason_table(outcome.totals.all, rates),
-    school_table(outcome.totals, rates),
+    paragraph(summary + faults(outcome)),
+    paragraph(overall(outcome)),
+    reason_table(monitor.totals.all, monitor.rates),
+    school_table(monitor.totals, monitor.rates),
   ]
 
   sections.filter(section => not section.is_empty()).join("\n")
+}
+
+fn explain(failure: Diagnosis) -> List<Text> {
+  rejected = "{failure.rejected.with_commas()} of the last {failure.rows.with_commas()} rows"
+  rate = percent(failure.rejected, failure.rows)
+  [
+    "At {place(failure.found_at)}, {rejected} had been {rejected_as(failure.measure)}.",
+    "That's {rate}, where {rate_text(failure.usual)} is usual and {rate_text(failure.limit)} is the limit.",
+  ]
+}
+
+fn rejected_as(measure: Measure) -> Text {
+  match measure {
+    :any_reason => "rejected"
+    :reason(reason) => "rejected as {reason}"
+  }
+}
+
+// A row number is written as the importer wrote it, so that it can be searched for.
+fn place(at: Place) -> Text {
+  if at.row_number is some(number) { "row {number}" } else { "line {at.line} of the results" }
 }
 
 // Names come from the import file, so they mustn't be able to control a terminal.
@@ -34,14 +61,7 @@ fn paragraph(lines: [Text]) -> Text {
 // What went wrong with the importer, or with watching it, whatever its rows were like.
 fn faults(outcome: Outcome) -> List<Text> {
   var lines = List<Text>()
-  match outcome.stop?.cause {
-    some(:interrupted(signal)) =>
-      lines.push("The import was interrupted by SIG{signal.name.upper_ascii()}.")
-    some(:needs_terminal) =>
-      lines.push("The importer tried to use the terminal, so it was stopped.")
-    none => {}
-  }
-
+  if outcome.stop is some(stop) { lines.push(stop_text(stop)) }
   if outcome.ending.outlasted_grace {
     lines.push(
       "The importer didn't shut down in time and was killed, so it may not have reported its last rows."
@@ -50,7 +70,7 @@ fn faults(outcome: Outcome) -> List<Text> {
 
   match outcome.ending.exit {
     :exited(0) => {}
-    :exited(_) | :killed(_) if outcome.stop is not none => {}
+    :exited(_) | :killed(_) if outcome.stop?.had_already_ended == false => {}
     :exited(code) => lines.push("The importer failed with exit code {code}.")
     :killed(signal) => lines.push("The importer was killed by signal {signal}.")
     :unknown => lines.push("The importer wasn't seen to end, and may still be running.")
@@ -62,19 +82,31 @@ fn faults(outcome: Outcome) -> List<Text> {
     )
   }
 
-  if outcome.totals.all.rows == 0 { lines.push("It printed no result lines.") }
+  if outcome.monitor.totals.all.rows == 0 { lines.push("It printed no result lines.") }
   if outcome.save_failure is some(e) { lines.push("Its results weren't all saved: {e}") }
   lines
 }
 
-fn overall(outcome: Outcome, rates: Limits) -> List<Text> {
-  all = outcome.totals.all
+fn stop_text(stop: Stop) -> Text {
+  if stop.had_already_ended {
+    return "The importer had already ended, so it couldn't be stopped."
+  }
+
+  match stop.cause {
+    :general_failure => "The importer was told to stop."
+    :interrupted(signal) => "The import was interrupted by SIG{signal.name.upper_ascii()}."
+    :needs_terminal => "The importer tried to use the terminal, so it was told to stop."
+  }
+}
+
+fn overall(outcome: Outcome) -> List<Text> {
+  all = outcome.monitor.totals.all
   accepted = all.rows - all.rejected
   var lines: List<Text> = [
     "Rows reported: {all.rows.with_commas()} ({accepted.with_commas()} accepted, {all.rejected.with_commas()} rejected)",
   ]
 
-  if outcome.stop is some(stop) {
+  if outcome.stop is some(stop) and not stop.had_already_ended {
     lines.push(
       "Of those, read after it was told to stop: {(all.rows - stop.rows_before).with_commas()}"
     )
@@ -84,7 +116,7 @@ fn overall(outcome: Outcome, rates: Limits) -> List<Text> {
     lines.push("Lines that weren't results: {outcome.other_lines.with_commas()}")
   }
 
-  earlier = rates.history.all
+  earlier = outcome.monitor.rates.history.all
   lines.push(
     if earlier.rows == 0 {
       "No earlier good imports were given, so no rejections count as usual."
@@ -156,7 +188,7 @@ fn format_table(title: Str, entries: [Entry]) -> Text {
       entry.rejected.with_commas(),
       entry.rows.with_commas(),
       percent(entry.rejected, entry.rows),
-      entry.usual.map(rate => percent(rate, limits.one)) else "",
+      entry.usual.map(rate => rate_text(rate)) else "",
     ])
   }
 
@@ -164,3 +196,5 @@ fn format_table(title: Str, entries: [Entry]) -> Text {
 }
 
 fn percent(part: Int, whole: Int) -> Text { "{(100.0 * F64(part) / F64(whole)).to_fixed(1)}%" }
+
+fn rate_text(rate: Rate) -> Text { percent(rate, limits.one) }

@@ -6,17 +6,17 @@ import streams
 import system
 import unix
 import ./importer { Ending, Importer }
+import ./monitor { Monitor }
 import ./results
-import ./totals { Totals }
 
-pub type StopCause = interrupted(unix.SignalKind) | needs_terminal
+pub type StopCause = general_failure | interrupted(unix.SignalKind) | needs_terminal
 
 // Why the importer was told to stop, and how many rows had been counted by then.
-pub data Stop { cause: StopCause, rows_before: Size }
+pub data Stop { cause: StopCause, rows_before: Size, had_already_ended: Bool }
 
 // All that's known about an import once it's over.
 pub data Outcome {
-  totals: Totals,
+  monitor: Monitor,
   other_lines: Size,
   stop: Stop?,
   ending: Ending,
@@ -25,8 +25,8 @@ pub data Outcome {
 
 type Supervisor {
   importer: Importer,
+  monitor: Monitor,
   lines: streams.LineReader = streams.LineReader.new(system.no_limit),
-  totals: Totals = Totals.new(),
   other_lines: Size = 0,
   stop: Stop? = none,
   save_failure: io.Error? = none,
@@ -36,10 +36,11 @@ type Supervisor {
 // the rest.
 pub fn supervise(
   take running: Importer,
+  take judge: Monitor,
   results_file: io.File,
   signals: sockets.SignalQueue,
 ) -> Outcome {
-  var supervisor = Supervisor { importer: running }
+  var supervisor = Supervisor { importer: running, monitor: judge }
   loop {
     match supervisor.importer.next(signals) {
       :output(bytes) => {
@@ -52,7 +53,7 @@ pub fn supervise(
         supervisor.count([], has_ended: true)
         supervisor.save(() => results_file.sync())
         return Outcome {
-          totals: supervisor.totals,
+          monitor: supervisor.monitor,
           other_lines: supervisor.other_lines,
           stop: supervisor.stop,
           ending,
@@ -65,17 +66,25 @@ pub fn supervise(
 
 fn Supervisor.stop_for(edit self, cause: StopCause) {
   if @stop is not none { return }
-  @stop = Stop { cause, rows_before: @totals.all.rows }
+  @stop = Stop {
+    cause,
+    rows_before: @monitor.totals.all.rows,
+    had_already_ended: @importer.has_ended(),
+  }
+
   @importer.stop()
 }
 
 fn Supervisor.count(edit self, take bytes: List<u8>, has_ended: Bool) {
   while (@lines.next_from_buffer(edit bytes, has_ended) catch _ { panic("lines have no limit") }) {
     match results.parse(@lines.line(), @lines.number) {
-      some(row) => @totals.add(row)
+      some(row) => @monitor.add(row)
       none => @other_lines += 1
     }
   }
+
+  if has_ended { @monitor.judge() }
+  if @monitor.general_failure is not none { @stop_for(:general_failure) }
 }
 
 // A full disk is no reason to stop a good import. Nothing is written after a failure, so that the

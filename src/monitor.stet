@@ -1,0 +1,38 @@
+// Counts an import's rows, and judges them as they arrive.
+import ./diagnosis { Diagnosis }
+import ./limits { Limits }
+import ./recent { Recent, WindowSize }
+import ./results { Row }
+import ./totals { Totals }
+
+pub type Monitor {
+  pub readonly rates: Limits,
+  pub readonly totals: Totals = Totals.new(),
+  pub readonly general_failure: Diagnosis? = none,
+  recent: Recent,
+}
+
+pub fn Monitor.new(take rates: Limits, min_rows: WindowSize) -> Monitor {
+  Monitor { rates, recent: Recent.new(min_rows) }
+}
+
+// Judging takes a pass over the window, so doing it after every row would be slow.
+const judgments_per_window = 10
+
+// After a general failure, rows are still counted, but no longer judged.
+pub fn Monitor.add(edit self, take row: Row) {
+  claim @totals.all.rows == old @totals.all.rows + 1
+  claim @totals.all.rejected == old @totals.all.rejected + if row.rejection is none { 0 } else { 1 }
+
+  @totals.add(row)
+  if @general_failure is not none { return }
+  @recent.add(row)
+  if @totals.all.rows % @recent.window_size.ceil_div(judgments_per_window) == 0 { @judge() }
+}
+
+// Call this after the last row too.
+pub fn Monitor.judge(edit self) {
+  if @general_failure is not none { return }
+  measure = @recent.general_failure(@rates) else return
+  @general_failure = diagnosis.diagnose(@recent, measure, @rates)
+}

@@ -1,0 +1,29 @@
+#!/bin/sh
+# A real importer on a file that goes wrong.
+set -eu
+. "$(dirname "$0")/helpers.sh"
+
+# It would run for minutes. It keeps its own record of what it reported, and it reports 20,000 more
+# rows while it shuts down.
+cat > importer <<'END'
+#!/bin/sh
+row=0
+import_row() {
+  row=$((row + 1))
+  if [ $row -gt 2000 ]; then status=rejected; else status=ok; fi
+  printf '%s\t%s\tSchool %s\tbad_date\n' $status $row $((row % 7))
+  echo $row >&3
+}
+
+exec 3> reported
+last=10000000
+trap 'last=$((row + 20000))' TERM
+while [ $row -lt $last ]; do import_row; done
+END
+chmod +x importer
+
+guard 1 --grace 1m ./importer
+expect_report 'The importer was told to stop'
+expect_total reported
+expect_total results
+[ "$(wc -l < reported)" -lt 100000 ] || fail "it was stopped too late"
