@@ -17,13 +17,12 @@ pub data Diagnosis {
 pub fn diagnose(latest: Recent, measure: Measure, rates: Limits) -> Diagnosis {
   window = latest.window()
   last = window.last() else panic("a general failure has a full window")
-  usual_rates = window.map(row => rates.usual(row.school, measure))
   Diagnosis {
     measure,
     found_at: last.place,
     rows: window.size,
     rejected: window.count(row => measure.counts(row)),
-    usual: usual_rates.sum(usual => Int(usual)) / window.size,
-    limit: usual_rates.sum(usual => Int(rates.above(usual))) / window.size,
+    usual: window.sum(row => Int(rates.usual(row.school, measure))) / window.size,
+    limit: window.sum(row => Int(rates.limit(row.school, measure))) / window.size,
   }
 }

@@ -44,9 +44,16 @@ pub fn Limits.above(self, usual: Rate) -> Rate {
   min(usual * @factor + @margin * one_percent, halfway_to_all)
 }
 
+pub fn Limits.limit(self, school: Str?, measure: Measure) -> Rate {
+  @above(@usual(school, measure))
+}
+
+// Ten rejections more than the limit allows are too many to be chance.
+pub const clear_excess = 10 * one
+
 // How far one row puts a rate over its limit, in millionths of a row. Some rows are over the limit
 // if these add up to more than 0, so each is judged by what's usual for its own school.
 pub fn Limits.excess(self, row: Row, measure: Measure) -> Int {
-  limit = @above(@usual(row.school, measure))
+  limit = @limit(row.school, measure)
   if measure.counts(row) { one - limit } else { -limit }
 }

@@ -208,3 +208,26 @@ test "a general failure that shows only at the very end is reported as too late 
     expect run.stdout.contains("The importer had already ended, so it couldn't be stopped.")
   })
 }
+
+test "one school's trouble is announced and reported, and the import goes on" {
+  output = result_lines(1, 30, _ => false) + result_lines(31, 120, school => school == "West")
+  with_importer(Script { steps: [:stdout(output), :sleep(1m)] }, () => {
+    run = run_command("--good good --results out --min-rows 30 importer")
+    expect run.exit_code == 3 and Exec.signals.is_empty()
+    expect run.stderr == "import-guard: too many rejections for West, from row 32\n"
+    expect run.stdout.starts_with("""
+      SCHOOL TROUBLE: the import finished, with trouble only in the schools below.
+
+      West: from row 32 to row 119, 30 of its 30 rows were rejected, where 10.0% is usual. Look for: bad_date.
+
+      Rows reported: 120 (90 accepted, 30 rejected)
+      """)
+  })
+}
+
+test "a name can't control the terminal" {
+  with_importer(printing("rejected\t1\t\u{1b}[31mA\t\u{1b}[2Jb\n".repeat(20)), () => {
+    run = run_command("--results out importer")
+    expect run.exit_code == 3 and not (run.stdout + run.stderr).contains("\u{1b}")
+  })
+}

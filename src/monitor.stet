@@ -3,12 +3,14 @@ import ./diagnosis { Diagnosis }
 import ./limits { Limits }
 import ./recent { Recent, WindowSize }
 import ./results { Row }
+import ./schools { Schools }
 import ./totals { Totals }
 
 pub type Monitor {
   pub readonly rates: Limits,
   pub readonly totals: Totals = Totals.new(),
   pub readonly general_failure: Diagnosis? = none,
+  pub readonly schools: Schools = Schools.new(),
   recent: Recent,
 }
 
@@ -26,6 +28,7 @@ pub fn Monitor.add(edit self, take row: Row) {
 
   @totals.add(row)
   if @general_failure is not none { return }
+  if row.school is some(school) { @schools.add(school, row, @totals.by_school[school], @rates) }
   @recent.add(row)
   if @totals.all.rows % @recent.window_size.ceil_div(judgments_per_window) == 0 { @judge() }
 }

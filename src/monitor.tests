@@ -44,12 +44,14 @@ fn import_file(order: Order, seed: Int, is_broken: fn(Int, Int) -> Bool) -> Moni
 }
 
 test "the usual mistakes aren't a failure, even where several poor schools come together" {
-  expect import_file(each(Order.all), each(0..5), (_, _) => false).general_failure is none
+  monitor = import_file(each(Order.all), each(0..5), (_, _) => false)
+  expect monitor.general_failure is none and monitor.schools.troubles.is_empty()
 }
 
 test "one school's bad rows aren't a general failure" {
   broken = each(0..school_count)
-  expect import_file(each(Order.all), 1, (_, school) => school == broken).general_failure is none
+  monitor = import_file(each(Order.all), 1, (_, school) => school == broken)
+  expect monitor.general_failure is none and monitor.schools.troubles.keys() == ["{broken}"]
 }
 
 test "a column that shifts late in the file is soon found, and later rows are still counted" {

@@ -3,19 +3,21 @@ import printf
 import unicode
 import ./diagnosis { Diagnosis }
 import ./limits { Limits, Rate }
-import ./results { Place }
+import ./monitor { Monitor }
 import ./supervisor { Outcome, Stop }
 import ./totals { Measure, Tally, Totals }
 
 pub table Verdict | exit_code: u8 | headline: Str {
   fine            | 0             | "OK: the import finished."
   general_failure | 1             | "GENERAL FAILURE: the rejections aren't confined to one school."
+  school_trouble  | 3             | "SCHOOL TROUBLE: the import finished, with trouble only in the schools below."
   incomplete      | 4             | "CHECK: the import didn't go as it should."
 }
 
 pub fn verdict(outcome: Outcome) -> Verdict {
   if outcome.monitor.general_failure is not none { return :general_failure }
-  if faults(outcome).is_empty() { :fine } else { :incomplete }
+  if not faults(outcome).is_empty() { return :incomplete }
+  if outcome.monitor.schools.troubles.is_empty() { :fine } else { :school_trouble }
 }
 
 pub fn write(outcome: Outcome) -> Text {
@@ -24,6 +26,7 @@ pub fn write(outcome: Outcome) -> Text {
   if monitor.general_failure is some(failure) { summary += explain(failure) }
   sections: List<Text> = [
     paragraph(summary + faults(outcome)),
+    paragraph(school_troubles(monitor)),
     paragraph(overall(outcome)),
     reason_table(monitor.totals.all, monitor.rates),
     school_table(monitor.totals, monitor.rates),
@@ -36,7 +39,7 @@ fn explain(failure: Diagnosis) -> List<Text> {
   rejected = "{failure.rejected.with_commas()} of the last {failure.rows.with_commas()} rows"
   rate = percent(failure.rejected, failure.rows)
   [
-    "At {place(failure.found_at)}, {rejected} had been {rejected_as(failure.measure)}.",
+    "At {failure.found_at}, {rejected} had been {rejected_as(failure.measure)}.",
     "That's {rate}, where {rate_text(failure.usual)} is usual and {rate_text(failure.limit)} is the limit.",
   ]
 }
@@ -48,9 +51,19 @@ fn rejected_as(measure: Measure) -> Text {
   }
 }
 
-// A row number is written as the importer wrote it, so that it can be searched for.
-fn place(at: Place) -> Text {
-  if at.row_number is some(number) { "row {number}" } else { "line {at.line} of the results" }
+fn school_troubles(monitor: Monitor) -> List<Text> {
+  if monitor.general_failure is not none { return [] }
+  monitor.schools.troubles.map((school, trouble) => {
+    share = "{trouble.rejected.with_commas()} of its {trouble.rows.with_commas()} rows"
+    usual = rate_text(monitor.rates.usual(school, :any_reason))
+    reasons = if trouble.reasons.is_empty() {
+      ""
+    } else {
+      " Look for: {trouble.reasons.join(", ")}."
+    }
+
+    "{school}: from {trouble.first()} to {trouble.last}, {share} were rejected, where {usual} is usual.{reasons}"
+  })
 }
 
 // Names come from the import file, so they mustn't be able to control a terminal.

@@ -7,6 +7,13 @@ import system
 // Where a result is: its line in the importer's output, and the row number that it gives.
 pub data Place { line: Size, row_number: Int? }
 
+// A row number is written as the importer wrote it, so that it can be searched for.
+pub Place is Shown {
+  fn text(self) -> LogLine {
+    if @row_number is some(number) { "row {number}" } else { "line {@line} of the results" }
+  }
+}
+
 pub data Row {
   place: Place,
   school: Text?,     // None if it was blank.

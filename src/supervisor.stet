@@ -28,6 +28,7 @@ type Supervisor {
   monitor: Monitor,
   lines: streams.LineReader = streams.LineReader.new(system.no_limit),
   other_lines: Size = 0,
+  troubles_announced: Size = 0,
   stop: Stop? = none,
   save_failure: io.Error? = none,
 }
@@ -84,7 +85,22 @@ fn Supervisor.count(edit self, take bytes: List<u8>, has_ended: Bool) {
   }
 
   if has_ended { @monitor.judge() }
-  if @monitor.general_failure is not none { @stop_for(:general_failure) }
+  if @monitor.general_failure is not none {
+    @stop_for(:general_failure)
+  } else {
+    @announce_troubles()
+  }
+}
+
+// The report may be hours away, and the operator may want to act sooner.
+fn Supervisor.announce_troubles(edit self) {
+  troubles = @monitor.schools.troubles
+  if troubles.size == @troubles_announced { return }
+  for entry in troubles.entry_list()[@troubles_announced..] {
+    Log.line("import-guard: too many rejections for {entry.key}, from {entry.value.first()}")
+  }
+
+  @troubles_announced = troubles.size
 }
 
 // A full disk is no reason to stop a good import. Nothing is written after a failure, so that the

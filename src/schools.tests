@@ -1,0 +1,52 @@
+import ./samples { limits_after, row }
+
+// Runs of North's rows, each a length and a reason. North usually loses 20% to no_email, so its
+// limit is 50% for that or for any reason, and 10% for another reason.
+fn trouble_after(runs: [(Int, Str)]) -> Trouble? {
+  rates = limits_after([("North", 100, 20)])
+  var schools = Schools.new(), counted = totals.Totals.new()
+  for (length, reason) in runs {
+    for _ in 0..length {
+      next = row(counted.all.rows + 1, "North", reason)
+      counted.add(next)
+      schools.add("North", next, counted.all, rates)
+    }
+  }
+
+  schools.troubles.get("North")
+}
+
+fn span(trouble: Trouble?) -> (Int, Int)? { trouble.map(it => (it.first().line, it.last.line)) }
+
+fn repeated(times: Int, runs: List<(Int, Str)>) -> List<(Int, Str)> {
+  List.filled(times, runs).join([])
+}
+
+test "it takes ten rejections more than the limit allows" {
+  expect trouble_after([(19, "no_email")]) is none
+  expect span(trouble_after([(20, "no_email")])) == (1, 20)
+  expect trouble_after([(11, "bad_date")]) is none
+  expect span(trouble_after([(12, "bad_date")])) == (1, 12)
+}
+
+test "mistakes at the limit are never trouble" {
+  expect trouble_after(repeated(500, [(5, "no_email"), (5, "")])) is none
+}
+
+test "a new reason is trouble while the school's overall rate is within its limit" {
+  expect trouble_after(repeated(30, [(3, ""), (1, "bad_date")])) is some(trouble)
+    and trouble.reasons == ["bad_date"]
+    and trouble.first().line == 4
+}
+
+test "ordinary mistakes before and after are left out of the trouble" {
+  runs = [(1, "no_email"), (99, ""), (300, "bad_date"), (15, ""), (1, "no_email"), (50, "")]
+  expect span(trouble_after(runs)) == (101, 400)
+  expect trouble_after(runs) is some(trouble) and trouble.rows == 300 and trouble.rejected == 300
+}
+
+test "trouble that returns is reported from its first row to its last" {
+  runs = [(50, "bad_date"), (1000, ""), (50, "no_email")]
+  expect span(trouble_after(runs)) == (1, 1100)
+  expect trouble_after(runs) is some(trouble) and trouble.rows == 1100 and trouble.rejected == 100
+}
