@@ -181,6 +181,7 @@ test "a general failure stops the importer, and rows printed during its shutdown
     expect run.exit_code == 1 and Exec.signals.has(:term) and not Exec.signals.has(:kill)
     expect run.stdout == """
       GENERAL FAILURE: the rejections aren't confined to one school.
+      The trouble began at about row 91. Look for: bad_date.
       At row 105, 15 of the last 30 rows had been rejected.
       That's 50.0%, where 10.0% is usual and 30.0% is the limit.
       The importer was told to stop.
@@ -229,5 +230,14 @@ test "a name can't control the terminal" {
   with_importer(printing("rejected\t1\t\u{1b}[31mA\t\u{1b}[2Jb\n".repeat(20)), () => {
     run = run_command("--results out importer")
     expect run.exit_code == 3 and not (run.stdout + run.stderr).contains("\u{1b}")
+  })
+}
+
+test "a school's earlier trouble is reported apart from a general failure" {
+  output = result_lines(1, 300, school => school == "West") + result_lines(301, 900, _ => true)
+  with_importer(printing(output), () => {
+    printed = run_command("--results out importer").stdout
+    expect printed.contains("The trouble began at about row 301.")
+    expect printed.contains("\nWest: from row 2 ") and not printed.contains("\nNorth: ")
   })
 }

@@ -37,5 +37,5 @@ pub fn Monitor.add(edit self, take row: Row) {
 pub fn Monitor.judge(edit self) {
   if @general_failure is not none { return }
   measure = @recent.general_failure(@rates) else return
-  @general_failure = diagnosis.diagnose(@recent, measure, @rates)
+  @general_failure = diagnosis.diagnose(@recent, @schools, measure, @rates)
 }

@@ -80,3 +80,51 @@ test "the last rows are judged too" {
   monitor.judge()
   expect monitor.general_failure is some(failure) and failure.found_at.line == 501
 }
+
+// Imports runs of rows with no ordinary mistakes and no history. A run's rows are dealt in turn to
+// its schools, and a school's are bad if it's written in capitals.
+fn where_it_began(runs: [(Int, Str)]) -> Int? {
+  var monitor = Monitor.new(limits_after([]), 500)
+  for (length, names) in runs {
+    for turn in 0..length {
+      name = names.words().list()[turn % names.words().count()]
+      reason = if name == name.lower_ascii() { "" } else { "bad_date" }
+      monitor.add(row(monitor.totals.all.rows + 1, name.lower_ascii(), reason))
+    }
+  }
+
+  monitor.general_failure?.began.line
+}
+
+test "in a mixed file, the trouble begins at its first row, whichever school that's from" {
+  good_rows = each(0, 7, 3000)
+  expect where_it_began([(good_rows, "a b c"), (2000, each("A B C", "C A B", "A A A B"))])
+    == good_rows + 1
+}
+
+test "in a sorted file, the trouble begins partway through the first school that it reached" {
+  bad_rows = each(1, 30, 100, 600, 9000)
+  expect where_it_began([
+    (600, "a"),
+    (400, "b"),
+    (bad_rows, "B"),
+    (each(40, 3000), "C"),
+    (600, "D"),
+    (600, "E"),
+  ]) == 1001
+  expect where_it_began([(bad_rows, "A"), (600, "B"), (600, "C")]) == 1
+}
+
+test "one school's earlier trouble isn't taken for the beginning" {
+  expect where_it_began([(3000, "A b c"), (900, "A B C")]) == 3001
+  gap = each(250, 450, 600, 3000)
+  expect where_it_began([(600, "b"), (3000, "A"), (gap, "c"), (900, "C D E")]) == 3601 + gap
+  expect where_it_began([(3000, "A"), (600, "b"), (3000, "A"), (600, "C")]) == 3601
+}
+
+test "among ordinary mistakes, the beginning is found to within a few rows" {
+  first_bad = each(1, 2500, 7300)
+  monitor = import_file(each(Order.all), each(0..5), (number, _) => number >= first_bad)
+  expect monitor.general_failure is some(failure)
+    and first_bad - 20 <= failure.began.line <= first_bad
+}

@@ -47,8 +47,7 @@ pub fn Recent.general_failure(self, rates: Limits) -> Measure? {
   window = @window()
   if not @exceeds_margin(window.count(row => row.is_rejected()), rates) { return none }
 
-  var counted = Totals.new()
-  for row in window { counted.add(row) }
+  counted = Totals.of(window)
   schools = counted.schools_worst_first()  // If one school is to blame, it's soon found.
   if @is_general(:any_reason, schools, rates) { return :any_reason }
   for reason, count in counted.all.by_reason {

@@ -39,6 +39,7 @@ fn explain(failure: Diagnosis) -> List<Text> {
   rejected = "{failure.rejected.with_commas()} of the last {failure.rows.with_commas()} rows"
   rate = percent(failure.rejected, failure.rows)
   [
+    "The trouble began at about {failure.began}. Look for: {list_reasons(failure.reasons)}.",
     "At {failure.found_at}, {rejected} had been {rejected_as(failure.measure)}.",
     "That's {rate}, where {rate_text(failure.usual)} is usual and {rate_text(failure.limit)} is the limit.",
   ]
@@ -51,15 +52,26 @@ fn rejected_as(measure: Measure) -> Text {
   }
 }
 
+const max_reasons_named = 3
+
+fn list_reasons(reasons: [Text]) -> Text {
+  named = reasons.first_items(max_reasons_named).join(", ")
+  if reasons.size > max_reasons_named { "{named} and others" } else { named }
+}
+
 fn school_troubles(monitor: Monitor) -> List<Text> {
-  if monitor.general_failure is not none { return [] }
-  monitor.schools.troubles.map((school, trouble) => {
+  monitor.schools.troubles.filter_map((school, trouble) => {
+    // Once a general failure has begun, every school has trouble.
+    if monitor.general_failure is some(failure) and trouble.noticed_at.line >= failure.began.line {
+      return none
+    }
+
     share = "{trouble.rejected.with_commas()} of its {trouble.rows.with_commas()} rows"
     usual = rate_text(monitor.rates.usual(school, :any_reason))
     reasons = if trouble.reasons.is_empty() {
       ""
     } else {
-      " Look for: {trouble.reasons.join(", ")}."
+      " Look for: {list_reasons(trouble.reasons)}."
     }
 
     "{school}: from {trouble.first()} to {trouble.last}, {share} were rejected, where {usual} is usual.{reasons}"

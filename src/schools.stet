@@ -2,7 +2,7 @@
 //
 // Each school keeps a running count of its rejections beyond the limit, for each measure. A stretch
 // begins at a rejection, and ends when accepted rows have brought that count back to nothing.
-import ./limits { Limits, clear_excess }
+import ./limits { Limits, clear_excess, max_excess }
 import ./results { Place, Row }
 import ./totals { Measure, Tally }
 
@@ -12,6 +12,7 @@ data Start { place: Place, rows_before: Size, rejected_before: Size }
 // From the first of a school's bad stretches to the end of its last.
 pub type Trouble {
   start: Start,
+  pub readonly noticed_at: Place,
   pub readonly last: Place,
   pub readonly rows: Int,
   pub readonly rejected: Int,
@@ -22,9 +23,6 @@ pub fn Trouble.first(self) -> Place { @start.place }
 
 // `excess` was worked out at the latest rejection, when the school had `rows` rows.
 data Stretch { start: Start, rows: Size, excess: Int = 0, peak: Int = 0 }
-
-// The cap lets a stretch end soon after the school recovers, however long it was.
-const max_excess = 2 * clear_excess
 
 // What's left of the excess once the school has `rows` rows, if no more were rejected.
 fn Stretch.excess_at(self, rows: Size, limit: limits.Rate) -> Int {
@@ -49,13 +47,23 @@ fn Stretch.reject(edit self, here: Start, limit: limits.Rate) -> Bool {
 pub type Schools {
   stretches: Map<(Text, Measure), Stretch> = Map(),
   pub readonly troubles: Map<Text, Trouble> = Map(),  // In the order that they were found.
+  // A run is one school's rows with no other school's between them. This has the first rejection
+  // in the latest run that had one.
+  run_starts: Map<Text, Place> = Map(),
+  run_school: Text? = none,  // None until the current run has a rejection.
 }
 
 pub fn Schools.new() -> Schools { Schools {} }
 
 // `tally` is the school's, and already includes the row.
 pub fn Schools.add(edit self, school: Str, row: Row, tally: Tally, rates: Limits) {
+  if @run_school != school { @run_school = none }
   reason = row.rejection else return
+  if @run_school is none {
+    @run_school = school
+    @run_starts[school] = row.place
+  }
+
   here = Start {
     place: row.place,
     rows_before: tally.rows - 1,
@@ -69,7 +77,14 @@ pub fn Schools.add(edit self, school: Str, row: Row, tally: Tally, rates: Limits
     if not stretch.reject(here, rates.limit(school, measure)) { continue }
 
     edit trouble = @troubles.get_or_insert_by(school, () => {
-      Trouble { start: stretch.start, last: row.place, rows: 0, rejected: 0, reasons: [] }
+      Trouble {
+        start: stretch.start,
+        noticed_at: row.place,
+        last: row.place,
+        rows: 0,
+        rejected: 0,
+        reasons: [],
+      }
     })
 
     trouble.extend(stretch.start, row.place, tally)
@@ -82,4 +97,11 @@ fn Trouble.extend(edit self, start: Start, last: Place, tally: Tally) {
   @last = last
   @rows = tally.rows - @start.rows_before
   @rejected = tally.rejected - @start.rejected_before
+}
+
+// Where the school's latest stretch began, looking no further back than its latest run.
+pub fn Schools.failing_since(self, school: Str, measure: Measure) -> Place? {
+  stretch_start = (try @stretches.get((school, measure))).start.place
+  run_start = try @run_starts.get(school)
+  if run_start.line > stretch_start.line { run_start } else { stretch_start }
 }

@@ -36,6 +36,10 @@ pub fn Tally.count(self, measure: Measure) -> Size {
   }
 }
 
+pub fn Tally.reasons_commonest_first(self) -> List<Text> {
+  @by_reason.keys().sorted_by(reason => -@by_reason[reason])
+}
+
 pub type Totals {
   pub readonly all: Tally = Tally {},
   pub readonly by_school: Map<Text, Tally> = Map(),
@@ -45,6 +49,12 @@ pub type Totals {
   claim @all.rejected == @by_school.values().sum(tally => tally.rejected) + @without_school.rejected
 
 pub fn Totals.new() -> Totals { Totals {} }
+
+pub fn Totals.of(rows: [Row]) -> Totals {
+  var counted = Totals {}
+  for row in rows { counted.add(row) }
+  counted
+}
 
 pub fn Totals.add(edit self, row: Row) {
   claim @all.rows == old @all.rows + 1

@@ -23,6 +23,7 @@ END
 chmod +x importer
 
 guard 1 --grace 1m ./importer
+expect_report 'The trouble began at about row 2001.'
 expect_report 'The importer was told to stop'
 expect_total reported
 expect_total results
