@@ -241,3 +241,17 @@ test "a school's earlier trouble is reported apart from a general failure" {
     expect printed.contains("\nWest: from row 2 ") and not printed.contains("\nNorth: ")
   })
 }
+
+test "a bad import that's too short to judge isn't stopped, and doesn't pass as good" {
+  output = each(
+    result_lines(1, 749, _ => true),
+    List.filled_by(499, n => "rejected\t{n}\tapplicant {n}\tbad_date\n").join(""),
+    "rejected\t1\tNorth\tbad_date\n".repeat(2000),
+  )
+
+  with_importer(Script { steps: [:stdout(output), :sleep(1m)] }, () => {
+    run = run_command("--results out importer")
+    expect run.exit_code == 3 and Exec.signals.is_empty()
+    expect run.stdout.starts_with("TROUBLE: the import finished, with too few rows")
+  })
+}

@@ -11,12 +11,14 @@ pub table Verdict | exit_code: u8 | headline: Str {
   fine            | 0             | "OK: the import finished."
   general_failure | 1             | "GENERAL FAILURE: the rejections aren't confined to one school."
   school_trouble  | 3             | "SCHOOL TROUBLE: the import finished, with trouble only in the schools below."
+  undecided       | 3             | "TROUBLE: the import finished, with too few rows from different schools to tell if the trouble is general."
   incomplete      | 4             | "CHECK: the import didn't go as it should."
 }
 
 pub fn verdict(outcome: Outcome) -> Verdict {
   if outcome.monitor.general_failure is not none { return :general_failure }
   if not faults(outcome).is_empty() { return :incomplete }
+  if outcome.monitor.is_undecided() { return :undecided }
   if outcome.monitor.schools.troubles.is_empty() { :fine } else { :school_trouble }
 }
 
