@@ -14,24 +14,94 @@ pub type Recent {
   pub readonly window_size: WindowSize,
   // Oldest first. This has every row that a window can still reach, but there may be gaps.
   pub readonly rows: List<Row> = [],
+  pub readonly seen: ProofOnly<List<Row>> = proof_only([]),
+}
+  // Forgetting rows never changes a window.
+  claim every left_out: Text? {
+    window_of(@rows, left_out, @window_size) == window_of(@seen, left_out, @window_size)
+  }
+
+pub spec fn remains(row: Row, left_out: Text?) -> Bool {
+  left_out is none or row.school != left_out
+}
+
+// The latest `size` rows that aren't from the school that's left out, or as many as there are.
+pub spec fn window_of(rows: [Row], left_out: Text?, size: Int) -> [Row] {
+  others = rows.filter(row => remains(row, left_out))
+  others[max(others.size - max(size, 0), 0)..]
 }
 
 pub fn Recent.new(window_size: WindowSize) -> Recent { Recent { window_size } }
 
 pub fn Recent.add(edit self, take row: Row) {
+  claim @seen == old @seen + [row] and @window_size == old @window_size
+
   if @rows.size >= 4 * @window_size { @rows = still_needed(@rows, @window_size) }
+  prove every left_out: Text? {
+    window_of(@rows + [row], left_out, @window_size)
+      == window_of(@seen + [row], left_out, @window_size)
+  } by {
+    same_window_after(@rows, @seen, row, left_out, @window_size)
+  }
+
+  @seen = proof_only(@seen + [row])
   @rows.push(row)
+}
+
+proof fn same_window_after(a: [Row], b: [Row], row: Row, left_out: Text?, size: Int) {
+  require size > 0, window_of(a, left_out, size) == window_of(b, left_out, size)
+  claim window_of(a + [row], left_out, size) == window_of(b + [row], left_out, size)
+}
+
+proof fn out_of_reach(before: [Row], row: Row, after: [Row], left_out: Text?, size: Int) {
+  require not remains(row, left_out) or after.count(each => remains(each, left_out)) >= size
+  claim window_of(before + [row] + after, left_out, size)
+    == window_of(before + after, left_out, size)
+}
+
+proof fn enough_remain(rows: [Row], school: Text?, left_out: Text?) {
+  claim if left_out is none or school != left_out {
+    rows.count(row => remains(row, left_out)) >= rows.count(row => row.school == school)
+  }
+
+  claim rows.count(row => remains(row, left_out))
+    >= rows.size - rows.count(row => row.school == left_out)
 }
 
 // No window reaches past a school's latest `window_size` rows, so the older ones can go. Of what's
 // left, twice that many rows have a full window in them whichever school is left out.
 fn still_needed(rows: [Row], window_size: WindowSize) -> List<Row> {
+  claim every left_out: Text? {
+    window_of(result, left_out, window_size) == window_of(rows, left_out, window_size)
+  }
+
   var kept = List<Row>(), counts = Map<Text?, Size>()
-  for row in reverse rows {
+  spec var later: [Row] = []
+  for at, row in reverse rows {
+    invariant later == kept.reversed()
+    invariant every school: Text? {
+      (counts.get(school) else 0) == later.count(each => each.school == school) <= window_size
+    }
+
+    invariant every left_out: Text? {
+      window_of(rows[..at] + later, left_out, window_size) == window_of(rows, left_out, window_size)
+    }
+
     edit count = counts.get_or_insert(row.school, 0)
     if count < window_size and kept.size < 2 * window_size {
       count += 1
       kept.push(row)
+      prove rows[..at] + ([row] + later) == rows[..at + 1] + later
+      spec later = [row] + later
+    } else {
+      prove rows[..at] + [row] + later == rows[..at + 1] + later
+      prove every left_out: Text? {
+        window_of(rows[..at] + [row] + later, left_out, window_size)
+          == window_of(rows[..at] + later, left_out, window_size)
+      } by {
+        enough_remain(later, row.school, left_out)
+        out_of_reach(rows[..at], row, later, left_out, window_size)
+      }
     }
   }
 
