@@ -29,7 +29,7 @@ pub fn Limits.usual(self, school: Str?, measure: Measure) -> Rate {
 }
 
 fn share(part: Size, whole: Size) -> Rate {
-  if whole == 0 { 0 } else { (part * one).ceil_div(whole) }
+  if whole == 0 { 0 } else { Int((i128(part) * one + whole - 1) / whole) }
 }
 
 // The highest rate that's tolerated where `usual` is the usual one.

@@ -4,7 +4,7 @@ import ./limits { Limits, clear_excess }
 import ./recent { Recent, WindowSize }
 import ./results { Row }
 import ./schools { Schools }
-import ./totals { Totals }
+import ./totals { Measure, Totals }
 
 pub type Monitor {
   pub readonly rates: Limits,
@@ -13,6 +13,27 @@ pub type Monitor {
   pub readonly schools: Schools = Schools.new(),
   recent: Recent,
   excess: Int = 0,  // Over all of the rows that were judged.
+}
+  // The rows that are judged are those that are counted, up to a general failure.
+  claim if @general_failure is none { @recent.seen.size == @totals.all.rows }
+  claim @recent.seen.size <= @totals.all.rows
+  claim every school: Text {
+    others = recent.remaining(@recent.seen, school)
+    others.size <= @totals.all.rows - @totals.of_school(school).rows
+      and others.count(row => row.is_rejected())
+        <= @totals.all.rejected - @totals.of_school(school).rejected
+  }
+
+  claim if @general_failure is some(failure) {
+    recent.fails_generally(@recent.seen, @recent.window_size, failure.measure, @rates)
+  }
+
+// Whichever school is blamed, the others have had the minimum number of rows, and rejections too.
+pub proof fn no_failure_too_soon_or_for_one_school(monitor: Monitor, school: Text) {
+  require monitor.general_failure is not none
+  claim monitor.totals.all.rows - monitor.totals.of_school(school).rows
+    >= monitor.recent.window_size
+  claim monitor.totals.all.rejected > monitor.totals.of_school(school).rejected
 }
 
 pub fn Monitor.new(take rates: Limits, min_rows: WindowSize) -> Monitor {
@@ -26,6 +47,13 @@ const judgments_per_window = 10
 pub fn Monitor.add(edit self, take row: Row) {
   claim @totals.all.rows == old @totals.all.rows + 1
   claim @totals.all.rejected == old @totals.all.rejected + if row.rejection is none { 0 } else { 1 }
+  claim if old @general_failure is none {
+    @recent.seen == old @recent.seen + [row]
+  } else {
+    @general_failure is not none
+  }
+
+  claim if @totals.all.rows % @recent.window_size.ceil_div(10) == 0 { @has_missed_nothing() }
 
   @totals.add(row)
   if @general_failure is not none { return }
@@ -35,8 +63,16 @@ pub fn Monitor.add(edit self, take row: Row) {
   if @totals.all.rows % @recent.window_size.ceil_div(judgments_per_window) == 0 { @judge() }
 }
 
+spec fn Monitor.has_missed_nothing(self) -> Bool {
+  @general_failure is not none or every measure: Measure {
+    not recent.fails_generally(@recent.seen, @recent.window_size, measure, @rates)
+  }
+}
+
 // Call this after the last row too.
 pub fn Monitor.judge(edit self) {
+  claim @has_missed_nothing()
+
   if @general_failure is not none { return }
   measure = @recent.general_failure(@rates) else return
   @general_failure = diagnosis.diagnose(@recent, @schools, measure, @rates)

@@ -21,14 +21,35 @@ pub type Recent {
     window_of(@rows, left_out, @window_size) == window_of(@seen, left_out, @window_size)
   }
 
-pub spec fn remains(row: Row, left_out: Text?) -> Bool {
-  left_out is none or row.school != left_out
+pub spec fn remaining(rows: [Row], left_out: Text?) -> [Row] {
+  rows.filter(row => left_out is none or row.school != left_out)
 }
 
 // The latest `size` rows that aren't from the school that's left out, or as many as there are.
 pub spec fn window_of(rows: [Row], left_out: Text?, size: Int) -> [Row] {
-  others = rows.filter(row => remains(row, left_out))
+  others = remaining(rows, left_out)
   others[max(others.size - max(size, 0), 0)..]
+}
+
+// How many more rejections there are than the limits of these rows add up to, in millionths.
+pub spec fn excess_of(rows: [Row], measure: Measure, rates: Limits) -> Int {
+  rows.count(row => measure.counts(row)) * limits.one
+    - rows.sum(row => rates.limit(row.school, measure))
+}
+
+pub spec fn fails_without(
+  rows: [Row],
+  left_out: Text?,
+  size: Int,
+  measure: Measure,
+  rates: Limits,
+) -> Bool {
+  window = window_of(rows, left_out, size)
+  window.size == size and excess_of(window, measure, rates) > 0
+}
+
+pub spec fn fails_generally(rows: [Row], size: Int, measure: Measure, rates: Limits) -> Bool {
+  every left_out: Text? { fails_without(rows, left_out, size, measure, rates) }
 }
 
 pub fn Recent.new(window_size: WindowSize) -> Recent { Recent { window_size } }
@@ -54,18 +75,17 @@ proof fn same_window_after(a: [Row], b: [Row], row: Row, left_out: Text?, size: 
 }
 
 proof fn out_of_reach(before: [Row], row: Row, after: [Row], left_out: Text?, size: Int) {
-  require not remains(row, left_out) or after.count(each => remains(each, left_out)) >= size
+  require remaining([row], left_out).size == 0 or remaining(after, left_out).size >= size
   claim window_of(before + [row] + after, left_out, size)
     == window_of(before + after, left_out, size)
 }
 
 proof fn enough_remain(rows: [Row], school: Text?, left_out: Text?) {
   claim if left_out is none or school != left_out {
-    rows.count(row => remains(row, left_out)) >= rows.count(row => row.school == school)
+    remaining(rows, left_out).size >= rows.count(row => row.school == school)
   }
 
-  claim rows.count(row => remains(row, left_out))
-    >= rows.size - rows.count(row => row.school == left_out)
+  claim remaining(rows, left_out).size >= rows.size - rows.count(row => row.school == left_out)
 }
 
 // No window reaches past a school's latest `window_size` rows, so the older ones can go. Of what's
@@ -114,15 +134,42 @@ pub fn Recent.window(self) -> [Row] { @rows.last_items(@window_size) }
 
 // Returns a measure whose rate is over its limit whichever school is left out, if there is one.
 pub fn Recent.general_failure(self, rates: Limits) -> Measure? {
+  claim if result is some(measure) { fails_generally(@seen, @window_size, measure, rates) }
+  claim if result is none {
+    every measure: Measure { not fails_generally(@seen, @window_size, measure, rates) }
+  }
+
   window = @window()
+  prove window == window_of(@seen, none, @window_size)
+  prove every measure: Measure {
+    if fails_generally(@seen, @window_size, measure, rates) {
+      window.count(row => measure.counts(row)) * 100 > rates.margin * @window_size
+        and window.count(row => measure.counts(row)) <= window.count(row => row.is_rejected())
+    }
+  } by {
+    limits_cover_margin(window, measure, rates)
+  }
+
   if not @exceeds_margin(window.count(row => row.is_rejected()), rates) { return none }
 
   counted = Totals.of(window)
   schools = counted.schools_worst_first()  // If one school is to blame, it's soon found.
   if @is_general(:any_reason, schools, rates) { return :any_reason }
   for reason, count in counted.all.by_reason {
+    invariant every done, _ in counted.all.by_reason {
+      _rest.has(done) or not fails_generally(@seen, @window_size, :reason(done), rates)
+    }
+
     measure: Measure = :reason(reason)
     if @exceeds_margin(count, rates) and @is_general(measure, schools, rates) { return measure }
+  }
+
+  prove every reason: Text {
+    not fails_generally(@seen, @window_size, :reason(reason), rates)
+  } by {
+    prove window.count(row => Measure.reason(reason).counts(row))
+      == window.count(row => row.rejection == reason)
+    cases counted.all.by_reason.has(reason)
   }
 
   none
@@ -135,19 +182,67 @@ fn Recent.exceeds_margin(self, rejected: Size, rates: Limits) -> Bool {
 
 // `schools` are those in the window. Leaving out any other is the same as leaving out none.
 fn Recent.is_general(self, measure: Measure, schools: [Text], rates: Limits) -> Bool {
-  excesses = @rows.map(row => rates.excess(row, measure))
-  @is_over_limit(excesses, left_out: none)
-    and schools.all(school => @is_over_limit(excesses, left_out: school))
+  proved require every row in window_of(@rows, none, @window_size) {
+    if row.school is some(school) { schools.has(school) }
+  }
+
+  claim result == fails_generally(@seen, @window_size, measure, rates)
+
+  if not @is_over_limit(none, measure, rates) { return false }
+  for at, school in schools {
+    invariant every earlier in schools[..at] {
+      fails_without(@seen, earlier, @window_size, measure, rates)
+    }
+
+    if not @is_over_limit(school, measure, rates) { return false }
+  }
+
+  prove every left_out: Text? { fails_without(@seen, left_out, @window_size, measure, rates) } by {
+    if left_out is some(school) and not schools.has(school) {
+      absent_school(@rows, school, @window_size)
+    }
+  }
+
+  true
 }
 
-fn Recent.is_over_limit(self, excesses: [Int], left_out: Str?) -> Bool {
+fn Recent.is_over_limit(self, left_out: Str?, measure: Measure, rates: Limits) -> Bool {
+  claim result == fails_without(@seen, left_out, @window_size, measure, rates)
+
   var rows = 0, excess = 0
   for at, row in reverse @rows {
+    invariant rows == remaining(@rows[at..], left_out).size < @window_size
+    invariant excess == excess_of(remaining(@rows[at..], left_out), measure, rates)
+
     if left_out is some(school) and row.is_from(school) { continue }
     rows += 1
-    excess += excesses[at]
-    if rows == @window_size { return excess > 0 }
+    excess += rates.excess(row, measure)
+    if rows == @window_size {
+      proof window_at(@rows, at, left_out, @window_size)
+      return excess > 0
+    }
   }
 
   false
+}
+
+proof fn window_at(rows: [Row], at: Int, left_out: Text?, size: Int) {
+  require 0 <= at <= rows.size, remaining(rows[at..], left_out).size == size
+  claim window_of(rows, left_out, size) == remaining(rows[at..], left_out)
+  prove rows == rows[..at] + rows[at..]
+}
+
+proof fn absent_school(rows: [Row], school: Text, size: Int) {
+  require 0 <= size <= rows.size, every row in rows[rows.size - size..] { row.school != school }
+  claim window_of(rows, school, size) == window_of(rows, none, size)
+
+  window_at(rows, rows.size - size, school, size)
+  window_at(rows, rows.size - size, none, size)
+}
+
+proof fn limits_cover_margin(rows: [Row], measure: Measure, rates: Limits) {
+  claim rows.sum(row => rates.limit(row.school, measure))
+    >= rows.size * rates.margin * limits.one_percent
+
+  if rows.size > 0 { limits_cover_margin(rows[..rows.size - 1], measure, rates) }
 }

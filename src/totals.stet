@@ -30,6 +30,8 @@ fn Tally.add(edit self, row: Row) {
 }
 
 pub fn Tally.count(self, measure: Measure) -> Size {
+  claim result <= @rows
+
   match measure {
     :any_reason => @rejected
     :reason(reason) => @by_reason.get(reason) else 0
@@ -51,14 +53,34 @@ pub type Totals {
 pub fn Totals.new() -> Totals { Totals {} }
 
 pub fn Totals.of(rows: [Row]) -> Totals {
+  claim every row in rows {
+    if row.school is some(school) { result.by_school.has(school) }
+  }
+
+  claim every reason: Text {
+    (result.all.by_reason.get(reason) else 0) == rows.count(row => row.rejection == reason)
+  }
+
   var counted = Totals {}
   for row in rows { counted.add(row) }
   counted
 }
 
+pub spec fn Totals.of_school(self, school: Text) -> Tally { @by_school.get(school) else Tally {} }
+
 pub fn Totals.add(edit self, row: Row) {
   claim @all.rows == old @all.rows + 1
   claim @all.rejected == old @all.rejected + if row.rejection is none { 0 } else { 1 }
+  claim every school: Text {
+    before = (old self).of_school(school)
+    if row.school == school {
+      @of_school(school).rows == before.rows + 1
+        and @of_school(school).rejected
+          == before.rejected + if row.rejection is none { 0 } else { 1 }
+    } else {
+      identical(@of_school(school), before)
+    }
+  }
 
   @all.add(row)
   match row.school {
