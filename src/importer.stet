@@ -31,7 +31,7 @@ type Output = open | closed | broken
 // Dropping this kills the importer.
 pub type Importer {
   child: exec.Child,
-  stream: net.ConnId,
+  stream: net.Conn,
   grace: Duration,
   phase: Phase = :running,
   output: Output = :open,
@@ -41,29 +41,59 @@ pub type Importer {
 
 const chunk_bytes = 64 << 10
 
-// `grace` is how long it gets to shut down, between SIGTERM and SIGKILL.
-pub fn Importer.start(program: Setting, arguments: [Text], grace: Duration) -> Importer {
-  options = exec.Start {
+pub data Options {
+  grace: Duration,  // How long it gets to shut down, between SIGTERM and SIGKILL.
+  // Most programs hold back their output to a pipe, and lose it when they're stopped. To a
+  // terminal, they print each line at once.
+  prints_to_terminal: Bool,
+}
+
+pub fn Importer.start(program: Setting, arguments: [Text], options: Options) -> Importer {
+  (stream, far_end) = if options.prints_to_terminal { open_terminal() } else { open_pipe() }
+  start = exec.Start {
     // It runs in the background, where reading a terminal would suspend it.
     input: if Terminal.is_terminal(:input) { :discard } else { :inherit },
-    output: :pipe,
+    output: :conn(far_end.id()),
     error: :inherit,
     passes_inherited_fds: true,
     // It hasn't ended until all that it started has, since a worker may outlive its script.
     group: :tree(forever),
     // If this program is killed, the import mustn't go on unwatched.
     parent_death_signal: :term,
-    ends_group: :after(grace),
+    ends_group: :after(options.grace),
   }
 
-  child = match exec.start(exec.any_program(program, arguments), options) {
+  child = match exec.start(exec.any_program(program, arguments), start) {
     :started(started) => started
     :not_runnable => fail CannotStart { reason: "it isn't a program" }
     :failed(cause) => fail CannotStart { reason: "{cause}" }
   }
 
-  stream = Exec.stream(child, :output) else panic("the output is a pipe")
-  Importer { child, stream, grace }
+  // This drops our copy of `far_end`, so the stream closes with the importer's.
+  Importer { child, stream, grace: options.grace }
+}
+
+// Returns the end to read, and the end for the importer.
+fn open_pipe() -> (net.Conn, net.Conn) {
+  match Exec.pipe() {
+    :ok(near_end, far_end) => (near_end, far_end)
+    :failed(cause) => fail CannotStart { reason: "can't make a pipe: {cause}" }
+  }
+}
+
+fn open_terminal() -> (net.Conn, net.Conn) {
+  (near_end, far_end) = match Exec.open_terminal(rows: 24, columns: 80) {
+    :ok(master, other) => (master, other)
+    :failed(cause) => fail CannotStart { reason: "can't open a terminal: {cause}" }
+  }
+
+  var modes = exec.TerminalModes {}
+  modes.set([:opost], false)  // Otherwise each LF would arrive as CR LF.
+  if Exec.set_modes(far_end, modes) is :failed(cause) {
+    fail CannotStart { reason: "can't set up a terminal: {cause}" }
+  }
+
+  (near_end, far_end)
 }
 
 pub fn Importer.has_ended(self) -> Bool { @exit is not none or Exec.has_ended(@child) }

@@ -19,6 +19,8 @@ data Options {
   factor: Factor = 2,          // a rate's limit is this many times the usual rate, plus the margin
   margin: Margin = 10,         // in percentage points
   grace: Grace = 10s,          // how long the importer gets to shut down before it's killed
+  // give the importer a terminal to print to, so that it holds no results back
+  line_buffered: Bool,
   importer: cli.Setting,
   arguments: cli.Rest,
 }
@@ -55,7 +57,8 @@ fn guard(options: Options, take rates: Limits, signals: sockets.SignalQueue) -> 
   }
 
   arguments = options.arguments.texts()
-  running = Importer.start(options.importer.setting(), arguments, options.grace) catch e {
+  how = importer.Options { grace: options.grace, prints_to_terminal: options.line_buffered }
+  running = Importer.start(options.importer.setting(), arguments, how) catch e {
     io.remove(options.results.path()) catch removal { Log.line("import-guard: {removal}") }
     return io.report(not_started, "import-guard: can't run {options.importer.text()}: {e.reason}")
   }

@@ -22,9 +22,21 @@ while [ $row -lt $last ]; do import_row; done
 END
 chmod +x importer
 
+echo "A general failure stops the importer, and the totals match its own record."
 guard 1 --grace 1m ./importer
 expect_report 'The trouble began at about row 2001.'
 expect_report 'The importer was told to stop'
 expect_total reported
 expect_total results
 [ "$(wc -l < reported)" -lt 100000 ] || fail "it was stopped too late"
+
+echo "With --line-buffered, an importer that never flushes is stopped, and loses no results."
+cat > unflushed <<'END'
+#!/bin/sh
+# Its rows would fit in the buffer that sed uses for a pipe.
+{ seq 60; sleep 100; } | sed 's/.*/rejected\t&\tSchool &\tbad_date/'
+END
+chmod +x unflushed
+guard 1 --line-buffered --min-rows 59 ./unflushed
+seq 60 > reported
+expect_total reported

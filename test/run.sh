@@ -22,3 +22,8 @@ echo "An importer that crashes is reported, with its rows."
 guard 4 sh -c 'cat rows; kill -KILL $$'
 expect_report 'killed by signal 9'
 expect_total rows
+
+echo "Through a terminal, the output arrives whole and unchanged."
+awk 'BEGIN { for (row = 1; row <= 100000; row++) print "ok\t" row "\tNorth" }' > rows
+guard 0 --line-buffered cat rows
+cmp rows results
