@@ -24,7 +24,7 @@ pub type Event =
   | needs_terminal                // It tried to use the terminal, and the system suspended it.
   | ended(Ending)
 
-type Phase = running | stopping(kill_at: MonotonicTime) | killed
+type Phase = running | stopping(kill_at: MonotonicTime) | stopped_in_time | killed
 
 type Output = open | closed | broken
 
@@ -130,7 +130,7 @@ fn Importer.time_left(self) -> Duration {
 
 fn Importer.kill_if_overdue(edit self) {
   if @time_left() > 0s { return }
-  @phase = :killed
+  @phase = if @has_ended() { :stopped_in_time } else { :killed }
   @send(:kill)
 }
 

@@ -255,3 +255,10 @@ test "a bad import that's too short to judge isn't stopped, and doesn't pass as 
     expect run.stdout.starts_with("TROUBLE: the import finished, with too few rows")
   })
 }
+
+test "an importer that has ended by its deadline isn't said to have been killed" {
+  with_importer(Script { steps: [:stdout(result_lines(1, 900, _ => true)), :sleep(1h)] }, () => {
+    run = run_command("--results out --grace 0s importer")
+    expect run.exit_code == 1 and not run.stdout.contains("killed")
+  })
+}
