@@ -35,6 +35,7 @@ test "a finished import is saved and reported" {
         OK: the import finished.
 
         Rows reported: 4 (3 accepted, 1 rejected)
+        Last reported: row 4
         Lines that weren't results: 1
         Rows in earlier good imports: 10 (10.0% rejected)
 
@@ -61,7 +62,9 @@ test "a line counts once, wherever the output is split" {
     Script { steps: [:stdout(output[..at]), :sleep(1s), :stdout(output[at..])] },
     () => {
       printed = run_command("--results out importer").stdout
-      expect printed.contains("Rows reported: 2 (1 accepted, 1 rejected)\nNo earlier good imports")
+      expect printed.contains(
+        "Rows reported: 2 (1 accepted, 1 rejected)\nLast reported: row 2\nNo earlier good imports"
+      )
       expect printed.ends_with("\nNorth          1       2  50.0%   0.0%\n")
     },
   )
@@ -188,6 +191,7 @@ test "a general failure stops the importer, and rows printed during its shutdown
 
       Rows reported: 120 (90 accepted, 30 rejected)
       Of those, read after it was told to stop: 9
+      Last reported: row 120
       Rows in earlier good imports: 10 (10.0% rejected)
 
       Reason    Rejected  Out of   Rate  Usual

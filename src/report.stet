@@ -139,6 +139,7 @@ fn overall(outcome: Outcome) -> List<Text> {
     )
   }
 
+  if outcome.last_row is some(place) { lines.push("Last reported: {place}") }
   if outcome.other_lines > 0 {
     lines.push("Lines that weren't results: {outcome.other_lines.with_commas()}")
   }

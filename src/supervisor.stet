@@ -7,7 +7,7 @@ import system
 import unix
 import ./importer { Ending, Importer }
 import ./monitor { Monitor }
-import ./results
+import ./results { Place }
 
 pub type StopCause = general_failure | interrupted(unix.SignalKind) | needs_terminal
 
@@ -17,6 +17,7 @@ pub data Stop { cause: StopCause, rows_before: Size, had_already_ended: Bool }
 // All that's known about an import once it's over.
 pub data Outcome {
   monitor: Monitor,
+  last_row: Place?,
   other_lines: Size,
   stop: Stop?,
   ending: Ending,
@@ -27,6 +28,7 @@ type Supervisor {
   importer: Importer,
   monitor: Monitor,
   lines: streams.LineReader = streams.LineReader.new(system.no_limit),
+  last_row: Place? = none,
   other_lines: Size = 0,
   troubles_announced: Size = 0,
   stop: Stop? = none,
@@ -55,6 +57,7 @@ pub fn supervise(
         supervisor.save(() => results_file.sync())
         return Outcome {
           monitor: supervisor.monitor,
+          last_row: supervisor.last_row,
           other_lines: supervisor.other_lines,
           stop: supervisor.stop,
           ending,
@@ -79,7 +82,10 @@ fn Supervisor.stop_for(edit self, cause: StopCause) {
 fn Supervisor.count(edit self, take bytes: List<u8>, has_ended: Bool) {
   while (@lines.next_from_buffer(edit bytes, has_ended) catch _ { panic("lines have no limit") }) {
     match results.parse(@lines.line(), @lines.number) {
-      some(row) => @monitor.add(row)
+      some(row) => {
+        @last_row = row.place
+        @monitor.add(row)
+      }
       none => @other_lines += 1
     }
   }
