@@ -27,3 +27,16 @@ echo "Through a terminal, the output arrives whole and unchanged."
 awk 'BEGIN { for (row = 1; row <= 100000; row++) print "ok\t" row "\tNorth" }' > rows
 guard 0 --line-buffered cat rows
 cmp rows results
+
+echo "An unrelated process that holds the output open is reported, and not waited for."
+rm results
+"$PROGRAM" --results results sh -c 'echo $$ > pid; until [ -e held ]; do sleep 0.05; done; cat rows' > report &
+wait_for test -s pid
+exec 3> "/proc/$(cat pid)/fd/1"
+touch held
+code=0
+wait $! || code=$?
+exec 3>&-
+[ $code = 4 ] || fail "expected exit code 4, but got $code"
+expect_report "Its output didn't end."
+expect_total rows

@@ -1,0 +1,38 @@
+#!/bin/sh
+# Imports of two million rows from 300 schools, against a history of the same size.
+set -eu
+. "$(dirname "$0")/helpers.sh"
+
+# rows SEED CONDITION: 2% are rejected at random, and so are those that meet the awk condition.
+rows() {
+  awk -v seed="$1" 'BEGIN {
+    srand(seed)
+    for (row = 1; row <= 2000000; row++) {
+      school = int(rand() * 300)
+      if ('"$2"') print "rejected\t" row "\tSchool " school "\tbad_date"
+      else if (rand() < 0.02) print "rejected\t" row "\tSchool " school "\tno_email"
+      else print "ok\t" row "\tSchool " school
+    }
+  }'
+}
+
+rows 1 0 > good
+
+echo "Scattered mistakes raise no alarm."
+rows 2 0 > import
+guard 0 --good good cat import
+expect_total import
+
+echo "One school's trouble is found among the rest."
+rows 3 'school == 7' > import
+guard 3 --good good cat import
+[ "$(grep -c '^School [0-9]*: from' report)" = 1 ] || fail "expected one school in trouble"
+expect_report 'School 7: from'
+
+echo "A shift near the end is found, with the largest window too."
+rows 4 'row > 1900000' > import
+for window in 500 10000; do
+  guard 1 --good good --min-rows $window cat import
+  began=$(sed -n 's/^The trouble began at about row \([0-9]*\).*/\1/p' report)
+  [ "$began" -ge 1899950 ] && [ "$began" -le 1900001 ] || fail "it began at row 1900001"
+done
