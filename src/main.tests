@@ -266,3 +266,14 @@ test "an importer that has ended by its deadline isn't said to have been killed"
     expect run.exit_code == 1 and not run.stdout.contains("killed")
   })
 }
+
+test "a row whose line breaks off is counted, without the field that was cut" {
+  (fragment, place) =
+    each(("rejected\t12", "line 2 of the results"), ("rejected\t1234\tNor", "row 1234"))
+  with_importer(Script { steps: [:stdout("ok\t1233\tNorth\n{fragment}")], code: 1 }, () => {
+    printed = run_command("--results out importer").stdout
+    expect printed.contains("Its output broke off in mid-line")
+    expect printed.contains("Rows reported: 2 (1 accepted, 1 rejected)\nLast reported: {place}\n")
+    expect printed.contains("\n(no school) ") and not printed.contains("\nNor ")
+  })
+}

@@ -103,6 +103,10 @@ fn faults(outcome: Outcome) -> List<Text> {
     :unknown => lines.push("The importer wasn't seen to end, and may still be running.")
   }
 
+  if outcome.was_cut_short {
+    lines.push("Its output broke off in mid-line, so it may not have reported its last rows.")
+  }
+
   if not outcome.ending.was_read_to_end {
     lines.push(
       "Its output didn't end. Part of it may still be running, with rows not counted here."

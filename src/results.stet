@@ -42,6 +42,11 @@ pub fn parse(line: [u8], line_number: Size) -> Row? {
   }
 }
 
+// Drops the last field of a line that was cut short, where "row 1234" might read as "row 12".
+pub fn whole_fields(line: [u8]) -> [u8] {
+  if line.find_last('\t') is some(at) { line[..at + 1] } else { line }
+}
+
 fn next_field(fields: [u8]) -> ([u8], [u8]) {
   (field, rest) = fields.cut('\t')
   (field.trim(), rest else [])

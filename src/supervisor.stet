@@ -19,6 +19,7 @@ pub data Outcome {
   monitor: Monitor,
   last_row: Place?,
   other_lines: Size,
+  was_cut_short: Bool,  // The output broke off partway through a line.
   stop: Stop?,
   ending: Ending,
   save_failure: io.Error?,
@@ -47,24 +48,36 @@ pub fn supervise(
   loop {
     match supervisor.importer.next(signals) {
       :output(bytes) => {
-        supervisor.count(bytes, has_ended: false)
+        supervisor.count(bytes)
         supervisor.save(() => results_file.add(bytes))
       }
       :interrupted(signal) => supervisor.stop_for(:interrupted(signal))
       :needs_terminal => supervisor.stop_for(:needs_terminal)
       :ended(ending) => {
-        supervisor.count([], has_ended: true)
         supervisor.save(() => results_file.sync())
-        return Outcome {
-          monitor: supervisor.monitor,
-          last_row: supervisor.last_row,
-          other_lines: supervisor.other_lines,
-          stop: supervisor.stop,
-          ending,
-          save_failure: supervisor.save_failure,
-        }
+        return supervisor.finish(ending)
       }
     }
+  }
+}
+
+fn Supervisor.finish(take self, ending: Ending) -> Outcome {
+  // Only the last line can be left, with no line ending. That's harmless if the importer finished.
+  var no_bytes = List<u8>()
+  has_last_line = @next_line(edit no_bytes, has_ended: true)
+  was_cut_short = has_last_line and (@stop is not none or ending.exit != :exited(0))
+  if has_last_line { @count_line(was_cut_short) }
+
+  @monitor.judge()
+  @act_on_findings()
+  Outcome {
+    monitor: @monitor,
+    last_row: @last_row,
+    other_lines: @other_lines,
+    was_cut_short,
+    stop: @stop,
+    ending,
+    save_failure: @save_failure,
   }
 }
 
@@ -79,18 +92,27 @@ fn Supervisor.stop_for(edit self, cause: StopCause) {
   @importer.stop()
 }
 
-fn Supervisor.count(edit self, take bytes: List<u8>, has_ended: Bool) {
-  while (@lines.next_from_buffer(edit bytes, has_ended) catch _ { panic("lines have no limit") }) {
-    match results.parse(@lines.line(), @lines.number) {
-      some(row) => {
-        @last_row = row.place
-        @monitor.add(row)
-      }
-      none => @other_lines += 1
-    }
-  }
+fn Supervisor.count(edit self, take bytes: List<u8>) {
+  while @next_line(edit bytes, has_ended: false) { @count_line(was_cut_short: false) }
+  @act_on_findings()
+}
 
-  if has_ended { @monitor.judge() }
+fn Supervisor.next_line(edit self, edit bytes: List<u8>, has_ended: Bool) -> Bool {
+  @lines.next_from_buffer(edit bytes, has_ended) catch _ { panic("lines have no limit") }
+}
+
+fn Supervisor.count_line(edit self, was_cut_short: Bool) {
+  line = if was_cut_short { results.whole_fields(@lines.line()) } else { @lines.line() }
+  match results.parse(line, @lines.number) {
+    some(row) => {
+      @last_row = row.place
+      @monitor.add(row)
+    }
+    none => @other_lines += 1
+  }
+}
+
+fn Supervisor.act_on_findings(edit self) {
   if @monitor.general_failure is not none {
     @stop_for(:general_failure)
   } else {

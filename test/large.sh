@@ -35,4 +35,6 @@ for window in 500 10000; do
   guard 1 --good good --min-rows $window cat import
   began=$(sed -n 's/^The trouble began at about row \([0-9]*\).*/\1/p' report)
   [ "$began" -ge 1899950 ] && [ "$began" -le 1900001 ] || fail "it began at row 1900001"
+  grep -E "^(ok|rejected)$(printf '\t')" results > reported
+  expect_total reported
 done
