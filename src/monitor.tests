@@ -128,3 +128,28 @@ test "among ordinary mistakes, the beginning is found to within a few rows" {
   expect monitor.general_failure is some(failure)
     and first_bad - 20 <= failure.began.line <= first_bad
 }
+
+data Run { school: SchoolNumber, is_bad: Bool, length: RunLength }
+type SchoolNumber = Int where 0 <= it <= 3  // 0 is a blank school.
+type RunLength = Int where 1 <= it <= 60
+type SmallWindow = Int where 1 <= it <= 30
+
+test "any general failure begins at a rejected row, no later than it's found" (
+  runs: List<Run>,
+  min_rows: SmallWindow,
+) {
+  var monitor = Monitor.new(limits_after([("1", 100, 30), ("2", 100, 0)]), min_rows)
+  var bad_lines = Set<Int>()
+  for run in runs {
+    school = if run.school == 0 { "" } else { "{run.school}" }
+    for _ in 0..run.length {
+      line = monitor.totals.all.rows + 1
+      if run.is_bad { bad_lines.add(line) }
+      monitor.add(row(line, school, if run.is_bad { "no_email" } else { "" }))
+    }
+  }
+
+  failure = monitor.general_failure else return
+  expect bad_lines.has(failure.began.line) and failure.began.line <= failure.found_at.line
+  expect failure.reasons == ["no_email"]
+}
