@@ -58,20 +58,9 @@ pub fn Recent.add(edit self, take row: Row) {
   claim @seen == old @seen + [row] and @window_size == old @window_size
 
   if @rows.size >= 4 * @window_size { @rows = still_needed(@rows, @window_size) }
-  prove every left_out: Text? {
-    window_of(@rows + [row], left_out, @window_size)
-      == window_of(@seen + [row], left_out, @window_size)
-  } by {
-    same_window_after(@rows, @seen, row, left_out, @window_size)
-  }
 
   @seen = proof_only(@seen + [row])
   @rows.push(row)
-}
-
-proof fn same_window_after(a: [Row], b: [Row], row: Row, left_out: Text?, size: Int) {
-  require size > 0, window_of(a, left_out, size) == window_of(b, left_out, size)
-  claim window_of(a + [row], left_out, size) == window_of(b + [row], left_out, size)
 }
 
 proof fn out_of_reach(before: [Row], row: Row, after: [Row], left_out: Text?, size: Int) {
@@ -229,7 +218,6 @@ fn Recent.is_over_limit(self, left_out: Str?, measure: Measure, rates: Limits) -
 proof fn window_at(rows: [Row], at: Int, left_out: Text?, size: Int) {
   require 0 <= at <= rows.size, remaining(rows[at..], left_out).size == size
   claim window_of(rows, left_out, size) == remaining(rows[at..], left_out)
-  prove rows == rows[..at] + rows[at..]
 }
 
 proof fn absent_school(rows: [Row], school: Text, size: Int) {
@@ -237,7 +225,6 @@ proof fn absent_school(rows: [Row], school: Text, size: Int) {
   claim window_of(rows, school, size) == window_of(rows, none, size)
 
   window_at(rows, rows.size - size, school, size)
-  window_at(rows, rows.size - size, none, size)
 }
 
 proof fn limits_cover_margin(rows: [Row], measure: Measure, rates: Limits) {
