@@ -37,6 +37,8 @@ pub proof fn no_failure_too_soon_or_for_one_school(monitor: Monitor, school: Tex
 }
 
 pub fn Monitor.new(take rates: Limits, min_rows: WindowSize) -> Monitor {
+  claim result.recent.window_size == min_rows and result.totals.all.rows == 0
+
   Monitor { rates, recent: Recent.new(min_rows) }
 }
 
@@ -45,6 +47,7 @@ const judgments_per_window = 10
 
 // After a general failure, rows are still counted, but no longer judged.
 pub fn Monitor.add(edit self, take row: Row) {
+  claim @recent.window_size == old @recent.window_size and identical(@rates, old @rates)
   claim @totals.all.rows == old @totals.all.rows + 1
   claim @totals.all.rejected == old @totals.all.rejected + if row.rejection is none { 0 } else { 1 }
   claim if old @general_failure is none {
@@ -72,6 +75,7 @@ spec fn Monitor.has_missed_nothing(self) -> Bool {
 // Call this after the last row too.
 pub fn Monitor.judge(edit self) {
   claim @has_missed_nothing()
+  claim identical(self, Monitor { ..old self, general_failure: @general_failure })
 
   if @general_failure is not none { return }
   measure = @recent.general_failure(@rates) else return
