@@ -2,7 +2,7 @@
 
 ## Open questions about the spec
 - **What does a result line look like?** The spec doesn't say, so README.md defines one. An importer that prints something else needs a filter after it.
-- **Are two bad schools a general failure?** The spec only excuses one. So they are, if each would be over the limit without the other, at the same point in the file.
+- **Are two bad schools a general failure?** The spec only excuses one. So they are, if the rate is over its limit without either one. In a sorted file that takes two neighbors, and it holds even if the second had many good rows before its trouble began.
 - **Whose is a row with a blank school?** Nobody's, so it always counts toward a general failure. A shifted column can blank the school, and that mustn't pass as one school's problem.
 - **What if every row names the same school?** Then the import is never stopped, as the spec says, even if a shifted column put that name there. The trouble is still announced as it happens, and shows in the report and the exit code.
 
@@ -13,3 +13,19 @@
 4. Mistakes at the usual rate don't stop it.
 5. The totals match every row that the importer reported, including those that it printed while shutting down.
 6. Once the report is printed, nothing that the importer started is still importing, unless the report says so.
+
+## Other rules
+- A school with fewer than 100 rows in the earlier imports is held to the usual rate over all schools. With no earlier imports, the usual rate is 0.
+- A school is in trouble once a stretch of its rows has ten more rejections than its limit allows. That's announced on standard error at once.
+- The report on a general failure lists only the schools whose trouble was noticed before it began.
+- Where trouble began is an estimate. An ordinary mistake just before it can make it a few rows early.
+- Names are compared exactly, apart from spaces around them.
+- A line that begins with `ok` or `rejected` and a tab counts as a row, even if the rest is damaged or its row number is a repeat.
+- If a stopped or failed importer's last line has no line ending, its last field is ignored.
+- The report's tables have at most 20 lines of names, and the last of those sums up the rest.
+- `--min-rows` is at most 10,000, because confirming a failure can take that number squared in steps.
+- Hidden files in a `--good` folder are skipped. A `--good` file or folder with no results is refused, and so is a `--results` that exists or is inside one.
+- If the results can't be saved, the import goes on, and the report says so.
+- The import lasts until all that the importer started has ended, so an importer that leaves a daemon running has to be interrupted.
+- The importer gets standard input unless that's a terminal. If it tries to read the terminal, as for a password, it's stopped.
+- After SIGINT, SIGTERM, SIGHUP or SIGQUIT, the program prints its report and ends by that signal, unless it was already stopping the importer. If it's killed outright, the importer is still stopped.
