@@ -277,3 +277,34 @@ test "a row whose line breaks off is counted, without the field that was cut" {
     expect printed.contains("\n(no school) ") and not printed.contains("\nNor ")
   })
 }
+
+// 100 rows, each from a school of its own. The first `rejected` of them are rejected.
+fn hundred_rows(rejected: Int) -> Text {
+  lines = List.filled_by(100, n => {
+    "{if n < rejected { "rejected" } else { "ok" }}\t{n + 1}\tschool {n}\tbad_date\n"
+  })
+
+  lines.join("")
+}
+
+test "--factor and --margin set the limit, and one rejection more than that stops the import" {
+  // The earlier imports lost 10% of their rows.
+  (options, limit) = each(
+    ("", 30),
+    ("--factor 1", 20),
+    ("--factor 4", 50),
+    ("--margin 1", 21),
+    ("--margin 25", 45),
+    ("--factor 3 --margin 7", 37),
+    ("--factor 100 --margin 50", 55),
+  )
+
+  // Leaving out one school excuses one rejection.
+  is_over = each(false, true)
+  output = hundred_rows(0) + hundred_rows(limit + if is_over { 2 } else { 1 })
+  with_importer(Script { steps: [:stdout(output), :sleep(1m)] }, () => {
+    run = run_command("--good good --results out --min-rows 100 {options} importer")
+    expect Exec.signals.has(:term) == is_over and (run.exit_code == 1) == is_over
+    expect run.stdout.contains("where 10.0% is usual and {limit}.0% is the limit.") == is_over
+  })
+}
