@@ -2,6 +2,7 @@
 // test/ use real processes.
 import exec { Script, ScriptStep }
 import tasks
+import unix
 import server/scenarios { CommandResult, main_host, read_file, run_command, start_command }
 
 with scenarios
@@ -118,6 +119,13 @@ test "an importer that can't start leaves no results file" {
 }
 
 test "a signal stops the importer, and what it prints until it's killed is counted" {
+  (signal, name, exit_code) = each(
+    (unix.SignalKind.hup, "SIGHUP", 129),
+    (unix.SignalKind.int, "SIGINT", 130),
+    (unix.SignalKind.quit, "SIGQUIT", 131),
+    (unix.SignalKind.term, "SIGTERM", 143),
+  )
+
   steps: List<ScriptStep> = [
     :stdout("ok\t1\tA\n"),
     :sleep(5s),
@@ -128,11 +136,11 @@ test "a signal stops the importer, and what it prints until it's killed is count
   with_importer(Script { steps, ignores_signals: true }, () => {
     process = start_command("--results out importer")
     _ = tasks.sleep(1s)
-    process.signal(:term)
+    process.signal(signal)
     expect process.wait_for_exit(9s) is none and not Exec.signals.has(:kill)
-    expect process.wait_for_exit(2s) == 143
+    expect process.wait_for_exit(2s) == exit_code
     expect process.stdout()
-      .contains("interrupted by SIGTERM.\nThe importer didn't shut down in time")
+      .contains("interrupted by {name}.\nThe importer didn't shut down in time")
     expect process.stdout().contains("Rows reported: 2 ")
     expect process.stdout().contains("read after it was told to stop: 1\n")
   })
@@ -306,5 +314,17 @@ test "--factor and --margin set the limit, and one rejection more than that stop
     run = run_command("--good good --results out --min-rows 100 {options} importer")
     expect Exec.signals.has(:term) == is_over and (run.exit_code == 1) == is_over
     expect run.stdout.contains("where 10.0% is usual and {limit}.0% is the limit.") == is_over
+  })
+}
+
+test "a signal during the shutdown changes neither its cause nor its deadline" {
+  steps: List<ScriptStep> = [:stdout(result_lines(1, 900, _ => true)), :sleep(1h)]
+  with_importer(Script { steps, ignores_signals: true }, () => {
+    process = start_command("--results out --grace 30s importer")
+    _ = tasks.sleep(20s)
+    process.signal(:int)
+    expect process.wait_for_exit(9s) is none and Exec.signals == [:term, :cont]
+    expect process.wait_for_exit(2s) == 1 and Exec.signals == [:term, :cont, :kill]
+    expect process.stdout().contains("The importer was told to stop.\n")
   })
 }

@@ -19,9 +19,13 @@ awk 'BEGIN { for (row = 1; row <= 50000; row++) print "ok\t" row "\tNorth" }' > 
 idle='while :; do sleep 0.05; done'
 
 echo "Results printed during shutdown are counted, even if they fill the pipe many times."
-interrupt INT 130 1m "trap 'cat rows; exit' TERM; echo \$\$ > pid; $idle"
-expect_total rows
-cmp rows results
+ulimit -c 0  # Ending by SIGQUIT would dump core.
+for ending in 'HUP 129' 'INT 130' 'QUIT 131' 'TERM 143'; do
+  interrupt $ending 1m "trap 'cat rows; exit' TERM; echo \$\$ > pid; $idle"
+  expect_report "interrupted by SIG${ending% *}."
+  expect_total rows
+  cmp rows results
+done
 
 echo "So are those of a worker whose script has already exited."
 interrupt TERM 143 1m "sh -c \"trap 'sleep 0.5; cat rows; exit' TERM; echo \\\$\\\$ > pid; $idle\" & wait"
@@ -46,3 +50,7 @@ echo "If the program itself is killed, the importer is told to stop."
 interrupt KILL 137 1m "trap 'touch stopped; exit' TERM; echo \$\$ > pid; exec 2> /dev/null; $idle"
 wait_for is_gone pid
 test -e stopped
+
+echo "It's killed then too, if it doesn't stop."
+interrupt KILL 137 300ms "trap '' TERM; echo \$\$ > pid; exec sleep 100"
+wait_for is_gone pid
