@@ -1,0 +1,45 @@
+#!/bin/sh
+# Imports that are started from a terminal, which the importer can't use.
+set -eu
+. "$(dirname "$0")/helpers.sh"
+
+# on_terminal CODE SCRIPT: runs the script as the importer, with the program in the foreground of a
+# new terminal, and checks the exit code. An importer that's left suspended runs into the timeout.
+on_terminal() {
+  rm -f results pid
+  code=0
+  SHELL=/bin/sh IMPORTER=$2 timeout -s KILL 30 script -qec \
+    'exec "$PROGRAM" --results results --grace 1m sh -c "$IMPORTER" > report 2> errors' \
+    /dev/null < /dev/null || code=$?
+  [ "$code" = "$1" ] || fail "expected exit code $1, but got $code"
+}
+
+# expect_stopped: the importer was stopped for using the terminal, and then printed its rows.
+expect_stopped() {
+  expect_report 'The importer tried to use the terminal, so it was told to stop.'
+  expect_total rows
+  is_gone pid || fail "the importer is still there"
+}
+
+printf 'ok\t1\tNorth\nrejected\t2\tSouth\tbad_date\n' > rows
+
+# It runs the command in its arguments, and prints its rows only if it's told to stop.
+cat > importer <<'END'
+#!/bin/sh
+trap 'cat rows; exit' TERM
+echo $$ > pid
+eval "$@" < /dev/tty
+END
+chmod +x importer
+
+echo "The importer's input is empty, and isn't the terminal."
+on_terminal 0 'cat; cat rows'
+expect_total rows
+
+echo "An importer that reads the terminal is stopped."
+on_terminal 4 'exec ./importer read password'
+expect_stopped
+
+echo "So is one that turns off the echo first, as a password prompt does."
+on_terminal 4 'exec ./importer stty -echo'
+expect_stopped
