@@ -5,6 +5,7 @@ import sockets
 import system
 import tasks
 import unix
+import ./workers
 
 pub data CannotStart { reason: LogLine }
 
@@ -134,27 +135,28 @@ fn Importer.kill_if_overdue(edit self) {
   @send(:kill)
 }
 
+// A suspended worker is looked for each time that the importer has been silent for this long.
+const max_silence = 1s
+
 // Several things may happen in one wait, so they're queued.
 fn Importer.wait(edit self, signals: sockets.SignalQueue) {
   var bytes = List<u8>()
-  time_left = @time_left()
-  (output, status, signal) = tasks.race(
-    () => @read(edit bytes),
-    () => Exec.wait(@child),
-    () => signals.next(wait: time_left),
-  )
+  max_wait = min(@time_left(), max_silence)
+  (output, status, signal) =
+    tasks.race(() => @read(edit bytes), () => Exec.wait(@child), () => signals.next(wait: max_wait))
 
   @output = output
+  is_idle = @phase is :running and bytes.is_empty() and signal is none
   if not bytes.is_empty() { @events.push_back(:output(bytes)) }
   if signal is some(received) { @events.push_back(:interrupted(received)) }
   match status {
     :exited(code) => @exit = :exited(code)
     :killed(number) => @exit = :killed(number)
     :closed | :malformed => @exit = :unknown
-    :stopped(number) => if unix.SignalKind.of_number(number) is some(:ttin | :ttou) {
+    :stopped(number) => if workers.is_terminal_signal(number) { @events.push_back(:needs_terminal) }
+    :timed_out | :canceled => if is_idle and workers.any_needs_terminal() {
       @events.push_back(:needs_terminal)
     }
-    :timed_out | :canceled => {}
   }
 }
 

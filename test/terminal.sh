@@ -43,3 +43,15 @@ expect_stopped
 echo "So is one that turns off the echo first, as a password prompt does."
 on_terminal 4 'exec ./importer stty -echo'
 expect_stopped
+
+echo "So is a worker that has outlived its script."
+on_terminal 4 '(sleep 0.3; exec ./importer read password) &'
+expect_stopped
+
+echo "So is a worker in a process group of its own, as under timeout."
+on_terminal 4 'timeout 100 ./importer read password; exit'
+expect_stopped
+
+echo "A worker that was paused for another reason is waited for."
+on_terminal 0 'setsid sh -c "echo \$\$ > pid; kill -STOP \$\$; cat rows" & sleep 2.5; kill -CONT $(cat pid)'
+expect_total rows
