@@ -20,7 +20,7 @@
 - The report on a general failure lists only the schools whose trouble was noticed before it began.
 - Where trouble began is an estimate. An ordinary mistake just before it can make it a few rows early.
 - Names are compared exactly, apart from spaces around them.
-- A line that begins with `ok` or `rejected` and a tab counts as a row, even if the rest is damaged or its row number is a repeat.
+- A line that begins with `ok` or `rejected` and a tab counts as a row, even if the rest is damaged or its row number is a repeat. A byte-order mark may come first.
 - If a stopped or failed importer's last line has no line ending, its last field is ignored.
 - The report's tables have at most 20 lines of names, and the last of those sums up the rest.
 - `--min-rows` is at most 10,000, because confirming a failure can take that number squared in steps.

@@ -328,3 +328,12 @@ test "a signal during the shutdown changes neither its cause nor its deadline" {
     expect process.stdout().contains("The importer was told to stop.\n")
   })
 }
+
+test "a row after a byte-order mark counts, now and as history" {
+  with_importer(printing("\u{feff}ok\t1\tA\r\nok\t2\tA\r\n\u{feff}rejected\t3\tB\tx\r\n"), () => {
+    printed = run_command("--results first importer").stdout
+    expect printed.contains("Rows reported: 3 (2 accepted, 1 rejected)")
+    next_time = run_command("--good first --results second importer").stdout
+    expect next_time.contains("Rows in earlier good imports: 3 (33.3% rejected)")
+  })
+}

@@ -26,10 +26,14 @@ pub fn Row.is_from(self, school: Str) -> Bool { @school == school }
 
 const no_reason = "(no reason given)"
 
+// Some programs print this before their first line, and there may be several such programs.
+const byte_order_mark = "\u{feff}"
+
 // Returns none for a line that isn't a result. A result with damaged fields still counts, since a
 // shifted column is just what would damage them.
 pub fn parse(line: [u8], line_number: Size) -> Row? {
-  (status, some(fields)) = line.cut('\t') else return none
+  unmarked = line.strip_prefix(byte_order_mark) else line
+  (status, some(fields)) = unmarked.cut('\t') else return none
   if status != "ok" and status != "rejected" { return none }
 
   (number, after_number) = next_field(fields)
