@@ -21,7 +21,18 @@ pub type Tally {
 
 pub fn Tally.new() -> Tally { Tally {} }
 
+// This is `before` with the row added, under its own reason and no other.
+spec fn Tally.follows(self, before: Tally, row: Row) -> Bool {
+  @rows == before.rows + 1
+    and @rejected == before.rejected + (if row.rejection is none { 0 } else { 1 })
+    and every measure: Measure {
+      @count(measure) == before.count(measure) + if measure.counts(row) { 1 } else { 0 }
+    }
+}
+
 fn Tally.add(edit self, row: Row) {
+  claim @follows(old self, row)
+
   @rows += 1
   if row.rejection is some(reason) {
     @rejected += 1
@@ -69,14 +80,11 @@ pub fn Totals.of(rows: [Row]) -> Totals {
 pub spec fn Totals.of_school(self, school: Text) -> Tally { @by_school.get(school) else Tally {} }
 
 pub fn Totals.add(edit self, row: Row) {
-  claim @all.rows == old @all.rows + 1
-  claim @all.rejected == old @all.rejected + if row.rejection is none { 0 } else { 1 }
+  claim @all.follows(old @all, row)
   claim every school: Text {
     before = (old self).of_school(school)
     if row.school == school {
-      @of_school(school).rows == before.rows + 1
-        and @of_school(school).rejected
-          == before.rejected + if row.rejection is none { 0 } else { 1 }
+      @of_school(school).follows(before, row)
     } else {
       identical(@of_school(school), before)
     }
