@@ -1,4 +1,6 @@
 // Counts an import's rows, and judges them as they arrive.
+part guarantees
+
 import ./diagnosis { Diagnosis }
 import ./limits { Limits, clear_excess }
 import ./recent { Recent, WindowSize }
@@ -27,14 +29,6 @@ pub type Monitor {
   claim if @general_failure is some(failure) {
     recent.fails_generally(@recent.seen, @recent.window_size, failure.measure, @rates)
   }
-
-// Whichever school is blamed, the others have had the minimum number of rows, and rejections too.
-pub proof fn no_failure_too_soon_or_for_one_school(monitor: Monitor, school: Text) {
-  require monitor.general_failure is not none
-  claim monitor.totals.all.rows - monitor.totals.of_school(school).rows
-    >= monitor.recent.window_size
-  claim monitor.totals.all.rejected > monitor.totals.of_school(school).rejected
-}
 
 pub fn Monitor.new(take rates: Limits, min_rows: WindowSize) -> Monitor {
   claim result.recent.window_size == min_rows and result.totals.all.rows == 0

@@ -227,7 +227,7 @@ proof fn absent_school(rows: [Row], school: Text, size: Int) {
   window_at(rows, rows.size - size, school, size)
 }
 
-proof fn limits_cover_margin(rows: [Row], measure: Measure, rates: Limits) {
+pub proof fn limits_cover_margin(rows: [Row], measure: Measure, rates: Limits) {
   claim rows.sum(row => rates.limit(row.school, measure))
     >= rows.size * rates.margin * limits.one_percent
 

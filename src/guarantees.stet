@@ -1,0 +1,93 @@
+// What the rule for a general failure means to the admissions office. These claims don't mention
+// the limits, so they'd catch a rule that was itself wrong.
+part of monitor
+
+// Whichever school is blamed, the others have had the minimum number of rows, and more rejections
+// than the margin allows in that many.
+pub proof fn no_failure_too_soon_or_for_one_school(monitor: Monitor, school: Text) {
+  require monitor.general_failure is not none
+  claim monitor.totals.all.rows - monitor.totals.of_school(school).rows
+    >= monitor.recent.window_size
+  claim (monitor.totals.all.rejected - monitor.totals.of_school(school).rejected) * 100
+    > monitor.rates.margin * monitor.recent.window_size
+
+  others = recent.remaining(monitor.recent.seen, school)
+  window = monitor.window_without(school)
+  prove others.count(row => row.is_rejected())
+    <= monitor.totals.all.rejected - monitor.totals.of_school(school).rejected
+  prove window.count(row => row.is_rejected()) <= others.count(row => row.is_rejected())
+  if monitor.general_failure is some(failure) {
+    window_is_over_limit(monitor, school, failure.measure)
+    over_limit_is_over_margin(window, failure.measure, monitor.rates)
+  }
+}
+
+// Whichever school is blamed, the others' latest rows are worse than is usual for them.
+pub proof fn no_failure_for_usual_mistakes(monitor: Monitor, school: Text) {
+  claim if monitor.general_failure is some(failure) {
+    window = monitor.window_without(school)
+    window.count(row => failure.measure.counts(row)) * limits.one
+      > window.sum(row => monitor.rates.stated_usual(row.school, failure.measure))
+  }
+
+  if monitor.general_failure is some(failure) {
+    window_is_over_limit(monitor, school, failure.measure)
+    limits_cover_usual(monitor.window_without(school), failure.measure, monitor.rates)
+  }
+}
+
+// No history and no options let an import lose every row and pass a check, unless that's usual.
+pub proof fn total_loss_is_a_failure(monitor: Monitor) {
+  require monitor.has_missed_nothing()
+  require every left_out: Text? {
+    window = monitor.window_without(left_out)
+    window.size == monitor.recent.window_size and is_unusual_total_loss(window, monitor.rates)
+  }
+
+  claim monitor.general_failure is not none
+
+  latest = monitor.recent
+  prove every left_out: Text? {
+    recent.fails_without(latest.seen, left_out, latest.window_size, :any_reason, monitor.rates)
+  } by {
+    total_loss_is_over_limit(monitor.window_without(left_out), monitor.rates)
+  }
+}
+
+spec fn Monitor.window_without(self, left_out: Text?) -> [Row] {
+  recent.window_of(@recent.seen, left_out, @recent.window_size)
+}
+
+spec fn is_unusual_total_loss(rows: [Row], rates: Limits) -> Bool {
+  every row in rows {
+    row.rejection is not none and rates.stated_usual(row.school, :any_reason) < limits.one
+  }
+}
+
+proof fn window_is_over_limit(monitor: Monitor, left_out: Text?, measure: Measure) {
+  require monitor.general_failure is some(failure) and failure.measure == measure
+  claim monitor.window_without(left_out).size == monitor.recent.window_size
+  claim recent.excess_of(monitor.window_without(left_out), measure, monitor.rates) > 0
+}
+
+proof fn over_limit_is_over_margin(rows: [Row], measure: Measure, rates: Limits) {
+  require recent.excess_of(rows, measure, rates) > 0
+  claim rows.count(row => row.is_rejected()) * 100 > rates.margin * rows.size
+
+  recent.limits_cover_margin(rows, measure, rates)
+  prove rows.count(row => measure.counts(row)) <= rows.count(row => row.is_rejected())
+}
+
+proof fn limits_cover_usual(rows: [Row], measure: Measure, rates: Limits) {
+  claim rows.sum(row => rates.limit(row.school, measure))
+    >= rows.sum(row => rates.stated_usual(row.school, measure))
+
+  if rows.size > 0 { limits_cover_usual(rows[..rows.size - 1], measure, rates) }
+}
+
+proof fn total_loss_is_over_limit(rows: [Row], rates: Limits) {
+  require is_unusual_total_loss(rows, rates)
+  claim recent.excess_of(rows, :any_reason, rates) >= rows.size
+
+  if rows.size > 0 { total_loss_is_over_limit(rows[..rows.size - 1], rates) }
+}
