@@ -29,9 +29,20 @@ const no_reason = "(no reason given)"
 // Some programs print this before their first line, and there may be several such programs.
 const byte_order_mark = "\u{feff}"
 
+spec fn begins_with(line: [u8], start: [u8]) -> Bool {
+  start.is_prefix_of(line) or ([0xef, 0xbb, 0xbf] + start).is_prefix_of(line)
+}
+
+pub spec fn is_rejection(line: [u8]) -> Bool { begins_with(line, "rejected\t") }
+
+pub spec fn is_result(line: [u8]) -> Bool { begins_with(line, "ok\t") or is_rejection(line) }
+
 // Returns none for a line that isn't a result. A result with damaged fields still counts, since a
 // shifted column is just what would damage them.
 pub fn parse(line: [u8], line_number: Size) -> Row? {
+  claim (result is not none) == is_result(line)
+  claim (result is some(row) and row.rejection is not none) == is_rejection(line)
+
   unmarked = line.strip_prefix(byte_order_mark) else line
   (status, some(fields)) = unmarked.cut('\t') else return none
   if status != "ok" and status != "rejected" { return none }
@@ -48,6 +59,8 @@ pub fn parse(line: [u8], line_number: Size) -> Row? {
 
 // Drops the last field of a line that was cut short, where "row 1234" might read as "row 12".
 pub fn whole_fields(line: [u8]) -> [u8] {
+  claim is_result(result) == is_result(line) and is_rejection(result) == is_rejection(line)
+
   if line.find_last('\t') is some(at) { line[..at + 1] } else { line }
 }
 

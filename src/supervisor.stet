@@ -2,11 +2,10 @@
 // there's cause to.
 import io
 import sockets
-import streams
-import system
 import unix
 import ./importer { Ending, Importer }
 import ./monitor { Monitor }
+import ./progress { Progress }
 import ./results { Place }
 
 pub type StopCause = general_failure | interrupted(unix.SignalKind) | needs_terminal
@@ -27,13 +26,18 @@ pub data Outcome {
 
 type Supervisor {
   importer: Importer,
-  monitor: Monitor,
-  lines: streams.LineReader = streams.LineReader.new(system.no_limit),
-  last_row: Place? = none,
-  other_lines: Size = 0,
+  progress: Progress,
   troubles_announced: Size = 0,
   stop: Stop? = none,
   save_failure: io.Error? = none,
+}
+
+spec fn output_read() -> [u8] {
+  Importer.next.calls.flat_map(call => if call.result is some(:output(bytes)) {
+    bytes[..]
+  } else {
+    []
+  })
 }
 
 // Stopping the importer doesn't end the loop, so what it prints while it shuts down is handled like
@@ -44,11 +48,19 @@ pub fn supervise(
   results_file: io.File,
   signals: sockets.SignalQueue,
 ) -> Outcome {
-  var supervisor = Supervisor { importer: running, monitor: judge }
+  proved require judge.totals.all.rows == 0
+
+  // The totals have each result line in the importer's output once, whenever it came.
+  claim progress.is_tally_of(result.monitor.totals.all, output_read())
+
+  var supervisor = Supervisor { importer: running, progress: Progress.new(judge) }
   loop {
+    invariant supervisor.progress.output() == output_read()
+
     match supervisor.importer.next(signals) {
       :output(bytes) => {
-        supervisor.count(bytes)
+        supervisor.progress.add(bytes)
+        supervisor.act_on_findings()
         supervisor.save(() => results_file.add(bytes))
       }
       :interrupted(signal) => supervisor.stop_for(:interrupted(signal))
@@ -62,18 +74,16 @@ pub fn supervise(
 }
 
 fn Supervisor.finish(take self, ending: Ending) -> Outcome {
-  // Only the last line can be left, with no line ending. That's harmless if the importer finished.
-  var no_bytes = List<u8>()
-  has_last_line = @next_line(edit no_bytes, has_ended: true)
-  was_cut_short = has_last_line and (@stop is not none or ending.exit != :exited(0))
-  if has_last_line { @count_line(was_cut_short) }
+  claim progress.is_tally_of(result.monitor.totals.all, @progress.output())
 
-  @monitor.judge()
+  // A last line with no line ending is harmless if the importer finished.
+  was_cut_short = @progress.is_in_mid_line() and (@stop is not none or ending.exit != :exited(0))
+  @progress.finish(was_cut_short)
   @act_on_findings()
   Outcome {
-    monitor: @monitor,
-    last_row: @last_row,
-    other_lines: @other_lines,
+    monitor: @progress.monitor,
+    last_row: @progress.last_row,
+    other_lines: @progress.other_lines,
     was_cut_short,
     stop: @stop,
     ending,
@@ -85,35 +95,15 @@ fn Supervisor.stop_for(edit self, cause: StopCause) {
   if @stop is not none { return }
   @stop = Stop {
     cause,
-    rows_before: @monitor.totals.all.rows,
+    rows_before: @progress.monitor.totals.all.rows,
     had_already_ended: @importer.has_ended(),
   }
 
   @importer.stop()
 }
 
-fn Supervisor.count(edit self, take bytes: List<u8>) {
-  while @next_line(edit bytes, has_ended: false) { @count_line(was_cut_short: false) }
-  @act_on_findings()
-}
-
-fn Supervisor.next_line(edit self, edit bytes: List<u8>, has_ended: Bool) -> Bool {
-  @lines.next_from_buffer(edit bytes, has_ended) catch _ { panic("lines have no limit") }
-}
-
-fn Supervisor.count_line(edit self, was_cut_short: Bool) {
-  line = if was_cut_short { results.whole_fields(@lines.line()) } else { @lines.line() }
-  match results.parse(line, @lines.number) {
-    some(row) => {
-      @last_row = row.place
-      @monitor.add(row)
-    }
-    none => @other_lines += 1
-  }
-}
-
 fn Supervisor.act_on_findings(edit self) {
-  if @monitor.general_failure is not none {
+  if @progress.monitor.general_failure is not none {
     @stop_for(:general_failure)
   } else {
     @announce_troubles()
@@ -122,7 +112,7 @@ fn Supervisor.act_on_findings(edit self) {
 
 // The report may be hours away, and the operator may want to act sooner.
 fn Supervisor.announce_troubles(edit self) {
-  troubles = @monitor.schools.troubles
+  troubles = @progress.monitor.schools.troubles
   if troubles.size == @troubles_announced { return }
   for entry in troubles.entry_list()[@troubles_announced..] {
     Log.line("import-guard: too many rejections for {entry.key}, from {entry.value.first()}")

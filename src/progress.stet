@@ -1,0 +1,102 @@
+// Turns the importer's output, which arrives in pieces, into rows for the monitor.
+import ./monitor { Monitor }
+import ./results { Place }
+import ./totals { Tally }
+
+// The tally has each of the result lines in `output` once, as accepted or as rejected.
+pub spec fn is_tally_of(tally: Tally, output: [u8]) -> Bool {
+  tally.rows == results_in(output) and tally.rejected == rejections_in(output)
+}
+
+spec fn results_in(output: [u8]) -> Int {
+  output.parts('\n').count(line => results.is_result(line))
+}
+
+spec fn rejections_in(output: [u8]) -> Int {
+  output.parts('\n').count(line => results.is_rejection(line))
+}
+
+pub type Progress {
+  pub readonly monitor: Monitor,
+  pub readonly last_row: Place? = none,
+  pub readonly other_lines: Size = 0,
+  whole_lines: ProofOnly<List<u8>> = proof_only([]),
+  unfinished_line: List<u8> = [],
+}
+  claim is_tally_of(@monitor.totals.all, @whole_lines)
+  claim @whole_lines.size == 0 or @whole_lines.last() == '\n'
+  claim not @unfinished_line.has('\n')
+
+// All that has been added.
+pub spec fn Progress.output(self) -> [u8] { @whole_lines + @unfinished_line }
+
+pub fn Progress.new(take monitor: Monitor) -> Progress {
+  proved require monitor.totals.all.rows == 0
+  claim result.output().size == 0
+
+  Progress { monitor }
+}
+
+pub fn Progress.add(edit self, bytes: [u8]) {
+  claim @output() == (old self).output() + bytes
+
+  var rest = bytes
+  while rest.cut('\n') is (end_of_line, some(after)) {
+    invariant @output() + rest == (old self).output() + bytes
+
+    @unfinished_line.extend(end_of_line)
+    @end_line(was_cut_short: false)
+    rest = after
+  }
+
+  @unfinished_line.extend(rest)
+}
+
+pub fn Progress.is_in_mid_line(self) -> Bool { not @unfinished_line.is_empty() }
+
+// Counts a last line that has no line ending, and judges the last rows.
+pub fn Progress.finish(edit self, was_cut_short: Bool) {
+  claim is_tally_of(@monitor.totals.all, (old self).output())
+
+  proof one_more_line(@whole_lines, @unfinished_line)
+  if @is_in_mid_line() { @end_line(was_cut_short) }
+  @monitor.judge()
+}
+
+fn Progress.end_line(edit self, was_cut_short: Bool) {
+  claim @whole_lines == (old self).output() + ['\n'] and @unfinished_line.size == 0
+
+  proof one_more_line(@whole_lines, @unfinished_line)
+  line = if was_cut_short { results.whole_fields(@unfinished_line) } else { @unfinished_line[..] }
+  line_number = @monitor.totals.all.rows + @other_lines + 1
+  match results.parse(line, line_number) {
+    some(row) => {
+      @last_row = row.place
+      @monitor.add(row)
+    }
+    none => @other_lines += 1
+  }
+
+  @whole_lines = proof_only(@whole_lines + @unfinished_line + ['\n'])
+  @unfinished_line.clear()
+}
+
+proof fn one_more_line(whole_lines: [u8], line: [u8]) {
+  require whole_lines.size == 0 or whole_lines.last() == '\n', not line.has('\n')
+  claim results_in(whole_lines + line + ['\n'])
+    == results_in(whole_lines + line)
+    == results_in(whole_lines) + if results.is_result(line) { 1 } else { 0 }
+  claim rejections_in(whole_lines + line + ['\n'])
+    == rejections_in(whole_lines + line)
+    == rejections_in(whole_lines) + if results.is_rejection(line) { 1 } else { 0 }
+
+  parts_one(line, '\n')
+  parts_join(whole_lines + line, '\n', [])
+  if whole_lines.size > 0 {
+    before = whole_lines[..whole_lines.size - 1]
+    prove whole_lines == before + ['\n'] + []
+    prove whole_lines + line == before + ['\n'] + line
+    parts_join(before, '\n', [])
+    parts_join(before, '\n', line)
+  }
+}
