@@ -44,8 +44,14 @@ pub fn Progress.add(edit self, bytes: [u8]) {
   while rest.cut('\n') is (end_of_line, some(after)) {
     invariant @output() + rest == (old self).output() + bytes
 
-    @unfinished_line.extend(end_of_line)
-    @end_line(was_cut_short: false)
+    // Copying every line would be slower.
+    if @is_in_mid_line() {
+      @unfinished_line.extend(end_of_line)
+      @end_line(was_cut_short: false)
+    } else {
+      @add_line(end_of_line, was_cut_short: false)
+    }
+
     rest = after
   }
 
@@ -66,10 +72,19 @@ pub fn Progress.finish(edit self, was_cut_short: Bool) {
 fn Progress.end_line(edit self, was_cut_short: Bool) {
   claim @whole_lines == (old self).output() + ['\n'] and @unfinished_line.size == 0
 
-  proof one_more_line(@whole_lines, @unfinished_line)
-  line = if was_cut_short { results.whole_fields(@unfinished_line) } else { @unfinished_line[..] }
+  line = replace(edit @unfinished_line, [])
+  @add_line(line, was_cut_short)
+}
+
+fn Progress.add_line(edit self, line: [u8], was_cut_short: Bool) {
+  proved require not line.has('\n')
+  claim @whole_lines == old @whole_lines + line + ['\n']
+    and @unfinished_line == old @unfinished_line
+
+  proof one_more_line(@whole_lines, line)
+  fields = if was_cut_short { results.whole_fields(line) } else { line }
   line_number = @monitor.totals.all.rows + @other_lines + 1
-  match results.parse(line, line_number) {
+  match results.parse(fields, line_number) {
     some(row) => {
       @last_row = row.place
       @monitor.add(row)
@@ -77,8 +92,7 @@ fn Progress.end_line(edit self, was_cut_short: Bool) {
     none => @other_lines += 1
   }
 
-  @whole_lines = proof_only(@whole_lines + @unfinished_line + ['\n'])
-  @unfinished_line.clear()
+  @whole_lines = proof_only(@whole_lines + line + ['\n'])
 }
 
 proof fn one_more_line(whole_lines: [u8], line: [u8]) {
