@@ -31,9 +31,19 @@ pub type Monitor {
   }
 
 pub fn Monitor.new(take rates: Limits, min_rows: WindowSize) -> Monitor {
-  claim result.recent.window_size == min_rows and result.totals.all.rows == 0
+  claim result.min_rows() == min_rows and identical(result.rates, rates)
+  claim result.totals.all.rows == 0 and result.general_failure is none
 
   Monitor { rates, recent: Recent.new(min_rows) }
+}
+
+pub spec fn Monitor.min_rows(self) -> Int { @recent.window_size }
+
+// It judges by the same rules as `earlier`, and hasn't forgotten a failure.
+pub spec fn Monitor.continues(self, earlier: Monitor) -> Bool {
+  @min_rows() == earlier.min_rows()
+    and identical(@rates, earlier.rates)
+    and (earlier.general_failure is none or @general_failure is not none)
 }
 
 // Judging takes a pass over the window, so doing it after every row would be slow.
@@ -41,7 +51,7 @@ const judgments_per_window = 10
 
 // After a general failure, rows are still counted, but no longer judged.
 pub fn Monitor.add(edit self, take row: Row) {
-  claim @recent.window_size == old @recent.window_size and identical(@rates, old @rates)
+  claim @continues(old self)
   claim @totals.all.rows == old @totals.all.rows + 1
   claim @totals.all.rejected == old @totals.all.rejected + if row.rejection is none { 0 } else { 1 }
   claim if old @general_failure is none {
@@ -60,7 +70,7 @@ pub fn Monitor.add(edit self, take row: Row) {
   if @totals.all.rows % @recent.window_size.ceil_div(judgments_per_window) == 0 { @judge() }
 }
 
-spec fn Monitor.has_missed_nothing(self) -> Bool {
+pub spec fn Monitor.has_missed_nothing(self) -> Bool {
   @general_failure is not none or every measure: Measure {
     not recent.fails_generally(@recent.seen, @recent.window_size, measure, @rates)
   }
@@ -68,7 +78,7 @@ spec fn Monitor.has_missed_nothing(self) -> Bool {
 
 // Call this after the last row too.
 pub fn Monitor.judge(edit self) {
-  claim @has_missed_nothing()
+  claim @has_missed_nothing() and @continues(old self)
   claim identical(self, Monitor { ..old self, general_failure: @general_failure })
 
   if @general_failure is not none { return }

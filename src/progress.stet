@@ -32,17 +32,19 @@ pub spec fn Progress.output(self) -> [u8] { @whole_lines + @unfinished_line }
 
 pub fn Progress.new(take monitor: Monitor) -> Progress {
   proved require monitor.totals.all.rows == 0
-  claim result.output().size == 0
+  claim result.output().size == 0 and identical(result.monitor, monitor)
 
   Progress { monitor }
 }
 
 pub fn Progress.add(edit self, bytes: [u8]) {
   claim @output() == (old self).output() + bytes
+  claim @monitor.continues(old @monitor)
 
   var rest = bytes
   while rest.cut('\n') is (end_of_line, some(after)) {
     invariant @output() + rest == (old self).output() + bytes
+    invariant @monitor.continues(old @monitor)
 
     // Copying every line would be slower.
     if @is_in_mid_line() {
@@ -63,6 +65,7 @@ pub fn Progress.is_in_mid_line(self) -> Bool { not @unfinished_line.is_empty() }
 // Counts a last line that has no line ending, and judges the last rows.
 pub fn Progress.finish(edit self, was_cut_short: Bool) {
   claim is_tally_of(@monitor.totals.all, (old self).output())
+  claim @monitor.has_missed_nothing() and @monitor.continues(old @monitor)
 
   proof one_more_line(@whole_lines, @unfinished_line)
   if @is_in_mid_line() { @end_line(was_cut_short) }
@@ -71,6 +74,7 @@ pub fn Progress.finish(edit self, was_cut_short: Bool) {
 
 fn Progress.end_line(edit self, was_cut_short: Bool) {
   claim @whole_lines == (old self).output() + ['\n'] and @unfinished_line.size == 0
+  claim @monitor.continues(old @monitor)
 
   line = replace(edit @unfinished_line, [])
   @add_line(line, was_cut_short)
@@ -80,6 +84,7 @@ fn Progress.add_line(edit self, line: [u8], was_cut_short: Bool) {
   proved require not line.has('\n')
   claim @whole_lines == old @whole_lines + line + ['\n']
     and @unfinished_line == old @unfinished_line
+  claim @monitor.continues(old @monitor)
 
   proof one_more_line(@whole_lines, line)
   fields = if was_cut_short { results.whole_fields(line) } else { line }

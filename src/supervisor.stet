@@ -31,6 +31,9 @@ type Supervisor {
   stop: Stop? = none,
   save_failure: io.Error? = none,
 }
+  claim if @stop?.cause is some(:general_failure) { @has_failed() }
+
+spec fn Supervisor.has_failed(self) -> Bool { @progress.monitor.general_failure is not none }
 
 spec fn output_read() -> [u8] {
   Importer.next.calls.flat_map(call => if call.result is some(:output(bytes)) {
@@ -38,6 +41,16 @@ spec fn output_read() -> [u8] {
   } else {
     []
   })
+}
+
+spec fn has_found_general_failure() -> Bool {
+  (any Progress.add(counted, _) returned _ { counted.monitor.general_failure is not none })
+    or any Progress.finish(counted, _) returned _ { counted.monitor.general_failure is not none }
+}
+
+spec fn has_cause_to_stop() -> Bool {
+  has_found_general_failure()
+    or any Importer.next(_, _) returned event { event is :interrupted(_) | :needs_terminal }
 }
 
 // Stopping the importer doesn't end the loop, so what it prints while it shuts down is handled like
@@ -48,7 +61,26 @@ pub fn supervise(
   results_file: io.File,
   signals: sockets.SignalQueue,
 ) -> Outcome {
-  proved require judge.totals.all.rows == 0
+  proved require judge.totals.all.rows == 0 and judge.general_failure is none
+
+  // The importer is told to stop only for a cause, and then always, before any more is read.
+  claim before Importer.stop(_) { has_cause_to_stop() }
+  claim before Importer.next(_, _) {
+    if has_cause_to_stop() { Importer.stop returned _ }
+  }
+
+  // The outcome says so truly, and the last rows have been judged too.
+  claim (result.stop is not none) == Importer.stop returned _
+  claim (result.stop is not none) == has_cause_to_stop()
+  claim (result.monitor.general_failure is not none) == has_found_general_failure()
+  claim if result.stop?.cause is some(:general_failure) {
+    result.monitor.general_failure is not none
+  }
+
+  claim result.monitor.has_missed_nothing() and result.monitor.continues(judge)
+
+  // Returning sooner would lose rows, and kill the importer.
+  claim last Importer.next returned :ended(_)
 
   // The totals have each result line in the importer's output once, whenever it came.
   claim progress.is_tally_of(result.monitor.totals.all, output_read())
@@ -56,6 +88,11 @@ pub fn supervise(
   var supervisor = Supervisor { importer: running, progress: Progress.new(judge) }
   loop {
     invariant supervisor.progress.output() == output_read()
+    invariant supervisor.progress.monitor.continues(old judge)
+    invariant (supervisor.progress.monitor.general_failure is not none)
+      == has_found_general_failure()
+    invariant (supervisor.stop is not none) == has_cause_to_stop()
+    invariant (supervisor.stop is not none) == Importer.stop returned _
 
     match supervisor.importer.next(signals) {
       :output(bytes) => {
@@ -75,6 +112,13 @@ pub fn supervise(
 
 fn Supervisor.finish(take self, ending: Ending) -> Outcome {
   claim progress.is_tally_of(result.monitor.totals.all, @progress.output())
+  claim result.monitor.has_missed_nothing() and result.monitor.continues(@progress.monitor)
+  claim (result.monitor.general_failure is not none) == has_found_general_failure()
+  claim (result.stop is not none) == (@stop is not none or has_found_general_failure())
+  claim (Importer.stop returned _) == (@stop is none and has_found_general_failure())
+  claim if result.stop?.cause is some(:general_failure) {
+    result.monitor.general_failure is not none
+  }
 
   // A last line with no line ending is harmless if the importer finished.
   was_cut_short = @progress.is_in_mid_line() and (@stop is not none or ending.exit != :exited(0))
@@ -92,6 +136,10 @@ fn Supervisor.finish(take self, ending: Ending) -> Outcome {
 }
 
 fn Supervisor.stop_for(edit self, cause: StopCause) {
+  proved require cause is not :general_failure or @has_failed()
+  claim @stop is not none and identical(@progress, old @progress)
+  claim (Importer.stop returned _) == (old @stop is none)
+
   if @stop is not none { return }
   @stop = Stop {
     cause,
@@ -103,6 +151,10 @@ fn Supervisor.stop_for(edit self, cause: StopCause) {
 }
 
 fn Supervisor.act_on_findings(edit self) {
+  claim identical(@progress, old @progress)
+  claim (@stop is not none) == (old @stop is not none or @has_failed())
+  claim (Importer.stop returned _) == (old @stop is none and @has_failed())
+
   if @progress.monitor.general_failure is not none {
     @stop_for(:general_failure)
   } else {
