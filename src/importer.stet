@@ -50,6 +50,10 @@ pub data Options {
 }
 
 pub fn Importer.start(program: Setting, arguments: [Text], options: Options) -> Importer {
+  claim if succeeds {
+    not result.was_told_to_stop() and result.grace == options.grace
+  }
+
   (stream, far_end) = if options.prints_to_terminal { open_terminal() } else { open_pipe() }
   start = exec.Start {
     // It runs in the background, where reading a terminal would suspend it.
@@ -99,9 +103,20 @@ fn open_terminal() -> (net.Conn, net.Conn) {
 
 pub fn Importer.has_ended(self) -> Bool { @exit is not none or Exec.has_ended(@child) }
 
+pub spec fn Importer.was_told_to_stop(self) -> Bool { @phase is not :running }
+
 // Asks the importer to shut down. Keep calling `next`, which reads the rest of its output, and
 // kills it if it takes too long.
 pub fn Importer.stop(edit self) {
+  claim @was_told_to_stop()
+  claim if not (old self).was_told_to_stop() {
+    Exec.signal(kind: unix.SignalKind.term, group: true) called
+      or @exit is not none
+      or Exec.has_ended returned true
+  }
+
+  claim before Exec.signal(_, kind, _) { kind is :term | :cont }
+
   if @phase is not :running { return }
   @phase = :stopping(Clock.monotonic() + @grace)
   @send(:term)
@@ -117,7 +132,12 @@ fn Importer.send(self, signal: unix.SignalKind) {
 
 // Waits for the next event. `ended` is the last, and comes only after all of the output.
 pub fn Importer.next(edit self, signals: sockets.SignalQueue) -> Event {
+  claim @was_told_to_stop() == (old self).was_told_to_stop()
+  claim before Exec.signal(_, _, _) { (old self).was_told_to_stop() }
+
   loop {
+    invariant @was_told_to_stop() == (old self).was_told_to_stop()
+
     if @events.pop_front() is some(event) { return event }
     if @exit is some(exit) { return @drain(exit) }
     @kill_if_overdue()

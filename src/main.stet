@@ -40,6 +40,22 @@ const not_started: u8 = 2
 // Otherwise the next run would take this import for a good one, however it went.
 data ResultsAmongGood {}
 
+// The import is judged by the options that were given.
+claim before supervisor.supervise(_, judge, _, _) {
+  any cli.read<Options>(_, _, _, _, _) returned options {
+    judge.min_rows() == options.min_rows
+      and judge.rates.factor == options.factor
+      and judge.rates.margin == options.margin
+  }
+}
+
+// The report is on the outcome as the supervisor left it.
+claim before report.write(reported) {
+  last supervisor.supervise returned outcome and identical(outcome, reported)
+}
+
+claim never uses Exec.signal except [supervisor.supervise]
+
 fn read_limits(options: Options) -> Limits {
   var earlier = Totals.new()
   for good in options.good {

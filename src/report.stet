@@ -16,6 +16,18 @@ pub table Verdict | exit_code: u8 | headline: Str {
 }
 
 pub fn verdict(outcome: Outcome) -> Verdict {
+  claim (result.exit_code == 1) == (outcome.monitor.general_failure is not none)
+
+  // Nothing that went wrong passes as a good import.
+  claim if result.exit_code == 0 {
+    outcome.stop is none
+      and outcome.ending.exit == :exited(0)
+      and outcome.ending.was_read_to_end
+      and outcome.save_failure is none
+      and outcome.monitor.totals.all.rows > 0
+      and outcome.monitor.schools.troubles.is_empty()
+  }
+
   if outcome.monitor.general_failure is not none { return :general_failure }
   if not faults(outcome).is_empty() { return :incomplete }
   if outcome.monitor.is_undecided() { return :undecided }

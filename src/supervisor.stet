@@ -31,6 +31,7 @@ type Supervisor {
   stop: Stop? = none,
   save_failure: io.Error? = none,
 }
+  claim (@stop is not none) == @importer.was_told_to_stop()
   claim if @stop?.cause is some(:general_failure) { @has_failed() }
 
 spec fn Supervisor.has_failed(self) -> Bool { @progress.monitor.general_failure is not none }
@@ -62,9 +63,11 @@ pub fn supervise(
   signals: sockets.SignalQueue,
 ) -> Outcome {
   proved require judge.totals.all.rows == 0 and judge.general_failure is none
+  proved require not running.was_told_to_stop()
 
   // The importer is told to stop only for a cause, and then always, before any more is read.
-  claim before Importer.stop(_) { has_cause_to_stop() }
+  claim before Exec.signal(_, _, _) { has_cause_to_stop() }
+  claim before Importer.stop(importer) { has_cause_to_stop() and not importer.was_told_to_stop() }
   claim before Importer.next(_, _) {
     if has_cause_to_stop() { Importer.stop returned _ }
   }
