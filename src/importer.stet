@@ -39,6 +39,7 @@ pub type Importer {
   exit: Exit? = none,
   events: Deque<Event> = Deque(),
 }
+  claim every event in @events { event is :interrupted(_) | :needs_terminal }
 
 const chunk_bytes = 64 << 10
 
@@ -130,18 +131,40 @@ fn Importer.send(self, signal: unix.SignalKind) {
   }
 }
 
+spec fn has_read_nothing() -> Bool {
+  (every Net.read(_, _, _) returned answer { answer is not :ok(1..) })
+    and every Net.read_some(_, _, _) returned answer { answer is not :ok(1..) }
+}
+
+spec fn has_read(bytes: [u8]) -> Bool {
+  (any Net.read(_, into, _) returned _ { into == bytes and into.size > 0 })
+    or any Net.read_some(_, into, _) returned _ { into == bytes and into.size > 0 }
+}
+
 // Waits for the next event. `ended` is the last, and comes only after all of the output.
 pub fn Importer.next(edit self, signals: sockets.SignalQueue) -> Event {
   claim @was_told_to_stop() == (old self).was_told_to_stop()
   claim before Exec.signal(_, _, _) { (old self).was_told_to_stop() }
 
+  // Whatever a read brings is returned as it is, before the next read.
+  claim if result is :output(bytes) { has_read(bytes) } else { has_read_nothing() }
+  claim before Net.read(_, into, _) { into.is_empty() and has_read_nothing() }
+  claim before Net.read_some(_, into, _) { into.is_empty() and has_read_nothing() }
+
+  // It hasn't ended while there's more to read.
+  claim if result is :ended(_) {
+    @exit is not none and (@output is not :open or last Net.read_some returned :ok(0))
+  }
+
   loop {
+    invariant has_read_nothing()
     invariant @was_told_to_stop() == (old self).was_told_to_stop()
 
     if @events.pop_front() is some(event) { return event }
     if @exit is some(exit) { return @drain(exit) }
     @kill_if_overdue()
-    @wait(signals)
+    bytes = @wait(signals)
+    if not bytes.is_empty() { return :output(bytes) }
   }
 }
 
@@ -158,8 +181,11 @@ fn Importer.kill_if_overdue(edit self) {
 // A suspended worker is looked for each time that the importer has been silent for this long.
 const max_silence = 1s
 
-// Several things may happen in one wait, so they're queued.
-fn Importer.wait(edit self, signals: sockets.SignalQueue) {
+// Returns the output that came, if any. Other things may happen in the same wait, so they're
+// queued.
+fn Importer.wait(edit self, signals: sockets.SignalQueue) -> List<u8> {
+  claim if result.is_empty() { has_read_nothing() } else { has_read(result) }
+
   var bytes = List<u8>()
   max_wait = min(@time_left(), max_silence)
   (output, status, signal) =
@@ -167,7 +193,6 @@ fn Importer.wait(edit self, signals: sockets.SignalQueue) {
 
   @output = output
   is_idle = @phase is :running and bytes.is_empty() and signal is none
-  if not bytes.is_empty() { @events.push_back(:output(bytes)) }
   if signal is some(received) { @events.push_back(:interrupted(received)) }
   match status {
     :exited(code) => @exit = :exited(code)
@@ -178,6 +203,8 @@ fn Importer.wait(edit self, signals: sockets.SignalQueue) {
       @events.push_back(:needs_terminal)
     }
   }
+
+  bytes
 }
 
 // Waits for output, and returns the state of the stream. Once that has ended, it waits until it's
