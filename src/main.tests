@@ -3,7 +3,9 @@
 import exec { Script, ScriptStep }
 import tasks
 import unix
-import server/scenarios { CommandResult, main_host, read_file, run_command, start_command }
+import server/scenarios {
+  CommandResult, main_host, read_file, run_command, start_command, write_file,
+}
 
 with scenarios
 
@@ -335,5 +337,131 @@ test "a row after a byte-order mark counts, now and as history" {
     expect printed.contains("Rows reported: 3 (2 accepted, 1 rejected)")
     next_time = run_command("--good first --results second importer").stdout
     expect next_time.contains("Rows in earlier good imports: 3 (33.3% rejected)")
+  })
+}
+
+// Poor usually loses 20% of its rows to no_email and Clean none, which makes 5% over all.
+fn write_uneven_history() {
+  write_file(
+    "uneven",
+    "rejected\t1\tPoor\tno_email\n".repeat(20)
+      + "ok\t1\tPoor\n".repeat(80)
+      + "ok\t1\tClean\n".repeat(300),
+  )
+}
+
+test "the same rejections are trouble for a clean school, and not for a poor one" {
+  rows = List.filled_by(100, n => {
+    status = if n % 5 < 2 { "rejected" } else { "ok" }
+    "{status}\t{2 * n + 1}\tPoor\tno_email\n{status}\t{2 * n + 2}\tClean\tno_email\n"
+  })
+
+  with_importer(printing(rows.join("") + "rejected\t201\tNew\tbad_date\n"), () => {
+    write_uneven_history()
+    expect run_command("--good uneven --results out --min-rows 100 importer") == CommandResult {
+      exit_code: 3,
+      stderr: "import-guard: too many rejections for Clean, from row 2\n",
+      stdout: """
+        SCHOOL TROUBLE: the import finished, with trouble only in the schools below.
+
+        Clean: from row 2 to row 194, 40 of its 97 rows were rejected, where 0.0% is usual. Look for: no_email.
+
+        Rows reported: 201 (120 accepted, 81 rejected)
+        Last reported: row 201
+        Rows in earlier good imports: 400 (5.0% rejected)
+
+        Reason    Rejected  Out of   Rate  Usual
+        no_email        80     201  39.8%   5.0%
+        bad_date         1     201   0.5%   0.0%
+
+        School  Rejected  Out of    Rate  Usual
+        Clean         40     100   40.0%   0.0%
+        Poor          40     100   40.0%  20.0%
+        New            1       1  100.0%   5.0%
+
+        """,
+    }
+  })
+}
+
+// Rows from Poor and Clean in turn. `reason` takes a row's number, and is empty for a good one.
+fn poor_and_clean(count: Int, reason: fn(Int) -> Text) -> Text {
+  lines = List.filled_by(count, n => {
+    status = if reason(n + 1).is_empty() { "ok" } else { "rejected" }
+    "{status}\t{n + 1}\t{["Poor", "Clean"][n % 2]}\t{reason(n + 1)}\n"
+  })
+
+  lines.join("")
+}
+
+test "a general failure is explained by the usual rates and the limits of its own schools" {
+  // Poor's limit is 50% and Clean's is 10%.
+  with_importer(
+    printing(poor_and_clean(400, row => if row > 200 { "no_email" } else { "" })),
+    () => {
+      write_uneven_history()
+      printed = run_command("--good uneven --results out --min-rows 100 importer").stdout
+      expect printed.contains("""
+        At row 310, 100 of the last 100 rows had been rejected.
+        That's 100.0%, where 10.0% is usual and 30.0% is the limit.
+        """)
+    },
+  )
+}
+
+test "a failure for one reason names that reason, and counts only its rows" {
+  // Past row 200, each school loses one row in five to bad_date, and Poor has its usual mistakes.
+  output = poor_and_clean(400, row => {
+    if row > 200 and row % 10 is 1 | 2 {
+      "bad_date"
+    } else if row % 10 == 5 {
+      "no_email"
+    } else {
+      ""
+    }
+  })
+
+  with_importer(printing(output), () => {
+    write_uneven_history()
+    printed = run_command("--good uneven --results out --min-rows 100 importer").stdout
+    expect printed.contains("""
+      The trouble began at about row 201. Look for: bad_date, no_email.
+      At row 310, 20 of the last 100 rows had been rejected as bad_date.
+      That's 20.0%, where 0.0% is usual and 10.0% is the limit.
+      """)
+  })
+}
+
+test "the three commonest reasons are named" {
+  reasons = "rare few few some some some most most most most".words().list()
+  with_importer(printing(poor_and_clean(200, row => reasons[(row - 1) % 10])), () => {
+    printed = run_command("--results out --min-rows 100 importer").stdout
+    expect printed.contains("Look for: most, some, few and others.\n")
+  })
+}
+
+test "each school's trouble is announced once" {
+  steps: List<ScriptStep> = [
+    :stdout(result_lines(1, 60, school => school == "West")),
+    :sleep(1s),
+    :stdout(result_lines(61, 120, school => school != "North")),
+  ]
+
+  with_importer(Script { steps }, () => {
+    expect run_command("--results out importer").stderr == """
+      import-guard: too many rejections for West, from row 2
+      import-guard: too many rejections for South, from row 61
+
+      """
+  })
+}
+
+test "a school's trouble is only confined to it once the others have had the minimum of rows" {
+  (other_rows, headline) = each((99, "TROUBLE: "), (100, "SCHOOL TROUBLE: "))
+  output = "rejected\t1\tNorth\tbad_date\n".repeat(12)
+    + "ok\t1\tNorth\n".repeat(200)
+    + "ok\t1\tSouth\n".repeat(other_rows)
+  with_importer(printing(output), () => {
+    expect run_command("--results out --min-rows 100 importer").stdout.starts_with(headline)
   })
 }
