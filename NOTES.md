@@ -25,7 +25,7 @@
 - The report's tables have at most 20 lines of names, and the last of those sums up the rest.
 - `--min-rows` is at most 10,000, because confirming a failure can take that number squared in steps.
 - Hidden files in a `--good` folder are skipped. A `--good` file or folder with no results is refused, and so is a `--results` that exists or is inside one.
-- If the results can't be saved, the import goes on, and the report says so.
+- The results are on disk before the report is printed. If they can't be saved, the import goes on, and the report says so.
 - The import lasts until all that the importer started has ended, so an importer that leaves a daemon running has to be interrupted.
 - The importer gets standard input unless that's a terminal. If it or any of its workers tries to use the terminal, as for a password, it's stopped. A worker is found through /proc once the output has been silent for a second. That needs a recent kernel, and misses a worker that runs as another user.
 - After SIGINT, SIGTERM, SIGHUP or SIGQUIT, the program prints its report and ends by that signal, unless it was already stopping the importer. If it's killed outright, the importer is still stopped.

@@ -8,7 +8,7 @@ import ./limits { Factor, Limits, Margin }
 import ./monitor { Monitor }
 import ./recent { WindowSize }
 import ./report
-import ./supervisor
+import ./supervisor { ResultsFile }
 import ./totals { Totals }
 
 // Runs an importer, and stops it if its rejections show that the whole file is wrong.
@@ -68,18 +68,20 @@ fn read_limits(options: Options) -> Limits {
 
 fn guard(options: Options, take rates: Limits, signals: sockets.SignalQueue) -> u8 {
   // An existing file may be the only record of an earlier import, so it's never replaced.
-  results_file = io.create_new(options.results.path(), replacing: none) catch e {
+  path = options.results.path()
+  file = io.create_new(path, replacing: none) catch e {
     return io.report(not_started, "import-guard: {e}")
   }
 
   arguments = options.arguments.texts()
   how = importer.Options { grace: options.grace, prints_to_terminal: options.line_buffered }
   running = Importer.start(options.importer.setting(), arguments, how) catch e {
-    io.remove(options.results.path()) catch removal { Log.line("import-guard: {removal}") }
+    io.remove(path) catch removal { Log.line("import-guard: {removal}") }
     return io.report(not_started, "import-guard: can't run {options.importer.text()}: {e.reason}")
   }
 
   judge = Monitor.new(rates, options.min_rows)
+  results_file = ResultsFile { path, file }
   outcome = supervisor.supervise(running, judge, results_file, signals)
   io.write_stdout(report.write(outcome)) catch e {
     return io.report(report.Verdict.incomplete.exit_code, "import-guard: the report was lost: {e}")

@@ -159,9 +159,13 @@ test "nothing is imported if the history or the options are wrong" {
   (arguments, message) = each(
     ("--good missing --results out", "no such file"),
     ("--good taken --results out", "taken has no result lines"),
+    ("--good good --good taken --results out", "taken has no result lines"),
     ("--good empty --results out", "empty has no result lines"),
     ("--good good --results good/2027", "can't be among the --good imports"),
     ("--margin 0 --results out", "--margin"),
+    ("--factor 0 --results out", "--factor"),
+    ("--min-rows 0 --results out", "--min-rows"),
+    ("--min-rows 10001 --results out", "--min-rows"),
   )
 
   with_importer(printing(""), () => {
@@ -463,5 +467,54 @@ test "a school's trouble is only confined to it once the others have had the min
     + "ok\t1\tSouth\n".repeat(other_rows)
   with_importer(printing(output), () => {
     expect run_command("--results out --min-rows 100 importer").stdout.starts_with(headline)
+  })
+}
+
+test "the saved results survive a power cut once the report is printed" {
+  with_importer(printing("ok\t1\tA\n"), () => {
+    expect run_command("--results out importer").exit_code == 0
+    scenarios.power_loss()
+    expect read_file("out") == "ok\t1\tA\n"
+  })
+}
+
+test "the saved results have no gap, even if the disk has room again" {
+  steps: List<ScriptStep> = [
+    :stdout("ok\t1\tA\n"),
+    :sleep(2s),
+    :stdout("ok\t2\tA\n"),
+    :sleep(2s),
+    :stdout("ok\t3\tA\n"),
+  ]
+
+  with_importer(Script { steps }, () => {
+    process = start_command("--results out importer")
+    _ = tasks.sleep(1s)
+    main_host().edit_disk(disk => disk.free_bytes = 0)
+    _ = tasks.sleep(2s)
+    main_host().edit_disk(disk => disk.free_bytes = 1 << 20)
+    expect process.wait_for_exit(5s) == 4 and process.stdout().contains("Rows reported: 3 ")
+    expect read_file("out") == "ok\t1\tA\n"
+  })
+}
+
+test "a stopped importer's last field isn't trusted, even if it exits with 0" {
+  steps: List<ScriptStep> = [:stdout("ok\t1\tNorth\n"), :sleep(2s), :stdout("ok\t2\tNor")]
+  with_importer(Script { steps, ignores_signals: true }, () => {
+    process = start_command("--results out importer")
+    _ = tasks.sleep(1s)
+    process.signal(:term)
+    expect process.wait_for_exit(5s) == 143
+    expect process.stdout().contains("Its output broke off in mid-line")
+    expect process.stdout().contains("\n(no school) ") and not process.stdout().contains("\nNor ")
+  })
+}
+
+test "an importer that isn't seen to end may still be running" {
+  with_importer(Script { steps: [:stdout("ok\t1\tA\n"), :sleep(1h)] }, () => {
+    Exec.wait.answer_next(each(:closed, :malformed))
+    run = run_command("--results out importer")
+    expect run.exit_code == 4
+      and run.stdout.contains("wasn't seen to end, and may still be running")
   })
 }

@@ -24,6 +24,8 @@ pub data Outcome {
   save_failure: io.Error?,
 }
 
+pub data ResultsFile { path: Path, file: io.File }
+
 type Supervisor {
   importer: Importer,
   progress: Progress,
@@ -59,7 +61,7 @@ spec fn has_cause_to_stop() -> Bool {
 pub fn supervise(
   take running: Importer,
   take judge: Monitor,
-  results_file: io.File,
+  results_file: ResultsFile,
   signals: sockets.SignalQueue,
 ) -> Outcome {
   proved require judge.totals.all.rows == 0 and judge.general_failure is none
@@ -101,12 +103,13 @@ pub fn supervise(
       :output(bytes) => {
         supervisor.progress.add(bytes)
         supervisor.act_on_findings()
-        supervisor.save(() => results_file.add(bytes))
+        supervisor.save(() => results_file.file.add(bytes))
       }
       :interrupted(signal) => supervisor.stop_for(:interrupted(signal))
       :needs_terminal => supervisor.stop_for(:needs_terminal)
       :ended(ending) => {
-        supervisor.save(() => results_file.sync())
+        supervisor.save(() => results_file.file.sync())
+        supervisor.save(() => io.sync_parent(results_file.path))  // The file's name is new too.
         return supervisor.finish(ending)
       }
     }

@@ -10,6 +10,17 @@ cmp rows results
 expect_total rows
 grep -qx -- '--an argument' errors
 
+echo "It gets the other files that are open, too."
+guard 0 sh -c 'cat <&4' 4< rows
+expect_total rows
+
+echo "A report that can't be written isn't taken for a good import."
+rm results
+code=0
+"$PROGRAM" --results results cat rows > /dev/full 2> errors || code=$?
+[ $code = 4 ] || fail "expected exit code 4, but got $code"
+grep -q 'the report was lost' errors
+
 echo "A worker that outlives the importer's script is waited for."
 guard 0 sh -c '(sleep 1; cat rows) &'
 expect_total rows
