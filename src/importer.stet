@@ -141,6 +141,8 @@ spec fn has_read(bytes: [u8]) -> Bool {
     or any Net.read_some(_, into, _) returned _ { into == bytes and into.size > 0 }
 }
 
+spec fn has_seen_close() -> Bool { Net.read returned :closed or Net.read_some returned :closed }
+
 // Waits for the next event. `ended` is the last, and comes only after all of the output.
 pub fn Importer.next(edit self, signals: sockets.SignalQueue) -> Event {
   claim @was_told_to_stop() == (old self).was_told_to_stop()
@@ -156,8 +158,13 @@ pub fn Importer.next(edit self, signals: sockets.SignalQueue) -> Event {
     @exit is not none and (@output is not :open or last Net.read_some returned :ok(0))
   }
 
+  // A stream that broke, or is held open, doesn't pass as complete.
+  claim if result is :ended(ending) { ending.was_read_to_end == (@output is :closed) }
+  claim @output is not :closed or old @output is :closed or has_seen_close()
+
   loop {
     invariant has_read_nothing()
+    invariant @output is not :closed or old @output is :closed or has_seen_close()
     invariant @was_told_to_stop() == (old self).was_told_to_stop()
 
     if @events.pop_front() is some(event) { return event }
@@ -185,6 +192,7 @@ const max_silence = 1s
 // queued.
 fn Importer.wait(edit self, signals: sockets.SignalQueue) -> List<u8> {
   claim if result.is_empty() { has_read_nothing() } else { has_read(result) }
+  claim @output is not :closed or old @output is :closed or has_seen_close()
 
   var bytes = List<u8>()
   max_wait = min(@time_left(), max_silence)
