@@ -54,3 +54,8 @@ test -e stopped
 echo "It's killed then too, if it doesn't stop."
 interrupt KILL 137 300ms "trap '' TERM; echo \$\$ > pid; exec sleep 100"
 wait_for is_gone pid
+
+# A shell can't tell that from an exit code of 143, so another copy of the program watches it.
+echo "An interrupted program ends by the signal itself."
+guard 4 sh -c 'exec "$PROGRAM" --results inner sh -c "kill -TERM $$; exec sleep 100"'
+expect_report 'The importer was killed by signal 15.'
