@@ -143,6 +143,11 @@ pub fn Recent.general_failure(self, rates: Limits) -> Measure? {
 
   counted = Totals.of(window)
   schools = counted.schools_worst_first()  // If one school is to blame, it's soon found.
+  prove window == window_of(@rows, none, @window_size)
+  prove every row in window {
+    if row.school is some(school) { schools.has(school) }
+  }
+
   if @is_general(:any_reason, schools, rates) { return :any_reason }
   for reason, count in counted.all.by_reason {
     invariant every done, _ in counted.all.by_reason {
@@ -150,6 +155,9 @@ pub fn Recent.general_failure(self, rates: Limits) -> Measure? {
     }
 
     measure: Measure = :reason(reason)
+    prove count == window.count(row => row.rejection == reason)
+    prove count == window.count(row => measure.counts(row))
+    prove @exceeds_margin(count, rates) or not fails_generally(@seen, @window_size, measure, rates)
     if @exceeds_margin(count, rates) and @is_general(measure, schools, rates) { return measure }
   }
 

@@ -98,5 +98,9 @@ pub fn Totals.add(edit self, row: Row) {
 }
 
 pub fn Totals.schools_worst_first(self) -> List<Text> {
+  claim every school: Text {
+    if @by_school.has(school) { result.has(school) }
+  }
+
   @by_school.keys().sorted_by(school => -@by_school[school].rejected)
 }
