@@ -11,13 +11,8 @@ pub proof fn no_failure_too_soon_or_for_one_school(monitor: Monitor, school: Tex
   claim (monitor.totals.all.rejected - monitor.totals.of_school(school).rejected) * 100
     > monitor.rates.margin * monitor.recent.window_size
 
-  others = recent.remaining(monitor.recent.seen, school)
   window = monitor.window_without(school)
-  prove others.count(row => row.is_rejected())
-    <= monitor.totals.all.rejected - monitor.totals.of_school(school).rejected
-  prove window.count(row => row.is_rejected()) <= others.count(row => row.is_rejected())
   if monitor.general_failure is some(failure) {
-    window_is_over_limit(monitor, school, failure.measure)
     over_limit_is_over_margin(window, failure.measure, monitor.rates)
   }
 }
@@ -32,7 +27,6 @@ pub proof fn no_failure_for_usual_mistakes(monitor: Monitor, school: Text) {
 
   if monitor.general_failure is some(failure) {
     window_is_over_limit(monitor, school, failure.measure)
-    limits_cover_usual(monitor.window_without(school), failure.measure, monitor.rates)
   }
 }
 
@@ -49,8 +43,6 @@ pub proof fn total_loss_is_a_failure(monitor: Monitor) {
   latest = monitor.recent
   prove every left_out: Text? {
     recent.fails_without(latest.seen, left_out, latest.window_size, :any_reason, monitor.rates)
-  } by {
-    total_loss_is_over_limit(monitor.window_without(left_out), monitor.rates)
   }
 }
 
@@ -75,19 +67,4 @@ proof fn over_limit_is_over_margin(rows: [Row], measure: Measure, rates: Limits)
   claim rows.count(row => row.is_rejected()) * 100 > rates.margin * rows.size
 
   recent.limits_cover_margin(rows, measure, rates)
-  prove rows.count(row => measure.counts(row)) <= rows.count(row => row.is_rejected())
-}
-
-proof fn limits_cover_usual(rows: [Row], measure: Measure, rates: Limits) {
-  claim rows.sum(row => rates.limit(row.school, measure))
-    >= rows.sum(row => rates.stated_usual(row.school, measure))
-
-  if rows.size > 0 { limits_cover_usual(rows[..rows.size - 1], measure, rates) }
-}
-
-proof fn total_loss_is_over_limit(rows: [Row], rates: Limits) {
-  require is_unusual_total_loss(rows, rates)
-  claim recent.excess_of(rows, :any_reason, rates) >= rows.size
-
-  if rows.size > 0 { total_loss_is_over_limit(rows[..rows.size - 1], rates) }
 }

@@ -163,8 +163,8 @@ pub fn Importer.next(edit self, signals: sockets.SignalQueue) -> Event {
   claim @output is not :closed or old @output is :closed or has_seen_close()
 
   loop {
+    // It only goes round again if no bytes came.
     invariant has_read_nothing()
-    invariant @output is not :closed or old @output is :closed or has_seen_close()
     invariant @was_told_to_stop() == (old self).was_told_to_stop()
 
     if @events.pop_front() is some(event) { return event }

@@ -44,7 +44,6 @@ pub fn Progress.add(edit self, bytes: [u8]) {
   var rest = bytes
   while rest.cut('\n') is (end_of_line, some(after)) {
     invariant @output() + rest == (old self).output() + bytes
-    invariant @monitor.continues(old @monitor)
 
     // Copying every line would be slower.
     if @is_in_mid_line() {

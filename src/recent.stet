@@ -187,6 +187,7 @@ fn Recent.is_general(self, measure: Measure, schools: [Text], rates: Limits) -> 
 
   if not @is_over_limit(none, measure, rates) { return false }
   for at, school in schools {
+    // Leaving out any of the schools so far didn't clear the rest.
     invariant every earlier in schools[..at] {
       fails_without(@seen, earlier, @window_size, measure, rates)
     }
