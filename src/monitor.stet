@@ -51,7 +51,7 @@ const judgments_per_window = 10
 
 // After a general failure, rows are still counted, but no longer judged.
 pub fn Monitor.add(edit self, take row: Row) {
-  claim @continues(old self)
+  claim @continues(old self) and @totals.follows(old @totals, row)
   claim @totals.all.rows == old @totals.all.rows + 1
   claim @totals.all.rejected == old @totals.all.rejected + if row.rejection is none { 0 } else { 1 }
   claim if old @general_failure is none {

@@ -81,6 +81,7 @@ fn Progress.end_line(edit self, was_cut_short: Bool) {
 
 fn Progress.add_line(edit self, line: [u8], was_cut_short: Bool) {
   proved require not line.has('\n')
+  claim before Monitor.add(_, row) { last results.parse returned some(parsed) and parsed == row }
   claim @whole_lines == old @whole_lines + line + ['\n']
     and @unfinished_line == old @unfinished_line
   claim @monitor.continues(old @monitor)

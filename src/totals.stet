@@ -79,16 +79,20 @@ pub fn Totals.of(rows: [Row]) -> Totals {
 
 pub spec fn Totals.of_school(self, school: Text) -> Tally { @by_school.get(school) else Tally {} }
 
-pub fn Totals.add(edit self, row: Row) {
-  claim @all.follows(old @all, row)
-  claim every school: Text {
-    before = (old self).of_school(school)
+// These are `earlier` with the row added, under its own school and no other.
+pub spec fn Totals.follows(self, earlier: Totals, row: Row) -> Bool {
+  @all.follows(earlier.all, row) and every school: Text {
+    before = earlier.of_school(school)
     if row.school == school {
       @of_school(school).follows(before, row)
     } else {
       identical(@of_school(school), before)
     }
   }
+}
+
+pub fn Totals.add(edit self, row: Row) {
+  claim @follows(old self, row)
 
   @all.add(row)
   match row.school {
