@@ -43,12 +43,21 @@ A reason should be a fixed word, with any details in a further field. If the imp
 The importer and all that it started then get SIGTERM, and SIGKILL 10 seconds later (`--grace`). Their output is read to its end before the report is printed. Ctrl-C stops an import in the same way.
 
 ## What's proved, and what's tested
-Proved, for any sequence of rows:
-- No general failure is declared until, whichever school is left out, the others have had the minimum number of rows and some rejections of their own.
-- At each check, a general failure is declared exactly when the last rule above holds, even though old rows are forgotten.
-- A limit is never below the usual rate or the margin, and is below 100% unless that's usual.
-- Each row that's handed to the totals is counted once, under its own school, even after a failure. The counts by school and by reason add up to the totals.
+Proved, for any output, history and options:
+- **The limits.** Each row is held to its own school's usual rate if that school has 100 earlier rows, and otherwise to the rate over all schools. Its limit has exactly the value given above, to a millionth. The import is judged by the `--min-rows`, `--factor` and `--margin` that were given.
+- **The rule.** At each check, and after the last row, a general failure is declared exactly when the last rule above holds, even though old rows are forgotten.
+- **No false alarm.** None is declared until, whichever school is left out, the others have had the minimum number of rows, more rejections than the margin allows in that many, and a rate above their usual one.
+- **No missed disaster.** If the others have had the minimum number of rows and lost all of the latest, whichever school is left out, that's a general failure, unless losing every row is usual for one of their schools.
+- **The stop.** The importer is told to stop only for a general failure, a signal or its use of the terminal, and then always, before any more is read. That means asking the system to send SIGTERM, unless the importer has ended. No signal is sent without such a cause.
+- **The totals.** Whatever a read of the output brings is handed on, and reading goes on until the importer has ended and nothing is left. Each result line in it is counted once, as accepted or rejected, wherever the output was split and whether it came before or after the stop. Each row is counted under the school and the reason that were read for it, and those counts add up to the totals.
+- **The verdict.** Its code is 1 exactly for a general failure. It's never 0 if the importer was stopped, failed or printed no results, if its output didn't end, or if a failure to save or a school's trouble was noted.
 
-Only tested: reading the lines, working out the usual rates and the limits' exact values, finding trouble in single schools and where trouble began, the report, and all that touches the system. That includes sending the signals and reading every result during shutdown, which the scripts in test/ try on real processes. Indexes and overflow are checked at run time.
+The proofs stop at the calls to the system, and at the outcome that the report is written from. They don't say that the program ends. These are only tested:
+- reading a line's row number, school and reason, the command line, and the files of earlier imports
+- finding trouble in single schools, where trouble began, and imports that are too short to judge
+- the report's text, exiting with the verdict's code, and saving the results
+- all that the system does: noticing a signal or a use of the terminal, reaching every process that the importer started, and the kill after `--grace`. The scripts in test/ try these on real processes, and one needs util-linux's `script`.
+
+Indexes and overflow are checked at run time. So is the assumption, in working out where a failure began, that its rows are over the limit.
 
 It handled five million rows in 1 to 11 seconds, in 4 MB. Memory grows by up to half a kilobyte for each different school or reason.
