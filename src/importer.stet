@@ -143,10 +143,22 @@ spec fn has_read(bytes: [u8]) -> Bool {
 
 spec fn has_seen_close() -> Bool { Net.read returned :closed or Net.read_some returned :closed }
 
+// The system has told of this event, in this call or in one that left it among the `queued`.
+spec fn is_real(event: Event, queued: Deque<Event>) -> Bool {
+  queued.has(event) or match event {
+    :interrupted(signal) => any sockets.SignalQueue.next(_, _) returned got { got == signal }
+    :needs_terminal => Exec.wait returned :stopped(_) or workers.any_needs_terminal returned true
+    :output(_) | :ended(_) => true
+  }
+}
+
 // Waits for the next event. `ended` is the last, and comes only after all of the output.
 pub fn Importer.next(edit self, signals: sockets.SignalQueue) -> Event {
   claim @was_told_to_stop() == (old self).was_told_to_stop()
   claim before Exec.signal(_, _, _) { (old self).was_told_to_stop() }
+
+  // No cause to stop is made up.
+  claim is_real(result, old @events) and every event in @events { is_real(event, old @events) }
 
   // Whatever a read brings is returned as it is, before the next read.
   claim if result is :output(bytes) { has_read(bytes) } else { has_read_nothing() }
@@ -166,6 +178,7 @@ pub fn Importer.next(edit self, signals: sockets.SignalQueue) -> Event {
     // It only goes round again if no bytes came.
     invariant has_read_nothing()
     invariant @was_told_to_stop() == (old self).was_told_to_stop()
+    invariant every event in @events { is_real(event, old @events) }
 
     if @events.pop_front() is some(event) { return event }
     if @exit is some(exit) { return @drain(exit) }
@@ -192,6 +205,7 @@ const max_silence = 1s
 // queued.
 fn Importer.wait(edit self, signals: sockets.SignalQueue) -> List<u8> {
   claim if result.is_empty() { has_read_nothing() } else { has_read(result) }
+  claim every event in @events { is_real(event, old @events) }
   claim @output is not :closed or old @output is :closed or has_seen_close()
 
   var bytes = List<u8>()
