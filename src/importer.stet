@@ -178,6 +178,8 @@ pub fn Importer.next(edit self, signals: sockets.SignalQueue) -> Event {
     // It only goes round again if no bytes came.
     invariant has_read_nothing()
     invariant @was_told_to_stop() == (old self).was_told_to_stop()
+
+    // Only a wait adds to the queue.
     invariant every event in @events { is_real(event, old @events) }
 
     if @events.pop_front() is some(event) { return event }
