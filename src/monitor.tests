@@ -122,6 +122,18 @@ test "one school's earlier trouble isn't taken for the beginning" {
   expect where_it_began([(3000, "A"), (600, "b"), (3000, "A"), (600, "C")]) == 3601
 }
 
+test "an ordinary mistake long before the trouble isn't its beginning" {
+  expect where_it_began([(600, "a"), (1, "A"), (2000, "b"), (3000, "B"), (600, "C")]) == 2602
+}
+
+test "the beginning is found in a file that's nearly all from one school" {
+  expect where_it_began([(25_000, "a ".repeat(49) + "b"), (4000, "A ".repeat(49) + "B")]) == 25_001
+}
+
+test "the beginning is found if the next school's first row happens to be accepted" {
+  expect where_it_began([(600, "a"), (3000, "B b"), (600, "c C")]) == 601
+}
+
 test "among ordinary mistakes, the beginning is found to within a few rows" {
   first_bad = each(1, 2500, 7300)
   monitor = import_file(each(Order.all), each(0..5), (number, _) => number >= first_bad)
