@@ -165,3 +165,46 @@ test "any general failure begins at a rejected row, no later than it's found" (
   expect bad_lines.has(failure.began.line) and failure.began.line <= failure.found_at.line
   expect failure.reasons == ["no_email"]
 }
+
+// A school's rows that come together. Some are several times as long as the window.
+data Batch { school: SchoolNumber, length: BatchLength }
+type BatchLength = Int where 1 <= it <= 400
+type Batches = List<Batch> where 1 <= it.size <= 6
+type RowNumber = Int where 1 <= it <= 2000
+type Spacing = Int where 1 <= it <= 3
+
+// The batches repeat for 3,000 rows. Then each school has a row in turn, so that a failure is
+// found.
+fn schools_in_file(batches: Batches) -> List<Text> {
+  names: List<Text> = ["", "a", "b", "c"]
+  var schools = List<Text>()
+  while schools.size < 3000 {
+    for batch in batches { schools.grow_by(batch.length, names[batch.school]) }
+  }
+
+  schools + List.filled_by(200, n => names[n % 4])
+}
+
+test "however the schools are laid out, a shift is traced to its first row" (
+  batches: Batches,
+  first_bad: RowNumber,
+  spacing: Spacing,
+) {
+  var monitor = Monitor.new(limits_after([]), 50), shifted_rows = Map<Text, Int>()
+  for at, school in schools_in_file(batches) {
+    number = at + 1
+    var reason = ""
+    if number >= first_bad {
+      // The shift may spoil only every second or third row of each school.
+      edit earlier = shifted_rows.get_or_insert(school, 0)
+      if earlier % spacing == 0 { reason = "bad_date" }
+      earlier += 1
+    } else if number % 29 == 0 and number < first_bad - 10 {
+      reason = "no_email"  // A mistake that's any closer could be taken for the beginning.
+    }
+
+    monitor.add(row(number, school, reason))
+  }
+
+  expect monitor.general_failure?.began.line == first_bad
+}
