@@ -18,7 +18,7 @@
 - A school with fewer than 100 rows in the earlier imports is held to the usual rate over all schools. With no earlier imports, the usual rate is 0.
 - A school is in trouble once a stretch of its rows has ten more rejections than its limit allows. That's announced on standard error at once.
 - The report on a general failure lists only the schools whose trouble was noticed before it began.
-- Where trouble began is an estimate. An ordinary mistake just before it can make it a few rows early.
+- Where trouble began is an estimate. An ordinary mistake just before it can make it a few rows early, and a rate that's barely over its limit can make it late. One school's earlier trouble is told apart from it if the others had 20 rows in between (or half of `--min-rows`, if that's fewer).
 - Names are compared exactly, apart from spaces around them.
 - A line that begins with `ok` or `rejected` and a tab counts as a row, even if the rest is damaged or its row number is a repeat. A byte-order mark may come first.
 - If a stopped or failed importer's last line has no line ending, its last field is ignored.

@@ -2,8 +2,9 @@
 import ./limits { Limits, Rate }
 import ./onset
 import ./recent { Recent }
-import ./results { Place, Row }
+import ./results { Place }
 import ./schools { Schools }
+import ./stretches { Stretches }
 import ./totals { Measure, Totals }
 
 // `rows`, `rejected` and the rates are those of the window that ends at `found_at`.
@@ -18,14 +19,20 @@ pub data Diagnosis {
   limit: Rate,
 }
 
-pub fn diagnose(latest: Recent, by_school: Schools, measure: Measure, rates: Limits) -> Diagnosis {
+pub fn diagnose(
+  latest: Recent,
+  overall: Stretches,
+  by_school: Schools,
+  measure: Measure,
+  rates: Limits,
+) -> Diagnosis {
   window = latest.window()
   last = window.last() else panic("a general failure has a full window")
-  worst_school = Totals.of(window.filter(row => measure.counts(row))).schools_worst_first().first()
-  start = onset.find(latest.rows, worst_school, measure, rates)
+  began = onset.find(latest, overall, by_school, measure, rates)
+  since_began = Totals.of(latest.rows.filter(row => row.place.line >= began.line))
   Diagnosis {
-    began: trace_back(latest.rows[start], by_school, measure),
-    reasons: Totals.of(latest.rows[start..]).all.reasons_commonest_first(),
+    began,
+    reasons: since_began.all.reasons_commonest_first(),
     measure,
     found_at: last.place,
     rows: window.size,
@@ -33,12 +40,4 @@ pub fn diagnose(latest: Recent, by_school: Schools, measure: Measure, rates: Lim
     usual: window.sum(row => Int(rates.usual(row.school, measure))) / window.size,
     limit: window.sum(row => Int(rates.limit(row.school, measure))) / window.size,
   }
-}
-
-// In a sorted file, the first bad rows of a large school may have been forgotten by the time that
-// the next school's show the failure to be general.
-fn trace_back(first_known: Row, by_school: Schools, measure: Measure) -> Place {
-  school = first_known.school else return first_known.place
-  since = by_school.failing_since(school, measure) else return first_known.place
-  if since.line < first_known.place.line { since } else { first_known.place }
 }

@@ -6,6 +6,7 @@ import ./limits { Limits, clear_excess }
 import ./recent { Recent, WindowSize }
 import ./results { Row }
 import ./schools { Schools }
+import ./stretches { Stretches }
 import ./totals { Measure, Totals }
 
 pub type Monitor {
@@ -14,6 +15,7 @@ pub type Monitor {
   pub readonly general_failure: Diagnosis? = none,
   pub readonly schools: Schools = Schools.new(),
   recent: Recent,
+  stretches: Stretches,
   excess: Int = 0,  // Over all of the rows that were judged.
 }
   // The rows that are judged are those that are counted, up to a general failure.
@@ -34,7 +36,7 @@ pub fn Monitor.new(take rates: Limits, min_rows: WindowSize) -> Monitor {
   claim result.min_rows() == min_rows and identical(result.rates, rates)
   claim result.totals.all.rows == 0 and result.general_failure is none
 
-  Monitor { rates, recent: Recent.new(min_rows) }
+  Monitor { rates, recent: Recent.new(min_rows), stretches: Stretches.new(min_rows) }
 }
 
 pub spec fn Monitor.min_rows(self) -> Int { @recent.window_size }
@@ -66,6 +68,7 @@ pub fn Monitor.add(edit self, take row: Row) {
   if @general_failure is not none { return }
   if row.school is some(school) { @schools.add(school, row, @totals.by_school[school], @rates) }
   @excess += @rates.excess(row, :any_reason)
+  @stretches.add(row, @rates)
   @recent.add(row)
   if @totals.all.rows % @recent.window_size.ceil_div(judgments_per_window) == 0 { @judge() }
 }
@@ -83,7 +86,7 @@ pub fn Monitor.judge(edit self) {
 
   if @general_failure is not none { return }
   measure = @recent.general_failure(@rates) else return
-  @general_failure = diagnosis.diagnose(@recent, @schools, measure, @rates)
+  @general_failure = diagnosis.diagnose(@recent, @stretches, @schools, measure, @rates)
 }
 
 // There were too many rejections, but too few rows to tell whether the cause is general. Such an

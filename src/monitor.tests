@@ -120,6 +120,11 @@ test "one school's earlier trouble isn't taken for the beginning" {
   gap = each(250, 450, 600, 3000)
   expect where_it_began([(600, "b"), (3000, "A"), (gap, "c"), (900, "C D E")]) == 3601 + gap
   expect where_it_began([(3000, "A"), (600, "b"), (3000, "A"), (600, "C")]) == 3601
+  expect where_it_began([(3000, "A"), (20, "b"), (3000, "A"), (600, "C")]) == 3021
+}
+
+test "the beginning is found if the trouble is over before there are enough rows to judge it" {
+  expect where_it_began([(300, "a b c"), (100, "A B C"), (600, "a b c")]) == 301
 }
 
 test "an ordinary mistake long before the trouble isn't its beginning" {

@@ -1,54 +1,72 @@
 // Finds where a general failure began.
-import ./limits { Limits, clear_excess, max_excess }
-import ./results { Row }
-import ./totals { Measure }
+import ./limits { Limits }
+import ./recent { Recent }
+import ./results { Place, Row }
+import ./schools { Schools }
+import ./stretches { Stretches }
+import ./totals { Measure, Totals }
 
-// Rows that stay over the limit from the index `start` on, as in the schools module.
-data Stretch { start: Size, excess: Int = 0, peak: Int = 0 }
+// `latest` shows a general failure. It began with the stretch of rows that's over the limit, unless
+// one school's earlier trouble ran into it. The start of that stretch has to come from `overall`,
+// since `latest` has gaps.
+pub fn find(
+  latest: Recent,
+  overall: Stretches,
+  by_school: Schools,
+  measure: Measure,
+  rates: Limits,
+) -> Place {
+  start = overall.trouble_since(measure)
+  suspects = Totals.of(latest.window().filter(row => measure.counts(row))).by_school.keys()
+  later_starts = suspects.filter_map(school => {
+    trouble = try by_school.troubles.get(school)
+    others_start = start_without(school, latest, measure, rates)
+    if trouble.noticed_at.line >= others_start.line { return none }
+    if not were_others_fine(school, latest, start, others_start) { return none }
+    lead_in(school, latest, others_start, by_school, measure, rates) else others_start
+  })
 
-// `rows` show a general failure. Returns the index of its first row.
-//
-// Either estimate can be too early. With the worst school, that school's own earlier trouble may
-// run into the general one. Without it, so may another's, if only its good rows came between.
-pub fn find(rows: [Row], worst_school: Str?, measure: Measure, rates: Limits) -> Size {
-  with_all = latest_start(stretches(rows, none, measure, rates))
-  school = worst_school else return with_all
-  max(with_all, find_without(school, rows, measure, rates))
+  later_starts.max_by(place => place.line) else start
 }
 
-// The school's rows count only if they lead straight up to the others' trouble, as they do in a
-// sorted file.
-fn find_without(school: Str, rows: [Row], measure: Measure, rates: Limits) -> Size {
-  start = latest_start(stretches(rows, school, measure, rates))
-  var run_start = start
-  while run_start > 0 and rows[run_start - 1].is_from(school) { run_start -= 1 }
-
-  lead_in = stretches(rows[run_start..start], none, measure, rates)
-  if lead_in.last() is some(last) and last.excess > 0 { run_start + last.start } else { start }
-}
-
-// The start of the latest stretch that's clearly trouble, or else of the worst.
-fn latest_start(found: [Stretch]) -> Size {
-  chosen = found.max_by(stretch => (min(stretch.peak, clear_excess), stretch.start))
-    else panic("a general failure is over the limit with or without any school")
-  chosen.start
-}
-
-fn stretches(rows: [Row], left_out: Str?, measure: Measure, rates: Limits) -> List<Stretch> {
-  var found = List<Stretch>()
-  for at, row in rows {
-    if left_out is some(school) and row.is_from(school) { continue }
-    excess = rates.excess(row, measure)
-    is_in_stretch = found.last() is some(last) and last.excess > 0
-    if not is_in_stretch {
-      if excess <= 0 { continue }
-      found.push(Stretch { start: at })
-    }
-
-    edit stretch = found[found.size - 1]
-    stretch.excess = min(stretch.excess + excess, max_excess)
-    stretch.peak = max(stretch.peak, stretch.excess)
+fn start_without(school: Str, latest: Recent, measure: Measure, rates: Limits) -> Place {
+  var others = Stretches.new(latest.window_size)
+  for row in latest.rows {
+    if not row.is_from(school) { others.add_for(measure, row, rates) }
   }
 
-  found
+  others.trouble_since(measure)
+}
+
+// A shift may not spoil every row, so a few good ones don't show that it hadn't begun.
+const min_fine_rows = 20
+
+// Whether the other schools had enough rows between `start` and the start of their own trouble.
+fn were_others_fine(school: Str, latest: Recent, start: Place, others_start: Place) -> Bool {
+  fine_rows = latest.rows.count(row => {
+    start.line < row.place.line < others_start.line and not row.is_from(school)
+  })
+
+  fine_rows >= min(min_fine_rows, latest.window_size.ceil_div(2))
+}
+
+// The school's rows count if they lead straight up to the others' trouble, as they do in a sorted
+// file.
+fn lead_in(
+  school: Str,
+  latest: Recent,
+  others_start: Place,
+  by_school: Schools,
+  measure: Measure,
+  rates: Limits,
+) -> Place? {
+  before = latest.rows[..latest.rows.partition_point(row => row.place.line < others_start.line)]
+  run_start = before.find_last_where(row => not row.is_from(school)).map(at => at + 1) else 0
+  var run = Stretches.new(latest.window_size)
+  for row in before[run_start..] { run.add_for(measure, row, rates) }
+  first_known = try run.open_since(measure)
+
+  // The first rows of a long run may have been forgotten.
+  since = by_school.failing_since(school, measure) else return first_known
+  if since.line < first_known.line { since } else { first_known }
 }
