@@ -274,6 +274,20 @@ test "a bad import that's too short to judge isn't stopped, and doesn't pass as 
   })
 }
 
+test "nor does a good start, or a poor history, let such an import pass as good" {
+  output = each(
+    "ok\t1\tClean\n".repeat(10_000) + "rejected\t1\t\tbad_date\n".repeat(499),
+    "ok\t1\t\nok\t1\t\nok\t1\t\nok\t1\t\nrejected\t1\t\tbad_date\n".repeat(99),
+  )
+
+  with_importer(printing(output), () => {
+    write_uneven_history()
+    run = run_command("--good uneven --results out importer")
+    expect run.exit_code == 3
+    expect run.stdout.starts_with("TROUBLE: the import finished, with too few rows")
+  })
+}
+
 test "an importer that has ended by its deadline isn't said to have been killed" {
   with_importer(Script { steps: [:stdout(result_lines(1, 900, _ => true)), :sleep(1h)] }, () => {
     run = run_command("--results out --grace 0s importer")
