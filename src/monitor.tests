@@ -213,3 +213,38 @@ test "however the schools are laid out, a shift is traced to its first row" (
 
   expect monitor.general_failure?.began.line == first_bad
 }
+
+data ReasonRun { school: SchoolNumber, reason: ReasonNumber, length: RunLength }
+type ReasonNumber = Int where 0 <= it <= 2  // 0 is an accepted row.
+const reason_names: List<Text> = ["", "no_email", "bad_date"]
+
+// In hundredths of a row, with the limits worked out by hand. A `measured` of 0 is any reason.
+fn ReasonRun.excess(self, measured: ReasonNumber) -> Int {
+  limit = if measured == 2 { 10 } else { [40, 65, 10, 40][@school] }
+  is_counted = @reason != 0 and (measured == 0 or @reason == measured)
+  @length * ((if is_counted { 100 } else { 0 }) - limit)
+}
+
+test "an import that's too short to judge is in doubt just if some part of it is clearly bad" (
+  drawn: List<ReasonRun>,
+) {
+  runs = drawn.first_items(20)
+  var monitor = Monitor.new(limits_after([("1", 100, 30), ("2", 100, 0)]), 10_000)
+  for run in runs {
+    school = if run.school == 0 { "" } else { "{run.school}" }
+    for _ in 0..run.length {
+      monitor.add(row(monitor.totals.all.rows + 1, school, reason_names[run.reason]))
+    }
+  }
+
+  var worst = 0
+  for measured in 0..=2 {
+    for first in 0..runs.size {
+      for last in first..runs.size {
+        worst = max(worst, runs[first..last + 1].sum(run => run.excess(measured)))
+      }
+    }
+  }
+
+  expect monitor.is_undecided() == (worst >= 1000 or not monitor.schools.troubles.is_empty())
+}

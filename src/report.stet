@@ -26,6 +26,7 @@ pub fn verdict(outcome: Outcome) -> Verdict {
       and outcome.save_failure is none
       and outcome.monitor.totals.all.rows > 0
       and outcome.monitor.schools.troubles.is_empty()
+      and not outcome.monitor.is_undecided()
   }
 
   if outcome.monitor.general_failure is not none { return :general_failure }
