@@ -17,6 +17,7 @@
 ## Other rules
 - A school with fewer than 100 rows in the earlier imports is held to the usual rate over all schools. With no earlier imports, the usual rate is 0.
 - A school is in trouble once a stretch of its rows has ten more rejections than its limit allows. That's announced on standard error at once.
+- An import with too few rows to judge exits with 3 if any stretch of it has ten more rejections than a limit allows, whichever schools they're from.
 - The report on a general failure lists only the schools whose trouble was noticed before it began.
 - Where trouble began is an estimate. An ordinary mistake just before it can make it a few rows early, and a rate that's barely over its limit can make it late. One school's earlier trouble is told apart from it if the others had 20 rows in between (or half of `--min-rows`, if that's fewer).
 - Names are compared exactly, apart from spaces around them.

@@ -2,7 +2,7 @@
 part guarantees
 
 import ./diagnosis { Diagnosis }
-import ./limits { Limits, clear_excess }
+import ./limits { Limits }
 import ./recent { Recent, WindowSize }
 import ./results { Row }
 import ./schools { Schools }
@@ -16,7 +16,6 @@ pub type Monitor {
   pub readonly schools: Schools = Schools.new(),
   recent: Recent,
   stretches: Stretches,
-  excess: Int = 0,  // Over all of the rows that were judged.
 }
   // The rows that are judged are those that are counted, up to a general failure.
   claim if @general_failure is none { @recent.seen.size == @totals.all.rows }
@@ -67,7 +66,6 @@ pub fn Monitor.add(edit self, take row: Row) {
   @totals.add(row)
   if @general_failure is not none { return }
   if row.school is some(school) { @schools.add(school, row, @totals.by_school[school], @rates) }
-  @excess += @rates.excess(row, :any_reason)
   @stretches.add(row, @rates)
   @recent.add(row)
   if @totals.all.rows % @recent.window_size.ceil_div(judgments_per_window) == 0 { @judge() }
@@ -94,5 +92,5 @@ pub fn Monitor.judge(edit self) {
 pub fn Monitor.is_undecided(self) -> Bool {
   largest_school = @totals.by_school.map((_, tally) => tally.rows).max() else 0
   has_too_few_rows = @totals.all.rows - largest_school < @recent.window_size
-  has_too_few_rows and (@excess >= clear_excess or not @schools.troubles.is_empty())
+  has_too_few_rows and (@stretches.has_had_trouble or not @schools.troubles.is_empty())
 }

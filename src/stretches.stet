@@ -19,8 +19,9 @@ data Stretch {
 pub type Stretches {
   window_size: WindowSize,
   rows: Size = 0,
-  open: List<Stretch> = [],         // At most one for each measure.
-  ended: Deque<Stretch> = Deque(),  // They're dropped once the window has passed them.
+  open: List<Stretch> = [],                    // At most one for each measure.
+  ended: Deque<Stretch> = Deque(),             // They're dropped once the window has passed them.
+  pub readonly has_had_trouble: Bool = false,  // Some stretch was too bad to be chance.
 }
 
 pub fn Stretches.new(window_size: WindowSize) -> Stretches { Stretches { window_size } }
@@ -51,6 +52,7 @@ fn Stretches.advance(edit self, row: Row, rates: Limits) {
     if excess > 0 { stretch.last_rise = @rows }
     stretch.excess = min(stretch.excess + excess, max_excess)
     stretch.peak = max(stretch.peak, stretch.excess)
+    if stretch.peak >= clear_excess { @has_had_trouble = true }
   }
 
   while @open.find_where(stretch => stretch.excess <= 0) is some(at) {
