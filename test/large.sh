@@ -38,3 +38,16 @@ for window in 500 10000; do
   grep -E "^(ok|rejected)$(printf '\t')" results > reported
   expect_total reported
 done
+
+echo "Rows that are too few to judge are judged quickly, even if each has a school of its own."
+awk 'BEGIN {
+  for (row = 1; row <= 14900; row++) {
+    if (row % 3) print "rejected\t" row "\tApplicant " row "\treason " row % 40
+    else print "ok\t" row "\tSchool 1"
+  }
+}' > import
+rm results
+code=0
+timeout -s KILL 30 "$PROGRAM" --results results --min-rows 10000 --margin 1 cat import > report || code=$?
+[ $code = 3 ] || fail "expected exit code 3 within 30 seconds, but got $code"
+expect_total import
