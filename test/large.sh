@@ -40,14 +40,19 @@ for window in 500 10000; do
 done
 
 echo "Rows that are too few to judge are judged quickly, even if each has a school of its own."
-awk 'BEGIN {
-  for (row = 1; row <= 14900; row++) {
-    if (row % 3) print "rejected\t" row "\tApplicant " row "\treason " row % 40
-    else print "ok\t" row "\tSchool 1"
-  }
-}' > import
-rm results
-code=0
-timeout -s KILL 30 "$PROGRAM" --results results --min-rows 10000 --margin 1 cat import > report || code=$?
-[ $code = 3 ] || fail "expected exit code 3 within 30 seconds, but got $code"
-expect_total import
+# 9,900 such rows are mixed with a large school's good ones, or come before or after them.
+for is_small in 'row % 3 && row <= 14850' 'row % 10 == 0' 'row <= 9900' 'row > 89100'; do
+  for reasons in 1 40; do
+    awk -v reasons=$reasons 'BEGIN {
+      for (row = 1; row <= 99000; row++) {
+        if ('"$is_small"') print "rejected\t" row "\tApplicant " row "\treason " ++bad % reasons
+        else print "ok\t" row "\tSchool 1"
+      }
+    }' > import
+    rm results
+    code=0
+    timeout -s KILL 30 "$PROGRAM" --results results --min-rows 10000 --margin 1 cat import > report || code=$?
+    [ $code = 3 ] || fail "expected exit code 3 within 30 seconds, but got $code ($is_small, $reasons reasons)"
+    expect_total import
+  done
+done
