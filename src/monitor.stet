@@ -90,7 +90,6 @@ pub fn Monitor.judge(edit self) {
 // There were too many rejections, but too few rows to tell whether the cause is general. Such an
 // import can't be stopped, and mustn't pass as good either.
 pub fn Monitor.is_undecided(self) -> Bool {
-  largest_school = @totals.by_school.map((_, tally) => tally.rows).max() else 0
-  has_too_few_rows = @totals.all.rows - largest_school < @recent.window_size
+  has_too_few_rows = @totals.all.rows - @totals.most_rows_in_a_school() < @recent.window_size
   has_too_few_rows and (@stretches.has_had_trouble or not @schools.troubles.is_empty())
 }

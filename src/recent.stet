@@ -142,7 +142,9 @@ pub fn Recent.general_failure(self, rates: Limits) -> Measure? {
   if not @exceeds_margin(window.count(row => row.is_rejected()), rates) { return none }
 
   counted = Totals.of(window)
-  schools = counted.schools_worst_first()  // If one school is to blame, it's soon found.
+
+  // Each school takes a pass. If one is to blame, or leaves too few other rows, it's soon found.
+  schools = counted.schools_largest_then_worst()
   prove window == window_of(@rows, none, @window_size)
   prove every row in window {
     if row.school is some(school) { schools.has(school) }

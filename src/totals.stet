@@ -101,10 +101,18 @@ pub fn Totals.add(edit self, row: Row) {
   }
 }
 
-pub fn Totals.schools_worst_first(self) -> List<Text> {
+pub fn Totals.most_rows_in_a_school(self) -> Size {
+  @by_school.map((_, tally) => tally.rows).max() else 0
+}
+
+// The largest school, and then the rest from the worst on.
+pub fn Totals.schools_largest_then_worst(self) -> List<Text> {
   claim every school: Text {
     if @by_school.has(school) { result.has(school) }
   }
 
-  @by_school.keys().sorted_by(school => -@by_school[school].rejected)
+  most_rows = @most_rows_in_a_school()
+  @by_school.keys().sorted_by(school => {
+    (@by_school[school].rows < most_rows, -@by_school[school].rejected)
+  })
 }
