@@ -40,3 +40,11 @@ chmod +x unflushed
 guard 1 --line-buffered --min-rows 59 ./unflushed
 seq 60 > reported
 expect_total reported
+
+echo "If the report can't be written, the exit code still tells of the general failure."
+seq 600 | sed 's/.*/rejected\t&\tSchool &\tbad_date/' > rows
+rm results
+code=0
+"$PROGRAM" --results results cat rows > /dev/full 2> errors || code=$?
+[ $code = 1 ] || fail "expected exit code 1, but got $code"
+grep -q 'the report was lost' errors

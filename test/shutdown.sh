@@ -59,3 +59,8 @@ wait_for is_gone pid
 echo "An interrupted program ends by the signal itself."
 guard 4 sh -c 'exec "$PROGRAM" --results inner sh -c "kill -TERM $$; exec sleep 100"'
 expect_report 'The importer was killed by signal 15.'
+
+echo "It does so even if the report can't be written, as when its terminal has been closed."
+guard 4 sh -c 'exec "$PROGRAM" --results unreported sh -c "kill -HUP $$; exec sleep 100" > /dev/full'
+expect_report 'The importer was killed by signal 1.'
+grep -q 'the report was lost' errors
