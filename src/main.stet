@@ -67,6 +67,21 @@ fn read_limits(options: Options) -> Limits {
 }
 
 fn guard(options: Options, take rates: Limits, signals: sockets.SignalQueue) -> u8 {
+  // Whatever becomes of the report, the way that the program ends tells what happened.
+  claim every supervisor.supervise(_, _, _, _) returned outcome {
+    (result == 1) == (outcome.monitor.general_failure is not none)
+  }
+
+  claim after supervisor.supervise(_, _, _, _) returned outcome {
+    if outcome.stop?.cause is some(:interrupted(signal)) {
+      Signals.exit_with_signal(sign: signal) called
+    }
+  }
+
+  claim if result == 0 {
+    io.write_stdout returned _ and any report.verdict(_) returned verdict { verdict.exit_code == 0 }
+  }
+
   // An existing file may be the only record of an earlier import, so it's never replaced.
   path = options.results.path()
   file = io.create_new(path, replacing: none) catch e {
