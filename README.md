@@ -25,7 +25,7 @@ The first import runs to its end, and the report names the school. The second is
 | 1 | There was a general failure. Rows that were already imported aren't undone. |
 | 2 | Nothing was imported: an option, the history or the importer's name is wrong. |
 | 3 | The import finished, with trouble in some schools, or with too few rows to tell if it was general. |
-| 4 | The importer failed or printed no results, or its results or the report couldn't be written. |
+| 4 | There was no general failure, but the importer failed or printed no results, or its results or the report couldn't be written. |
 
 ## What the importer prints
 One line for each row, on standard output, with tabs between the fields. Further fields and other lines are saved, but not judged.

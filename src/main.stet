@@ -78,9 +78,7 @@ fn guard(options: Options, take rates: Limits, signals: sockets.SignalQueue) -> 
     }
   }
 
-  claim if result == 0 {
-    io.write_stdout returned _ and any report.verdict(_) returned verdict { verdict.exit_code == 0 }
-  }
+  claim if result == 0 { io.write_stdout returned _ and report.verdict returned :fine }
 
   // An existing file may be the only record of an earlier import, so it's never replaced.
   path = options.results.path()
@@ -98,13 +96,15 @@ fn guard(options: Options, take rates: Limits, signals: sockets.SignalQueue) -> 
   judge = Monitor.new(rates, options.min_rows)
   results_file = ResultsFile { path, file }
   outcome = supervisor.supervise(running, judge, results_file, signals)
+  var verdict = report.verdict(outcome)
   io.write_stdout(report.write(outcome)) catch e {
-    return io.report(report.Verdict.incomplete.exit_code, "import-guard: the report was lost: {e}")
+    Log.line("import-guard: the report was lost: {e}")
+    if verdict is not :general_failure { verdict = :incomplete }
   }
 
   // Shells expect a program to end by the signal that interrupted it.
   if outcome.stop?.cause is some(:interrupted(signal)) { Signals.exit_with_signal(signal) }
-  report.verdict(outcome).exit_code
+  verdict.exit_code
 }
 
 fn main() -> u8 {
