@@ -532,3 +532,11 @@ test "an importer that isn't seen to end may still be running" {
       and run.stdout.contains("wasn't seen to end, and may still be running")
   })
 }
+
+test "a last line with no line ending is whole if the importer finished before it could be stopped" {
+  with_importer(printing(result_lines(1, 900, _ => true).trim_end()), () => {
+    printed = run_command("--results out importer").stdout
+    expect printed.contains("The importer had already ended, so it couldn't be stopped.\n\n")
+    expect printed.contains("\nbad_date       900     900  100.0%")
+  })
+}
