@@ -540,3 +540,23 @@ test "a last line with no line ending is whole if the importer finished before i
     expect printed.contains("\nbad_date       900     900  100.0%")
   })
 }
+
+test "however the import ends, its last field is dropped only if the importer was cut off" {
+  is_bad = each(false, true)
+  lingers = each(false, true)
+  code = each(0, 1)
+  var steps: List<ScriptStep> = [:stdout(result_lines(1, 900, _ => is_bad) + "ok\t901\tEast")]
+  if lingers { steps.push(:sleep(5s)) }
+  with_importer(Script { steps, code, ignores_signals: true }, () => {
+    process = start_command("--results out importer")
+    if lingers and each(false, true) {
+      _ = tasks.sleep(1s)
+      process.signal(:int)
+    }
+
+    expect process.wait_for_exit(1m) is not none
+    was_cut_off = Exec.signals.has(:term) or code != 0
+    expect process.stdout().contains("Its output broke off in mid-line") == was_cut_off
+    expect process.stdout().contains("\nEast ") == not was_cut_off
+  })
+}
