@@ -127,7 +127,8 @@ fn Supervisor.finish(take self, ending: Ending) -> Outcome {
   }
 
   // A last line with no line ending is harmless if the importer finished.
-  was_cut_short = @progress.is_in_mid_line() and (@stop is not none or ending.exit != :exited(0))
+  was_stopped = @stop is some(stop) and not stop.had_already_ended
+  was_cut_short = @progress.is_in_mid_line() and (was_stopped or ending.exit != :exited(0))
   @progress.finish(was_cut_short)
   @act_on_findings()
   Outcome {
