@@ -35,6 +35,18 @@ echo "A suspended importer is woken, so that it can shut down."
 interrupt TERM 143 1m "trap 'cat rows; exit' TERM; (sleep 0.3; echo \$\$ > pid) & kill -STOP \$\$; $idle"
 expect_total rows
 
+echo "So is a suspended worker that left the process group."
+cat > worker <<'END'
+#!/bin/sh
+trap 'cat rows; exit' TERM
+(sleep 0.3; echo $$ > pid) &
+kill -STOP $$
+while :; do sleep 0.05; done
+END
+chmod +x worker
+interrupt TERM 143 20s 'setsid ./worker & wait'
+expect_total rows
+
 echo "An importer that ignores SIGTERM and prints without a pause is killed."
 interrupt TERM 143 300ms "trap '' TERM; echo \$\$ > pid; exec yes \"\$(head -1 rows)\""
 expect_report "didn't shut down in time"
