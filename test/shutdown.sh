@@ -35,7 +35,7 @@ echo "A suspended importer is woken, so that it can shut down."
 interrupt TERM 143 1m "trap 'cat rows; exit' TERM; (sleep 0.3; echo \$\$ > pid) & kill -STOP \$\$; $idle"
 expect_total rows
 
-echo "So is a suspended worker that left the process group."
+echo "So is a suspended worker, wherever it is among the importer's processes."
 cat > worker <<'END'
 #!/bin/sh
 trap 'cat rows; exit' TERM
@@ -44,8 +44,13 @@ kill -STOP $$
 while :; do sleep 0.05; done
 END
 chmod +x worker
-interrupt TERM 143 20s 'setsid ./worker & wait'
-expect_total rows
+for launcher in '' setsid 'timeout 100' 'setsid timeout 100 setsid'; do
+  for script_end in wait exit; do
+    interrupt TERM 143 20s "$launcher ./worker & $script_end"
+    expect_total rows
+    is_gone pid || fail "the worker is still there"
+  done
+done
 
 echo "An importer that ignores SIGTERM and prints without a pause is killed."
 interrupt TERM 143 300ms "trap '' TERM; echo \$\$ > pid; exec yes \"\$(head -1 rows)\""
