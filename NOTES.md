@@ -29,4 +29,5 @@
 - The results are on disk before the report is printed. If they can't be saved, the import goes on, and the report says so.
 - The import lasts until all that the importer started has ended, so an importer that leaves a daemon running has to be interrupted.
 - The importer gets standard input unless that's a terminal. If it or any of its workers tries to use the terminal, as for a password, it's stopped. A worker is found through /proc once the output has been silent for a second. That needs a recent kernel, and misses a worker that runs as another user.
+- When the importer is stopped, its suspended processes are woken, so that they can shut down. One that has left its process group is woken once the output has been silent for a second, so it needs a longer `--grace` than that.
 - After SIGINT, SIGTERM, SIGHUP or SIGQUIT, the program prints its report and ends by that signal, unless it was already stopping the importer. If it's killed outright, the importer is still stopped.

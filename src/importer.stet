@@ -216,15 +216,20 @@ fn Importer.wait(edit self, signals: sockets.SignalQueue) -> List<u8> {
     tasks.race(() => @read(edit bytes), () => Exec.wait(@child), () => signals.next(wait: max_wait))
 
   @output = output
-  is_idle = @phase is :running and bytes.is_empty() and signal is none
+  is_idle = bytes.is_empty() and signal is none
   if signal is some(received) { @events.push_back(:interrupted(received)) }
   match status {
     :exited(code) => @exit = :exited(code)
     :killed(number) => @exit = :killed(number)
     :closed | :malformed => @exit = :unknown
     :stopped(number) => if workers.is_terminal_signal(number) { @events.push_back(:needs_terminal) }
-    :timed_out | :canceled => if is_idle and workers.any_needs_terminal() {
-      @events.push_back(:needs_terminal)
+    :timed_out | :canceled => if is_idle {
+      if @phase is not :running {
+        // SIGTERM reaches the workers outside the importer's group, but SIGCONT doesn't.
+        workers.wake_suspended()
+      } else if workers.any_needs_terminal() {
+        @events.push_back(:needs_terminal)
+      }
     }
   }
 

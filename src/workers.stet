@@ -4,15 +4,27 @@ import io
 import unix
 
 // Whether any descendant of this program was suspended for trying to use the terminal.
-pub fn any_needs_terminal() -> Bool {
-  var pending = children_of(Process.pid())
+pub fn any_needs_terminal() -> Bool { descendants().any(pid => needs_terminal(stat_of(pid))) }
+
+// Continues each descendant that's suspended, for whatever reason.
+pub fn wake_suspended() {
+  for pid in descendants() {
+    // If it has ended or isn't ours to signal, there's nothing more to try.
+    if pid > 1 and is_suspended(stat_of(pid)) { _ = unix.ProcessControl.signal(pid, :cont) }
+  }
+}
+
+fn descendants() -> List<Int> {
+  var found = List<Int>(), pending = children_of(Process.pid())
   while pending.pop() is some(pid) {
-    if needs_terminal(read_entry("/proc/{pid}/stat")) { return true }
+    found.push(pid)
     pending.append(children_of(pid))
   }
 
-  false
+  found
 }
+
+fn stat_of(pid: Int) -> List<u8> { read_entry("/proc/{pid}/stat") }
 
 fn children_of(pid: Int) -> List<Int> {
   threads = io.list_names("/proc/{pid}/task") catch _ { return [] }  // As in `read_entry`.
@@ -30,11 +42,16 @@ fn read_entry(path: Path) -> List<u8> {
 const state_field = 0
 const stop_signal_field = 49
 
+fn field(stat: [u8], position: Int) -> [u8]? {
+  (_, after_name) = stat.cut_last(')')  // The name may have one too.
+  (try after_name).words().get(position)
+}
+
+fn is_suspended(stat: [u8]) -> Bool { field(stat, state_field) == "T".bytes }
+
 fn needs_terminal(stat: [u8]) -> Bool {
-  (_, some(after_name)) = stat.cut_last(')') else return false  // The name may have one too.
-  fields = after_name.words().list()
-  fields.get(state_field) == "T".bytes
-    and fields.get(stop_signal_field)?.to_int() is some(number)
+  is_suspended(stat)
+    and field(stat, stop_signal_field)?.to_int() is some(number)
     and is_terminal_signal(number)
 }
 
