@@ -156,6 +156,7 @@ spec fn is_real(event: Event, queued: Deque<Event>) -> Bool {
 pub fn Importer.next(edit self, signals: sockets.SignalQueue) -> Event {
   claim @was_told_to_stop() == (old self).was_told_to_stop()
   claim before Exec.signal(_, _, _) { (old self).was_told_to_stop() }
+  claim before workers.wake_suspended() { (old self).was_told_to_stop() }
 
   // No cause to stop is made up.
   claim is_real(result, old @events) and every event in @events { is_real(event, old @events) }

@@ -2,6 +2,7 @@
 import cli
 import io
 import sockets
+import unix
 import ./history
 import ./importer { Importer }
 import ./limits { Factor, Limits, Margin }
@@ -10,6 +11,7 @@ import ./recent { WindowSize }
 import ./report
 import ./supervisor { ResultsFile }
 import ./totals { Totals }
+import ./workers
 
 // Runs an importer, and stops it if its rejections show that the whole file is wrong.
 data Options {
@@ -54,7 +56,11 @@ claim before report.write(reported) {
   last supervisor.supervise returned outcome and identical(outcome, reported)
 }
 
+// There's no way to signal a process but those that the supervisor's claims cover.
 claim never uses Exec.signal except [supervisor.supervise]
+claim never uses Exec.signal_adopted
+claim never uses unix.ProcessControl except [workers.wake_suspended]
+claim never uses workers.wake_suspended except [supervisor.supervise]
 
 fn read_limits(options: Options) -> Limits {
   var earlier = Totals.new()

@@ -7,6 +7,7 @@ import ./importer { Ending, Importer }
 import ./monitor { Monitor }
 import ./progress { Progress }
 import ./results { Place }
+import ./workers
 
 pub type StopCause = general_failure | interrupted(unix.SignalKind) | needs_terminal
 
@@ -69,6 +70,7 @@ pub fn supervise(
 
   // The importer is told to stop only for a cause, and then always, before any more is read.
   claim before Exec.signal(_, _, _) { has_cause_to_stop() }
+  claim before workers.wake_suspended() { has_cause_to_stop() }
   claim before Importer.stop(importer) { has_cause_to_stop() and not importer.was_told_to_stop() }
   claim before Importer.next(_, _) {
     if has_cause_to_stop() { Importer.stop returned _ }

@@ -8,6 +8,8 @@ pub fn any_needs_terminal() -> Bool { descendants().any(pid => needs_terminal(st
 
 // Continues each descendant that's suspended, for whatever reason.
 pub fn wake_suspended() {
+  claim before unix.ProcessControl.signal(_, kind) { kind is :cont }
+
   for pid in descendants() {
     // If it has ended or isn't ours to signal, there's nothing more to try.
     if pid > 1 and is_suspended(stat_of(pid)) { _ = unix.ProcessControl.signal(pid, :cont) }
