@@ -35,6 +35,10 @@ One line for each row, on standard output, with tabs between the fields. Further
 
 A reason should be a fixed word, with any details in a further field. If the importer doesn't flush each line, pass `--line-buffered`. Otherwise it's stopped later, and the results that it was holding back may be lost.
 
+If the importer prints something else, put a filter after it. The filter has to flush each line and ignore SIGTERM, or the results printed during a shutdown are lost. Without `pipefail`, a failure of the importer would pass unseen.
+
+    import-guard --results FILE bash -o pipefail -c 'importer FILE.csv | (trap "" TERM; exec filter)'
+
 ## When it stops
 - There's a rate for all rejections, and one for each reason. Each is taken over the latest 500 rows (`--min-rows`), and never over fewer.
 - Its limit is twice the usual rate (`--factor`) plus 10 percentage points (`--margin`), but at most halfway from the usual rate to 100%. Each row is held to what's usual for its own school.

@@ -48,3 +48,13 @@ code=0
 "$PROGRAM" --results results cat rows > /dev/full 2> errors || code=$?
 [ $code = 1 ] || fail "expected exit code 1, but got $code"
 grep -q 'the report was lost' errors
+
+echo "A filter that's run as README.md says passes on the results printed during shutdown."
+filter="(trap '' TERM; exec sed -u 's/School/College/')"
+guard 1 --grace 1m bash -o pipefail -c "./importer | $filter"
+expect_report 'College 1'
+expect_total reported
+
+echo "It doesn't hide the importer's failure, either."
+guard 4 bash -o pipefail -c "(head -1 rows; exit 9) | $filter"
+expect_report 'failed with exit code 9'
