@@ -83,8 +83,8 @@ test "the last rows are judged too" {
 
 // Imports runs of rows with no ordinary mistakes and no history. A run's rows are dealt in turn to
 // its schools, and a school's are bad if it's written in capitals.
-fn where_it_began(runs: [(Int, Str)]) -> Int? {
-  var monitor = Monitor.new(limits_after([]), 500)
+fn where_it_began(runs: [(Int, Str)], min_rows: WindowSize = 500) -> Int? {
+  var monitor = Monitor.new(limits_after([]), min_rows)
   for (length, names) in runs {
     for turn in 0..length {
       name = names.words().list()[turn % names.words().count()]
@@ -116,7 +116,7 @@ test "in a sorted file, the trouble begins partway through the first school that
 }
 
 test "one school's earlier trouble isn't taken for the beginning" {
-  expect where_it_began([(3000, "A b c"), (900, "A B C")]) == 3001
+  expect where_it_began([(3000, "A b c"), (900, "A B C")], min_rows: each(4, 500)) == 3001
   gap = each(250, 450, 600, 3000)
   expect where_it_began([(600, "b"), (3000, "A"), (gap, "c"), (900, "C D E")]) == 3601 + gap
   expect where_it_began([(3000, "A"), (600, "b"), (3000, "A"), (600, "C")]) == 3601
