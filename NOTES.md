@@ -1,10 +1,12 @@
 # Notes
 
 ## Open questions about the spec
-- **What does a result line look like?** The spec doesn't say, so README.md defines one. An importer that prints something else needs a filter after it.
-- **Are two bad schools a general failure?** The spec only excuses one. So they are, if the rate is over its limit without either one. In a sorted file that takes two neighbors, and it holds even if the second had many good rows before its trouble began.
-- **Whose is a row with a blank school?** Nobody's, so it always counts toward a general failure. A shifted column can blank the school, and that mustn't pass as one school's problem.
-- **What if every row names the same school?** Then the import is never stopped, as the spec says, even if a shifted column put that name there. The trouble is still announced as it happens, and shows in the report and the exit code.
+- **What does a result line look like?** The spec doesn't say, so README.md defines one. An importer that prints something else needs a filter after it. Other lines are counted in the report but never change the exit code, so an importer that colors or misspells only its `rejected` would pass as good.
+- **Are two bad schools a general failure?** The spec only excuses one. So they are, if the rate is over its limit without either one. In a sorted file that takes two neighbors, and it holds even if the second had many good rows before its trouble began. But if good schools of over `--min-rows` rows lie between the bad ones, half of a file can be lost with no stop, and exit code 3. The alternative is to stop once some number of schools are in trouble.
+- **Whose is a row with a blank school?** Nobody's, so it always counts toward a general failure. A shifted column can blank the school, and that mustn't pass as one school's problem. The price is that one school's rows can stop the import, if their damage blanks or varies its name.
+- **What if a shifted column puts the same word in every row's school?** Then the import is never stopped, since it looks just like one school's bad rows, even if the shift comes partway through. The trouble is announced as it happens, and the exit code is 3. A list of the real schools would tell the two apart.
+- **Should a short burst of bad rows change the exit code?** One that's within the limit doesn't, unless it's trouble for a single school. So by default, a long import can lose its last 50 rows and exit with 0, and so can an import of 11 rows that loses them all. The alternative is to exit with 3.
+- **Should a suspended worker stop the import, whatever suspended it?** It doesn't, since the operator may have paused it. So the import waits until it's interrupted if a worker's use of the terminal can't be seen: on an old kernel, under another user, or once a shell with job control (`set -m`) has noticed the suspension.
 
 ## What must always hold
 1. No rate stops an import before its minimum number of rows has been seen.
@@ -25,9 +27,10 @@
 - If a stopped or failed importer's last line has no line ending, its last field is ignored.
 - The report's tables have at most 20 lines of names, and the last of those sums up the rest.
 - `--min-rows` is at most 10,000, because confirming a failure can take that number squared in steps.
-- Hidden files in a `--good` folder are skipped. A `--good` file or folder with no results is refused, and so is a `--results` that exists or is inside one.
+- Hidden files in a `--good` folder are skipped. A `--good` file or folder with no results is refused, and so is a `--results` that exists or is inside one. So is a folder that holds a subfolder or a link that leads out of it, and a shell's `<(command)`. A file that's named twice counts twice.
 - The results are on disk before the report is printed. If they can't be saved, the import goes on, and the report says so.
-- The import lasts until all that the importer started has ended, so an importer that leaves a daemon running has to be interrupted.
-- The importer gets standard input unless that's a terminal. If it or any of its workers tries to use the terminal, as for a password, it's stopped. A worker is found through /proc once the output has been silent for a second. That needs a recent kernel, and misses a worker that runs as another user.
+- The import lasts until all that the importer started has ended, so an importer that leaves a daemon running has to be interrupted. Only the first process's exit code is known, so a worker's failure shows only if that process passes it on.
+- Ctrl-Z suspends only this program. The importer goes on until its output is full, which takes a few thousand rows, and they're judged afterward.
+- The importer gets standard input unless that's a terminal. If it or any of its workers tries to use the terminal, as for a password, it's stopped. A worker is found through /proc once the output has been silent for a second.
 - When the importer is stopped, its suspended processes are woken, so that they can shut down. One that has left its process group is woken once the output has been silent for a second, so it needs a longer `--grace` than that.
-- After SIGINT, SIGTERM, SIGHUP or SIGQUIT, the program prints its report and ends by that signal, unless it was already stopping the importer. If it's killed outright, the importer is still stopped.
+- After SIGINT, SIGTERM, SIGHUP or SIGQUIT, the program prints its report if it can, and ends by that signal, unless it was already stopping the importer. If it's killed outright, the importer is still stopped.

@@ -54,12 +54,12 @@ Proved, for any output, history and options:
 - **No missed disaster.** If the others have had the minimum number of rows and lost all of the latest, whichever school is left out, that's a general failure, unless losing every row is usual for one of their schools.
 - **The stop.** The importer is told to stop only for a general failure, a signal or its use of the terminal, and then always, before any more is read. That means asking the system to send SIGTERM, unless the importer has ended. No signal is sent without such a cause.
 - **The totals.** Whatever a read of the output brings is handed on, and reading goes on until the importer has ended and nothing is left. Each result line in it is counted once, as accepted or rejected, wherever the output was split and whether it came before or after the stop. Each row is counted under the school and the reason that were read for it, and those counts add up to the totals.
-- **The verdict.** Its code is 1 exactly for a general failure. It's never 0 if the importer was stopped, failed or printed no results, if its output didn't end, or if a failure to save or a school's trouble was noted.
+- **The exit code.** It's 1 exactly for a general failure, even if the report is lost. It's never 0 if the importer was stopped, failed or printed no results, if its output didn't end, if the report wasn't written, or if a failure to save, a school's trouble or trouble in too few rows was noted. If a signal stopped the import, the system is asked to end the program by that signal instead.
 
 The proofs stop at the calls to the system, and at the outcome that the report is written from. They don't say that the program ends. These are only tested:
 - reading a line's row number, school and reason, the command line, and the files of earlier imports
-- finding trouble in single schools, where trouble began, and imports that are too short to judge
-- the report's text, exiting with the verdict's code, and saving the results
+- finding trouble in single schools and in imports that are too short to judge, and where trouble began
+- the report's text, the choice among codes 0, 3 and 4 beyond what's said above, and saving the results
 - all that the system does: noticing a signal or a use of the terminal, reaching every process that the importer started, and the kill after `--grace`. The scripts in test/ try these on real processes, and one needs util-linux's `script`.
 
 Indexes and overflow are checked at run time. So is the assumption, in working out where a failure began, that its rows are over the limit.
