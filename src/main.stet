@@ -51,9 +51,13 @@ claim before supervisor.supervise(_, judge, _, _) {
   }
 }
 
-// The report is on the outcome as the supervisor left it.
+// The report and the verdict are on the outcome as the supervisor left it.
 claim before report.write(reported) {
   last supervisor.supervise returned outcome and identical(outcome, reported)
+}
+
+claim before report.verdict(judged) {
+  last supervisor.supervise returned outcome and identical(outcome, judged)
 }
 
 // There's no way to signal a process but those that the supervisor's claims cover.
@@ -114,6 +118,8 @@ fn guard(options: Options, take rates: Limits, signals: sockets.SignalQueue) -> 
 }
 
 fn main() -> u8 {
+  claim every guard(_, _, _) returned code { result == code }
+
   options = cli.read<Options>("import-guard") catch e { return cli.report(e) }
   rates = read_limits(options) catch e {
     return io.report(not_started, match e {
