@@ -560,3 +560,73 @@ test "however the import ends, its last field is dropped only if the importer wa
     expect process.stdout().contains("\nEast ") == not was_cut_off
   })
 }
+
+// Rows 1 to `count`, from schools S0, S1 and so on in turn. `status` takes a row's number.
+fn rows_in_turn(count: Int, schools: Int, status: fn(Int) -> Text) -> Text {
+  lines = List.filled_by(count, n => "{status(n + 1)}\t{n + 1}\tS{(n + 1) % schools}\tbad_date\n")
+  lines.join("")
+}
+
+test "rejections that can't be read don't pass as a good import" {
+  unreadable = each("\u{1b}[31mrejected\u{1b}[0m", "REJECTED")
+  output = rows_in_turn(3000, 5, row => if row > 1000 { unreadable } else { "ok" })
+  with_importer(printing(output), () => {
+    expect run_command("--results out importer") == CommandResult {
+      exit_code: 4,
+      stderr: "import-guard: line 1001 of the results has an unknown status\n",
+      stdout: """
+        CHECK: the import didn't go as it should.
+        Lines with an unknown status: 2,000, from line 1001 of the results.
+
+        Rows reported: 1,000 (1,000 accepted, 0 rejected)
+        Last reported: row 1000
+        Lines that weren't results: 2,000
+        No earlier good imports were given, so no rejections count as usual.
+
+        School  Rejected  Out of  Rate  Usual
+        S0             0     200  0.0%   0.0%
+        S1             0     200  0.0%   0.0%
+        S2             0     200  0.0%   0.0%
+        S3             0     200  0.0%   0.0%
+        S4             0     200  0.0%   0.0%
+
+        """,
+    }
+
+    expect read_file("out") == output and Exec.signals.is_empty()
+  })
+}
+
+test "lines about progress have no status, and losing just half of a tiny file is no trouble" {
+  output = """
+    Importing 4 rows
+    rejected\t1\tAshby\tno_email
+    ok\t2\tBrook
+    progress\t50%\t2 of 4
+    rejected\t3\tBrook\tno_email
+    ok\t4\tAshby
+    total\t4
+
+    """
+
+  with_importer(printing(output), () => {
+    expect run_command("--results out importer") == CommandResult {
+      stdout: """
+        OK: the import finished.
+
+        Rows reported: 4 (2 accepted, 2 rejected)
+        Last reported: row 4
+        Lines that weren't results: 3
+        No earlier good imports were given, so no rejections count as usual.
+
+        Reason    Rejected  Out of   Rate  Usual
+        no_email         2       4  50.0%   0.0%
+
+        School  Rejected  Out of   Rate  Usual
+        Ashby          1       2  50.0%   0.0%
+        Brook          1       2  50.0%   0.0%
+
+        """,
+    }
+  })
+}
