@@ -7,6 +7,7 @@ import ./history
 import ./importer { Importer }
 import ./limits { Factor, Limits, Margin }
 import ./monitor { Monitor }
+import ./progress
 import ./recent { WindowSize }
 import ./report
 import ./supervisor { ResultsFile }
@@ -89,6 +90,9 @@ fn guard(options: Options, take rates: Limits, signals: sockets.SignalQueue) -> 
   }
 
   claim if result == 0 { io.write_stdout returned _ and report.verdict returned :fine }
+
+  // No row passes as imported because its line couldn't be read.
+  claim if result == 0 { progress.unknown_statuses_in(supervisor.output_read()) == 0 }
 
   // An existing file may be the only record of an earlier import, so it's never replaced.
   path = options.results.path()

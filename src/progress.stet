@@ -16,6 +16,10 @@ spec fn rejections_in(output: [u8]) -> Int {
   output.parts('\n').count(line => results.is_rejection(line))
 }
 
+pub spec fn unknown_statuses_in(output: [u8]) -> Int {
+  output.parts('\n').count(line => results.is_unknown_status(line))
+}
+
 pub type Progress {
   pub readonly monitor: Monitor,
   pub readonly last_row: Place? = none,

@@ -37,6 +37,16 @@ pub spec fn is_rejection(line: [u8]) -> Bool { begins_with(line, "rejected\t") }
 
 pub spec fn is_result(line: [u8]) -> Bool { begins_with(line, "ok\t") or is_rejection(line) }
 
+// The line looks like a row's, but doesn't say what became of it in a word that's known.
+pub spec fn is_unknown_status(line: [u8]) -> Bool {
+  fields = line.parts('\t')
+  not is_result(line) and fields.size >= 3 and is_digits(fields[1].trim())
+}
+
+spec fn is_digits(field: [u8]) -> Bool {
+  field.size > 0 and every byte in field { '0' <= byte <= '9' }
+}
+
 // Returns none for a line that isn't a result. A result with damaged fields still counts, since a
 // shifted column is just what would damage them.
 pub fn parse(line: [u8], line_number: Size) -> Row? {

@@ -39,7 +39,7 @@ type Supervisor {
 
 spec fn Supervisor.has_failed(self) -> Bool { @progress.monitor.general_failure is not none }
 
-spec fn output_read() -> [u8] {
+pub spec fn output_read() -> [u8] {
   Importer.next.calls.flat_map(call => if call.result is some(:output(bytes)) {
     bytes[..]
   } else {
