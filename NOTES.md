@@ -1,7 +1,7 @@
 # Notes
 
 ## Open questions about the spec
-- **What does a result line look like?** The spec doesn't say, so README.md defines one. An importer that prints something else needs a filter after it. Other lines are counted in the report but never change the exit code, so an importer that colors or misspells only its `rejected` would pass as good.
+- **What does a result line look like?** The spec doesn't say, so README.md defines one. An importer that prints something else needs a filter after it.
 - **Are two bad schools a general failure?** The spec only excuses one. So they are, if the rate is over its limit without either one. In a sorted file that takes two neighbors, and it holds even if the second had many good rows before its trouble began. But if good schools of over `--min-rows` rows lie between the bad ones, half of a file can be lost with no stop, and exit code 3. The alternative is to stop once some number of schools are in trouble.
 - **Whose is a row with a blank school?** Nobody's, so it always counts toward a general failure. A shifted column can blank the school, and that mustn't pass as one school's problem. The price is that one school's rows can stop the import, if their damage blanks or varies its name.
 - **What if a shifted column puts the same word in every row's school?** Then the import is never stopped, since it looks just like one school's bad rows, even if the shift comes partway through. The trouble is announced as it happens, and the exit code is 3. A list of the real schools would tell the two apart.
@@ -15,6 +15,7 @@
 4. Mistakes at the usual rate don't stop it.
 5. The totals match every row that the importer reported, including those that it printed while shutting down.
 6. Once the report is printed, nothing that the importer started is still importing, unless the report says so.
+7. An import never exits with 0 if it printed a line with an unknown status.
 
 ## Other rules
 - A school with fewer than 100 rows in the earlier imports is held to the usual rate over all schools. With no earlier imports, the usual rate is 0.
@@ -24,6 +25,7 @@
 - Where trouble began is an estimate. An ordinary mistake just before it can make it a few rows early, and a rate that's barely over its limit can make it late. One school's earlier trouble is told apart from it if the others had 20 rows in between (or half of `--min-rows`, if that's fewer).
 - Names are compared exactly, apart from spaces around them.
 - A line that begins with `ok` or `rejected` and a tab counts as a row, even if the rest is damaged or its row number is a repeat. A byte-order mark may come first.
+- Lines with an unknown status in earlier good imports are skipped, like any others that aren't results.
 - If a stopped or failed importer's last line has no line ending, its last field is ignored.
 - The report's tables have at most 20 lines of names, and the last of those sums up the rest.
 - `--min-rows` is at most 10,000, because confirming a failure can take that number squared in steps.

@@ -25,13 +25,15 @@ The first import runs to its end, and the report names the school. The second is
 | 1 | There was a general failure. Rows that were already imported aren't undone. |
 | 2 | Nothing was imported: an option, the history or the importer's name is wrong. |
 | 3 | The import finished, with trouble in some schools, or with too few rows to tell if it was general. |
-| 4 | There was no general failure, but the importer failed or printed no results, or its results or the report couldn't be written. |
+| 4 | There was no general failure, but the importer failed, printed no results or printed a line with an unknown status, or its results or the report couldn't be written. |
 
 ## What the importer prints
 One line for each row, on standard output, with tabs between the fields. Further fields and other lines are saved, but not judged.
 
     ok	1201	Ashby High
     rejected	1202	Dale College	bad_date
+
+A line has an unknown status if it isn't a result, but has at least three fields and only digits in its second, apart from spaces around them. A colored `rejected` is one, and so is `REJECTED`. It isn't judged and doesn't stop the import, but the exit code is 4 unless there's a general failure. The first is announced on standard error at once, and the report counts them.
 
 A reason should be a fixed word, with any details in a further field. If the importer doesn't flush each line, pass `--line-buffered`. Otherwise it's stopped later, and the results that it was holding back may be lost.
 

@@ -630,3 +630,54 @@ test "lines about progress have no status, and losing just half of a tiny file i
     }
   })
 }
+
+test "the first unknown status is announced at once, and only the first" {
+  steps: List<ScriptStep> = [
+    :stdout("starting\nok\t1\tA\nskipped\t2"),
+    :sleep(1s),
+    :stdout("\tA\n"),
+    :sleep(1m),
+    :stdout("skipped\t3\tA\n"),
+  ]
+
+  with_importer(Script { steps }, () => {
+    announcement = "import-guard: line 3 of the results has an unknown status\n"
+    process = start_command("--results out importer")
+    expect process.wait_for_exit(2s) is none and process.stderr() == announcement
+    expect process.wait_for_exit(1m) == 4 and process.stderr() == announcement
+    expect process.stdout().contains("unknown status: 2, from line 3 of the results.\n\n")
+    expect Exec.signals.is_empty()
+  })
+}
+
+test "an unknown status ends the first paragraph, whatever else went wrong" {
+  (rows, code, exit_code, line_before) = each(
+    ("", 0, 4, "It printed no result lines."),
+    ("ok\t1\tA\n", 7, 4, "The importer failed with exit code 7."),
+    ("rejected\t1\tA\tx\n".repeat(20), 0, 4, "CHECK: the import didn't go as it should."),
+    (result_lines(1, 1200, _ => true), 0, 1, "The importer was told to stop."),
+  )
+
+  // In a general failure, this line is printed during the shutdown.
+  last_line = "skipped\t9\tA{each("\n", "")}"
+  steps: List<ScriptStep> = [:stdout(rows), :sleep(1s), :stdout(last_line)]
+  with_importer(Script { steps, code, ignores_signals: true }, () => {
+    run = run_command("--results out importer")
+    line = rows.count("\n") + 1
+    first_paragraph = run.stdout.cut_text("\n\n").0
+    expect run.exit_code == exit_code and first_paragraph.contains("{line_before}\n")
+    expect first_paragraph.ends_with(
+      "\nLines with an unknown status: 1, from line {line} of the results."
+    )
+    expect run.stderr.ends_with("line {line} of the results has an unknown status\n")
+  })
+}
+
+test "an unknown status in an earlier good import is skipped" {
+  with_importer(printing("ok\t1\tA\n"), () => {
+    write_file("earlier", "ok\t1\tA\nREJECTED\t2\tA\tbad_date\n")
+    run = run_command("--good earlier --results out importer")
+    expect run.exit_code == 0 and run.stderr == ""
+    expect run.stdout.contains("Rows in earlier good imports: 1 (0.0% rejected)")
+  })
+}

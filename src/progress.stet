@@ -20,14 +20,20 @@ pub spec fn unknown_statuses_in(output: [u8]) -> Int {
   output.parts('\n').count(line => results.is_unknown_status(line))
 }
 
+pub data UnknownStatuses { count: Int, first_line: Size } where count > 0
+
+pub spec fn count_of(unknown: UnknownStatuses?) -> Int { unknown?.count else 0 }
+
 pub type Progress {
   pub readonly monitor: Monitor,
   pub readonly last_row: Place? = none,
   pub readonly other_lines: Size = 0,
+  pub readonly unknown_statuses: UnknownStatuses? = none,  // These are among the other lines.
   whole_lines: ProofOnly<List<u8>> = proof_only([]),
   unfinished_line: List<u8> = [],
 }
   claim is_tally_of(@monitor.totals.all, @whole_lines)
+  claim count_of(@unknown_statuses) == unknown_statuses_in(@whole_lines)
   claim @whole_lines.size == 0 or @whole_lines.last() == '\n'
   claim not @unfinished_line.has('\n')
 
@@ -68,6 +74,7 @@ pub fn Progress.is_in_mid_line(self) -> Bool { not @unfinished_line.is_empty() }
 // Counts a last line that has no line ending, and judges the last rows.
 pub fn Progress.finish(edit self, was_cut_short: Bool) {
   claim is_tally_of(@monitor.totals.all, (old self).output())
+  claim count_of(@unknown_statuses) == unknown_statuses_in((old self).output())
   claim @monitor.has_missed_nothing() and @monitor.continues(old @monitor)
 
   proof one_more_line(@whole_lines, @unfinished_line)
@@ -98,7 +105,15 @@ fn Progress.add_line(edit self, line: [u8], was_cut_short: Bool) {
       @last_row = row.place
       @monitor.add(row)
     }
-    none => @other_lines += 1
+    none => {
+      @other_lines += 1
+      if results.has_unknown_status(line) {
+        @unknown_statuses = UnknownStatuses {
+          count: (@unknown_statuses?.count else 0) + 1,
+          first_line: @unknown_statuses?.first_line else line_number,
+        }
+      }
+    }
   }
 
   @whole_lines = proof_only(@whole_lines + line + ['\n'])
@@ -112,6 +127,9 @@ proof fn one_more_line(whole_lines: [u8], line: [u8]) {
   claim rejections_in(whole_lines + line + ['\n'])
     == rejections_in(whole_lines + line)
     == rejections_in(whole_lines) + if results.is_rejection(line) { 1 } else { 0 }
+  claim unknown_statuses_in(whole_lines + line + ['\n'])
+    == unknown_statuses_in(whole_lines + line)
+    == unknown_statuses_in(whole_lines) + if results.is_unknown_status(line) { 1 } else { 0 }
 
   parts_one(line, '\n')
   parts_join(whole_lines + line, '\n', [])

@@ -24,6 +24,7 @@ pub fn verdict(outcome: Outcome) -> Verdict {
       and outcome.ending.exit == :exited(0)
       and outcome.ending.was_read_to_end
       and outcome.save_failure is none
+      and outcome.unknown_statuses is none
       and outcome.monitor.totals.all.rows > 0
       and outcome.monitor.schools.troubles.is_empty()
       and not outcome.monitor.is_undecided()
@@ -128,6 +129,12 @@ fn faults(outcome: Outcome) -> List<Text> {
 
   if outcome.monitor.totals.all.rows == 0 { lines.push("It printed no result lines.") }
   if outcome.save_failure is some(e) { lines.push("Its results weren't all saved: {e}") }
+  if outcome.unknown_statuses is some(unknown) {
+    lines.push(
+      "Lines with an unknown status: {unknown.count.with_commas()}, from line {unknown.first_line} of the results."
+    )
+  }
+
   lines
 }
 

@@ -67,6 +67,17 @@ pub fn parse(line: [u8], line_number: Size) -> Row? {
   }
 }
 
+pub fn has_unknown_status(line: [u8]) -> Bool {
+  proved require not is_result(line)
+  claim result == is_unknown_status(line)
+
+  proof parts_three(line, '\t')
+  (_, some(fields)) = line.cut('\t') else return false
+  (second, some(_)) = fields.cut('\t') else return false
+  number = second.trim()
+  not number.is_empty() and number.all(byte => byte.is_digit())
+}
+
 // Drops the last field of a line that was cut short, where "row 1234" might read as "row 12".
 pub fn whole_fields(line: [u8]) -> [u8] {
   claim is_result(result) == is_result(line) and is_rejection(result) == is_rejection(line)

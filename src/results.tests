@@ -22,3 +22,20 @@ test "whatever follows the status, the row counts with that status" (rest: List<
   expect parse(concat(["ok\t", rest]), 1) is some(row) and not row.is_rejected()
   expect parse(concat(["rejected\t", rest]), 1) is some(other) and other.is_rejected()
 }
+
+test "a line has an unknown status if its second field is all digits, and it has a third" {
+  expect has_unknown_status(
+    each(
+      "skipped\t7\tNorth",
+      "ok \t 007 \t",
+      "\t7\tNorth\tbad_date\tdetails",
+      "failed\t{"9".repeat(30)}\tNorth",
+    )
+  )
+}
+
+test "other lines have no status" {
+  number = each("", " ", "-7", "+7", "7.0", "1,000", "1 2", "50%", "\u{0667}")
+  expect not has_unknown_status("progress\t{number}\t7")
+  expect not has_unknown_status(each("", "7", "total\t7", "7\tNorth\t7", "skipped 7 North"))
+}

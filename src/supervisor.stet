@@ -5,7 +5,7 @@ import sockets
 import unix
 import ./importer { Ending, Importer }
 import ./monitor { Monitor }
-import ./progress { Progress }
+import ./progress { Progress, UnknownStatuses }
 import ./results { Place }
 import ./workers
 
@@ -19,6 +19,7 @@ pub data Outcome {
   monitor: Monitor,
   last_row: Place?,
   other_lines: Size,
+  unknown_statuses: UnknownStatuses?,
   was_cut_short: Bool,  // The output broke off partway through a line.
   stop: Stop?,
   ending: Ending,
@@ -31,6 +32,7 @@ type Supervisor {
   importer: Importer,
   progress: Progress,
   troubles_announced: Size = 0,
+  has_announced_unknown_status: Bool = false,
   stop: Stop? = none,
   save_failure: io.Error? = none,
 }
@@ -91,6 +93,7 @@ pub fn supervise(
 
   // The totals have each result line in the importer's output once, whenever it came.
   claim progress.is_tally_of(result.monitor.totals.all, output_read())
+  claim progress.count_of(result.unknown_statuses) == progress.unknown_statuses_in(output_read())
 
   var supervisor = Supervisor { importer: running, progress: Progress.new(judge) }
   loop {
@@ -120,6 +123,8 @@ pub fn supervise(
 
 fn Supervisor.finish(take self, ending: Ending) -> Outcome {
   claim progress.is_tally_of(result.monitor.totals.all, @progress.output())
+  claim progress.count_of(result.unknown_statuses)
+    == progress.unknown_statuses_in(@progress.output())
   claim result.monitor.has_missed_nothing() and result.monitor.continues(@progress.monitor)
   claim (result.monitor.general_failure is not none) == has_found_general_failure()
   claim (result.stop is not none) == (@stop is not none or has_found_general_failure())
@@ -137,6 +142,7 @@ fn Supervisor.finish(take self, ending: Ending) -> Outcome {
     monitor: @progress.monitor,
     last_row: @progress.last_row,
     other_lines: @progress.other_lines,
+    unknown_statuses: @progress.unknown_statuses,
     was_cut_short,
     stop: @stop,
     ending,
@@ -169,6 +175,8 @@ fn Supervisor.act_on_findings(edit self) {
   } else {
     @announce_troubles()
   }
+
+  @announce_unknown_status()
 }
 
 // The report may be hours away, and the operator may want to act sooner.
@@ -180,6 +188,13 @@ fn Supervisor.announce_troubles(edit self) {
   }
 
   @troubles_announced = troubles.size
+}
+
+fn Supervisor.announce_unknown_status(edit self) {
+  if @has_announced_unknown_status { return }
+  unknown = @progress.unknown_statuses else return
+  Log.line("import-guard: line {unknown.first_line} of the results has an unknown status")
+  @has_announced_unknown_status = true
 }
 
 // A full disk is no reason to stop a good import. Nothing is written after a failure, so that the

@@ -39,6 +39,15 @@ awk 'BEGIN { for (row = 1; row <= 100000; row++) print "ok\t" row "\tNorth" }' >
 guard 0 --line-buffered cat rows
 cmp rows results
 
+echo "An importer that colors its rejections for a terminal doesn't pass as good."
+cat > colorful <<'END'
+if [ -t 1 ]; then rejected='\033[31mrejected\033[0m'; else rejected=rejected; fi
+printf "ok\t1\tNorth\n$rejected\t2\tSouth\tbad_date\n"
+END
+guard 4 --line-buffered sh colorful
+expect_report 'Lines with an unknown status: 1, from line 2 of the results.'
+grep -q 'unknown status' errors
+
 echo "An unrelated process that holds the output open is reported, and not waited for."
 rm results
 "$PROGRAM" --results results sh -c 'echo $$ > pid; until [ -e held ]; do sleep 0.05; done; cat rows' > report &
