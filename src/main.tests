@@ -681,3 +681,65 @@ test "an unknown status in an earlier good import is skipped" {
     expect run.stdout.contains("Rows in earlier good imports: 1 (0.0% rejected)")
   })
 }
+
+test "a burst at the end of a long import doesn't pass as good" {
+  output = rows_in_turn(2000, 5, row => if row > 1950 { "rejected" } else { "ok" })
+  with_importer(printing(output), () => {
+    expect run_command("--results out importer") == CommandResult {
+      exit_code: 3,
+      stdout: """
+        TROUBLE: the import finished, but a burst of its rows was rejected.
+        The trouble began at about row 1951.
+
+        Rows reported: 2,000 (1,950 accepted, 50 rejected)
+        Last reported: row 2000
+        No earlier good imports were given, so no rejections count as usual.
+
+        Reason    Rejected  Out of  Rate  Usual
+        bad_date        50   2,000  2.5%   0.0%
+
+        School  Rejected  Out of  Rate  Usual
+        S0            10     400  2.5%   0.0%
+        S1            10     400  2.5%   0.0%
+        S2            10     400  2.5%   0.0%
+        S3            10     400  2.5%   0.0%
+        S4            10     400  2.5%   0.0%
+
+        """,
+    }
+  })
+}
+
+test "the trouble began with the first burst, and a burst doesn't stop the importer" {
+  // The first 11 rejections are only 9.9 more than the limit allows.
+  output = rows_in_turn(3000, 5, row => {
+    if row is 701..=711 | 1501..=1512 | 2401..=2430 { "rejected" } else { "ok" }
+  })
+
+  with_importer(Script { steps: [:stdout(output), :sleep(1m)] }, () => {
+    expect run_command("--results out importer") == CommandResult {
+      exit_code: 3,
+      stdout: """
+        TROUBLE: the import finished, but a burst of its rows was rejected.
+        The trouble began at about row 1501.
+
+        Rows reported: 3,000 (2,947 accepted, 53 rejected)
+        Last reported: row 3000
+        No earlier good imports were given, so no rejections count as usual.
+
+        Reason    Rejected  Out of  Rate  Usual
+        bad_date        53   3,000  1.8%   0.0%
+
+        School  Rejected  Out of  Rate  Usual
+        S1            12     600  2.0%   0.0%
+        S2            11     600  1.8%   0.0%
+        S0            10     600  1.7%   0.0%
+        S3            10     600  1.7%   0.0%
+        S4            10     600  1.7%   0.0%
+
+        """,
+    }
+
+    expect Exec.signals.is_empty()
+  })
+}
