@@ -30,6 +30,9 @@ pub fn verdict(outcome: Outcome) -> Verdict {
       and not outcome.monitor.is_undecided()
   }
 
+  // Nor do rows that were lost, whatever was noticed about them.
+  claim if result.exit_code == 0 { outcome.monitor.has_seen_no_burst() }
+
   if outcome.monitor.general_failure is not none { return :general_failure }
   if not faults(outcome).is_empty() { return :incomplete }
   if outcome.monitor.is_undecided() { return :undecided }
