@@ -5,7 +5,6 @@
 - **Are two bad schools a general failure?** The spec only excuses one. So they are, if the rate is over its limit without either one. In a sorted file that takes two neighbors, and it holds even if the second had many good rows before its trouble began. But if good schools of over `--min-rows` rows lie between the bad ones, half of a file can be lost with no stop, and exit code 3. The alternative is to stop once some number of schools are in trouble.
 - **Whose is a row with a blank school?** Nobody's, so it always counts toward a general failure. A shifted column can blank the school, and that mustn't pass as one school's problem. The price is that one school's rows can stop the import, if their damage blanks or varies its name.
 - **What if a shifted column puts the same word in every row's school?** Then the import is never stopped, since it looks just like one school's bad rows, even if the shift comes partway through. The trouble is announced as it happens, and the exit code is 3. A list of the real schools would tell the two apart.
-- **Should a short burst of bad rows change the exit code?** One that's within the limit doesn't, unless it's trouble for a single school. So by default, a long import can lose its last 50 rows and exit with 0, and so can an import of 11 rows that loses them all. The alternative is to exit with 3.
 - **Should a suspended worker stop the import, whatever suspended it?** It doesn't, since the operator may have paused it. So the import waits until it's interrupted if a worker's use of the terminal can't be seen: on an old kernel, under another user, or once a shell with job control (`set -m`) has noticed the suspension.
 
 ## What must always hold
@@ -15,12 +14,11 @@
 4. Mistakes at the usual rate don't stop it.
 5. The totals match every row that the importer reported, including those that it printed while shutting down.
 6. Once the report is printed, nothing that the importer started is still importing, unless the report says so.
-7. An import never exits with 0 if it printed a line with an unknown status.
+7. An import never exits with 0 if it printed a line with an unknown status, or had a burst.
 
 ## Other rules
 - A school with fewer than 100 rows in the earlier imports is held to the usual rate over all schools. With no earlier imports, the usual rate is 0.
-- A school is in trouble once a stretch of its rows has ten more rejections than its limit allows. That's announced on standard error at once.
-- An import with too few rows to judge exits with 3 if any stretch of it has ten more rejections than a limit allows, whichever schools they're from.
+- A stretch begins at a rejection, and ends once its rejections are no more than its limit allows. Each rate has its own stretches. The first burst is the first of them to have ten too many, or on a tie the one that began earlier.
 - The report on a general failure lists only the schools whose trouble was noticed before it began.
 - Where trouble began is an estimate. An ordinary mistake just before it can make it a few rows early, and a rate that's barely over its limit can make it late. One school's earlier trouble is told apart from it if the others had 20 rows in between (or half of `--min-rows`, if that's fewer).
 - Names are compared exactly, apart from spaces around them.

@@ -24,7 +24,7 @@ The first import runs to its end, and the report names the school. The second is
 | 0 | The import finished, with no trouble. |
 | 1 | There was a general failure. Rows that were already imported aren't undone. |
 | 2 | Nothing was imported: an option, the history or the importer's name is wrong. |
-| 3 | The import finished, with trouble in some schools, or with too few rows to tell if it was general. |
+| 3 | The import finished, with trouble in some schools, with a burst of rejections, or with too few rows to tell if it was general. |
 | 4 | There was no general failure, but the importer failed, printed no results or printed a line with an unknown status, or its results or the report couldn't be written. |
 
 ## What the importer prints
@@ -47,6 +47,11 @@ If the importer prints something else, put a filter after it. The filter has to 
 - The failure is general if one rate is over its limit **whichever school is left out**, taking the latest 500 rows of the other schools. This is checked every tenth of that many rows, and after the last.
 
 The importer and all that it started then get SIGTERM, and SIGKILL 10 seconds later (`--grace`). Their output is read to its end before the report is printed. Ctrl-C stops an import in the same way.
+
+## When it's in doubt
+These never stop an import, but turn exit code 0 into 3.
+- **A school is in trouble** once a stretch of its rows has ten more rejections than a limit allows. That's announced on standard error at once.
+- **A burst** is such a stretch of the whole import, whichever schools its rows are from and wherever it lies. With the default options and no history, 12 rejections in a row are one. The report gives the first row of the first burst. But where any school is in trouble, a burst changes nothing in the report, even if it's in other schools' rows.
 
 ## What's proved, and what's tested
 Proved, for any output, history and options:

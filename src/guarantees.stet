@@ -46,17 +46,7 @@ pub proof fn total_loss_is_a_failure(monitor: Monitor) {
   }
 }
 
-// No rows in a row, anywhere in the import, have ten more rejections than a limit allows.
-pub spec fn Monitor.has_seen_no_burst(self) -> Bool {
-  rows = @recent.seen
-  every measure: Measure {
-    every end in 0..=rows.size {
-      every start in 0..=end {
-        recent.excess_of(rows[start..end], measure, @rates) < 10_000_000
-      }
-    }
-  }
-}
+pub spec fn Monitor.has_seen_no_burst(self) -> Bool { stretches.has_no_burst(@recent.seen, @rates) }
 
 spec fn Monitor.window_without(self, left_out: Text?) -> [Row] {
   recent.window_of(@recent.seen, left_out, @recent.window_size)

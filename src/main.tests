@@ -743,3 +743,37 @@ test "the trouble began with the first burst, and a burst doesn't stop the impor
     expect Exec.signals.is_empty()
   })
 }
+
+test "a burst changes nothing in the report if a school is in trouble, or the importer failed" {
+  (is_school_bad, code, beginning) = each(
+    (
+      true,
+      0,
+      "SCHOOL TROUBLE: the import finished, with trouble only in the schools below.\n\nS0: ",
+    ),
+    (
+      false,
+      7,
+      "CHECK: the import didn't go as it should.\nThe importer failed with exit code 7.\n\nRows ",
+    ),
+  )
+
+  output = rows_in_turn(3000, 5, row => {
+    if row > 2950 or (is_school_bad and row < 100 and row % 5 == 0) { "rejected" } else { "ok" }
+  })
+
+  with_importer(Script { steps: [:stdout(output)], code }, () => {
+    printed = run_command("--results out importer").stdout
+    expect printed.starts_with(beginning) and not printed.contains("began")
+  })
+}
+
+test "a short import's burst is located, unless the report names a school" {
+  (schools, next_lines) = each((20, "The trouble began at about row 101.\n\nRows "), (2, "\nS1: "))
+  output = rows_in_turn(140, schools, row => if row == 5 or row > 100 { "rejected" } else { "ok" })
+  with_importer(printing(output), () => {
+    printed = run_command("--results out importer").stdout
+    expect printed.starts_with("TROUBLE: the import finished, with too few rows")
+    expect printed.cut('\n').1 is some(rest) and rest.starts_with(next_lines)
+  })
+}

@@ -4,7 +4,7 @@ part guarantees
 import ./diagnosis { Diagnosis }
 import ./limits { Limits }
 import ./recent { Recent, WindowSize }
-import ./results { Row }
+import ./results { Place, Row }
 import ./schools { Schools }
 import ./stretches { Stretches }
 import ./totals { Measure, Totals }
@@ -27,6 +27,7 @@ pub type Monitor {
         <= @totals.all.rejected - @totals.of_school(school).rejected
   }
 
+  claim @stretches.has_followed(@recent.seen, @rates)
   claim if @general_failure is some(failure) {
     recent.fails_generally(@recent.seen, @recent.window_size, failure.measure, @rates)
   }
@@ -66,7 +67,9 @@ pub fn Monitor.add(edit self, take row: Row) {
   @totals.add(row)
   if @general_failure is not none { return }
   if row.school is some(school) { @schools.add(school, row, @totals.by_school[school], @rates) }
+  spec stretches_before = @stretches
   @stretches.add(row, @rates)
+  proof stretches.one_more_row(stretches_before, @stretches, @recent.seen, row, @rates)
   @recent.add(row)
   if @totals.all.rows % @recent.window_size.ceil_div(judgments_per_window) == 0 { @judge() }
 }
@@ -91,5 +94,11 @@ pub fn Monitor.judge(edit self) {
 // import can't be stopped, and mustn't pass as good either.
 pub fn Monitor.is_undecided(self) -> Bool {
   has_too_few_rows = @totals.all.rows - @totals.most_rows_in_a_school() < @recent.window_size
-  has_too_few_rows and (@stretches.has_had_trouble or not @schools.troubles.is_empty())
+  has_too_few_rows and (@has_had_burst() or not @schools.troubles.is_empty())
 }
+
+// Some stretch of rows had too many rejections to be chance, whichever schools they were from.
+pub fn Monitor.has_had_burst(self) -> Bool { @stretches.first_burst is not none }
+
+// Where the trouble began, if it's neither a general failure nor any one school's.
+pub fn Monitor.doubtful_since(self) -> Place? { @stretches.first_burst }

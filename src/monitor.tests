@@ -225,11 +225,8 @@ fn ReasonRun.excess(self, measured: ReasonNumber) -> Int {
   @length * ((if is_counted { 100 } else { 0 }) - limit)
 }
 
-test "an import that's too short to judge is in doubt just if some part of it is clearly bad" (
-  drawn: List<ReasonRun>,
-) {
-  runs = drawn.first_items(20)
-  var monitor = Monitor.new(limits_after([("1", 100, 30), ("2", 100, 0)]), 10_000)
+fn monitor_after(runs: [ReasonRun], min_rows: WindowSize) -> Monitor {
+  var monitor = Monitor.new(limits_after([("1", 100, 30), ("2", 100, 0)]), min_rows)
   for run in runs {
     school = if run.school == 0 { "" } else { "{run.school}" }
     for _ in 0..run.length {
@@ -237,6 +234,14 @@ test "an import that's too short to judge is in doubt just if some part of it is
     }
   }
 
+  monitor
+}
+
+test "an import that's too short to judge is in doubt just if some part of it is clearly bad" (
+  drawn: List<ReasonRun>,
+) {
+  runs = drawn.first_items(20)
+  monitor = monitor_after(runs, 10_000)
   var worst = 0
   for measured in 0..=2 {
     for first in 0..runs.size {
@@ -247,4 +252,30 @@ test "an import that's too short to judge is in doubt just if some part of it is
   }
 
   expect monitor.is_undecided() == (worst >= 1000 or not monitor.schools.troubles.is_empty())
+}
+
+// The line at which a stretch first has ten rejections too many, and the line where it began.
+fn model_burst(runs: [ReasonRun], measured: ReasonNumber) -> (Int, Int)? {
+  rows = runs.flat_map(run => List.filled(run.length, ReasonRun { ..run, length: 1 }))
+  var start = 1, excess = 0
+  for at, single in rows {
+    excess += single.excess(measured)
+    if excess >= 1000 { return (at + 1, start) }
+    if excess <= 0 {
+      start = at + 2
+      excess = 0
+    }
+  }
+
+  none
+}
+
+test "a doubt dates from the first stretch to have ten rejections too many, by any rate" (
+  drawn: List<ReasonRun>,
+) {
+  runs = drawn.first_items(20)
+  first_burst = [0, 1, 2].filter_map(measured => model_burst(runs, measured)).min()
+  monitor = monitor_after(runs, 10_000)
+  expect monitor.has_had_burst() == (first_burst is not none)
+  expect monitor.doubtful_since()?.line == first_burst.map(((_, start)) => start)
 }

@@ -12,6 +12,7 @@ pub table Verdict | exit_code: u8 | headline: Str {
   general_failure | 1             | "GENERAL FAILURE: the rejections aren't confined to one school."
   school_trouble  | 3             | "SCHOOL TROUBLE: the import finished, with trouble only in the schools below."
   undecided       | 3             | "TROUBLE: the import finished, with too few rows from different schools to tell if the trouble is general."
+  burst           | 3             | "TROUBLE: the import finished, but a burst of its rows was rejected."
   incomplete      | 4             | "CHECK: the import didn't go as it should."
 }
 
@@ -36,13 +37,20 @@ pub fn verdict(outcome: Outcome) -> Verdict {
   if outcome.monitor.general_failure is not none { return :general_failure }
   if not faults(outcome).is_empty() { return :incomplete }
   if outcome.monitor.is_undecided() { return :undecided }
-  if outcome.monitor.schools.troubles.is_empty() { :fine } else { :school_trouble }
+  if not outcome.monitor.schools.troubles.is_empty() { return :school_trouble }
+  if outcome.monitor.has_had_burst() { :burst } else { :fine }
 }
 
 pub fn write(outcome: Outcome) -> Text {
   monitor = outcome.monitor
-  var summary: List<Text> = [verdict(outcome).headline]
+  found = verdict(outcome)
+  var summary: List<Text> = [found.headline]
   if monitor.general_failure is some(failure) { summary += explain(failure) }
+  if found is :undecided | :burst and monitor.schools.troubles.is_empty() {
+    began = monitor.doubtful_since() else panic("an import that's in doubt has a rejected row")
+    summary.push("The trouble began at about {began}.")
+  }
+
   sections: List<Text> = [
     paragraph(summary + faults(outcome)),
     paragraph(school_troubles(monitor)),

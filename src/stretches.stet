@@ -19,14 +19,68 @@ data Stretch {
 pub type Stretches {
   window_size: WindowSize,
   rows: Size = 0,
-  open: List<Stretch> = [],                    // At most one for each measure.
-  ended: Deque<Stretch> = Deque(),             // They're dropped once the window has passed them.
-  pub readonly has_had_trouble: Bool = false,  // Some stretch was too bad to be chance.
+  open: List<Stretch> = [],         // At most one for each measure.
+  ended: Deque<Stretch> = Deque(),  // They're dropped once the window has passed them.
+  // Where the first stretch to become too bad to be chance began. On a tie, it's the earlier start.
+  pub readonly first_burst: Place? = none,
 }
+  claim every stretch in @open { stretch.excess >= 0 }
 
 pub fn Stretches.new(window_size: WindowSize) -> Stretches { Stretches { window_size } }
 
+// Some open stretch has at least this much excess, if it's any at all.
+spec fn Stretches.covers(self, measure: Measure, excess: Int) -> Bool {
+  excess <= 0 or any stretch in @open { stretch.measure == measure and stretch.excess >= excess }
+}
+
+// No consecutive rows have ten more rejections than a limit allows.
+pub spec fn has_no_burst(rows: [Row], rates: Limits) -> Bool {
+  every measure: Measure {
+    every end in 0..=rows.size {
+      every start in 0..=end {
+        recent.excess_of(rows[start..end], measure, rates) < 10_000_000
+      }
+    }
+  }
+}
+
+// It has found any burst in these rows, and has kept track of all that could still become one.
+pub spec fn Stretches.has_followed(self, rows: [Row], rates: Limits) -> Bool {
+  @first_burst is not none
+    or (has_no_burst(rows, rates) and every measure: Measure {
+      every start in 0..=rows.size {
+        @covers(measure, recent.excess_of(rows[start..], measure, rates))
+      }
+    })
+}
+
+// This is `before` with the row added.
+pub spec fn Stretches.follows(self, before: Stretches, row: Row, rates: Limits) -> Bool {
+  @first_burst is not none
+    or (before.first_burst is none and every measure: Measure {
+      every excess: Int {
+        if before.covers(measure, excess) {
+          raised = excess + rates.excess(row, measure)
+          raised < clear_excess and @covers(measure, raised)
+        }
+      }
+    })
+}
+
+pub proof fn one_more_row(
+  before: Stretches,
+  after: Stretches,
+  rows: [Row],
+  row: Row,
+  rates: Limits,
+) {
+  require before.has_followed(rows, rates), after.follows(before, row, rates)
+  claim after.has_followed(rows + [row], rates)
+}
+
 pub fn Stretches.add(edit self, row: Row, rates: Limits) {
+  claim @follows(old self, row, rates)
+
   if row.rejection is some(reason) {
     @begin(:any_reason, row.place)
     @begin(:reason(reason), row.place)
@@ -46,13 +100,24 @@ fn Stretches.begin(edit self, take measure: Measure, start: Place) {
 }
 
 fn Stretches.advance(edit self, row: Row, rates: Limits) {
+  claim if @first_burst is none {
+    old @first_burst is none and every stretch in old @open {
+      raised = stretch.excess + rates.excess(row, stretch.measure)
+      raised < clear_excess and @covers(stretch.measure, raised)
+    }
+  }
+
   @rows += 1
   for edit stretch in @open {
     excess = rates.excess(row, stretch.measure)
     if excess > 0 { stretch.last_rise = @rows }
     stretch.excess = min(stretch.excess + excess, max_excess)
     stretch.peak = max(stretch.peak, stretch.excess)
-    if stretch.peak >= clear_excess { @has_had_trouble = true }
+  }
+
+  if @first_burst is none {
+    bursts = @open.filter(stretch => stretch.excess >= clear_excess)
+    @first_burst = bursts.min_by(stretch => stretch.start.line)?.start
   }
 
   while @open.find_where(stretch => stretch.excess <= 0) is some(at) {

@@ -16,6 +16,12 @@ rows() {
   }'
 }
 
+# expect_began EARLIEST FIRST: an ordinary mistake may put the beginning before the first bad row.
+expect_began() {
+  began=$(sed -n 's/^The trouble began at about row \([0-9]*\).*/\1/p' report)
+  [ "$began" -ge "$1" ] && [ "$began" -le "$2" ] || fail "it began at row $2"
+}
+
 rows 1 0 > good
 
 echo "Scattered mistakes raise no alarm."
@@ -29,12 +35,17 @@ guard 3 --good good cat import
 [ "$(grep -c '^School [0-9]*: from' report)" = 1 ] || fail "expected one school in trouble"
 expect_report 'School 7: from'
 
+echo "So is a burst that's too short to stop the import."
+rows 5 'row > 1000000 && row <= 1000030' > import
+guard 3 --good good cat import
+expect_report 'a burst of its rows was rejected'
+expect_began 999950 1000001
+
 echo "A shift near the end is found, with the largest window too."
 rows 4 'row > 1900000' > import
 for window in 500 10000; do
   guard 1 --good good --min-rows $window cat import
-  began=$(sed -n 's/^The trouble began at about row \([0-9]*\).*/\1/p' report)
-  [ "$began" -ge 1899950 ] && [ "$began" -le 1900001 ] || fail "it began at row 1900001"
+  expect_began 1899950 1900001
   grep -E "^(ok|rejected)$(printf '\t')" results > reported
   expect_total reported
 done
