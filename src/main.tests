@@ -777,3 +777,66 @@ test "a short import's burst is located, unless the report names a school" {
     expect printed.cut('\n').1 is some(rest) and rest.starts_with(next_lines)
   })
 }
+
+test "a tiny file that lost every row doesn't pass as good" {
+  with_importer(
+    Script { steps: [:stdout(rows_in_turn(11, 3, _ => "rejected")), :sleep(1m)] },
+    () => {
+      expect run_command("--results out importer") == CommandResult {
+        exit_code: 3,
+        stdout: """
+          TROUBLE: the import finished, with too few rows from different schools to tell if the trouble is general.
+          The trouble began at about row 1.
+
+          Rows reported: 11 (0 accepted, 11 rejected)
+          Last reported: row 11
+          No earlier good imports were given, so no rejections count as usual.
+
+          Reason    Rejected  Out of    Rate  Usual
+          bad_date        11      11  100.0%   0.0%
+
+          School  Rejected  Out of    Rate  Usual
+          S1             4       4  100.0%   0.0%
+          S2             4       4  100.0%   0.0%
+          S0             3       3  100.0%   0.0%
+
+          """,
+      }
+
+      expect Exec.signals.is_empty()
+    },
+  )
+}
+
+test "nor does one that lost most of them, and its trouble began at the first" {
+  output = """
+    ok\t21\tAshby
+    rejected\t22\tAshby\tno_email
+    ok\t23\tAshby
+    rejected\t24\tAshby\tbad_date
+    rejected\t25\tAshby\tbad_date
+
+    """
+
+  with_importer(printing(output), () => {
+    expect run_command("--results out importer") == CommandResult {
+      exit_code: 3,
+      stdout: """
+        TROUBLE: the import finished, with too few rows from different schools to tell if the trouble is general.
+        The trouble began at about row 22.
+
+        Rows reported: 5 (2 accepted, 3 rejected)
+        Last reported: row 25
+        No earlier good imports were given, so no rejections count as usual.
+
+        Reason    Rejected  Out of   Rate  Usual
+        bad_date         2       5  40.0%   0.0%
+        no_email         1       5  20.0%   0.0%
+
+        School  Rejected  Out of   Rate  Usual
+        Ashby          3       5  60.0%   0.0%
+
+        """,
+    }
+  })
+}
