@@ -33,6 +33,7 @@ pub fn verdict(outcome: Outcome) -> Verdict {
 
   // Nor do rows that were lost, whatever was noticed about them.
   claim if result.exit_code == 0 { outcome.monitor.has_seen_no_burst() }
+  claim if result.exit_code == 0 { not outcome.monitor.is_short_and_mostly_lost() }
 
   if outcome.monitor.general_failure is not none { return :general_failure }
   if not faults(outcome).is_empty() { return :incomplete }
