@@ -14,7 +14,7 @@
 4. Mistakes at the usual rate don't stop it.
 5. The totals match every row that the importer reported, including those that it printed while shutting down.
 6. Once the report is printed, nothing that the importer started is still importing, unless the report says so.
-7. An import never exits with 0 if it printed a line with an unknown status, or had a burst.
+7. An import never exits with 0 if it printed a line with an unknown status, had a burst, or had too few rows to judge and lost over half of them, beyond its limit. None of these stops an importer, or changes the totals or what counts as a general failure.
 
 ## Other rules
 - A school with fewer than 100 rows in the earlier imports is held to the usual rate over all schools. With no earlier imports, the usual rate is 0.

@@ -52,6 +52,7 @@ The importer and all that it started then get SIGTERM, and SIGKILL 10 seconds la
 These never stop an import, but turn exit code 0 into 3.
 - **A school is in trouble** once a stretch of its rows has ten more rejections than a limit allows. That's announced on standard error at once.
 - **A burst** is such a stretch of the whole import, whichever schools its rows are from and wherever it lies. With the default options and no history, 12 rejections in a row are one. The report gives the first row of the first burst. But where any school is in trouble, a burst changes nothing in the report, even if it's in other schools' rows.
+- **An import with too few rows to judge** has fewer than `--min-rows` outside its largest school. It's also in doubt if more than half of all its rows were rejected, and that's over the limit for all rejections. With no burst, the report gives its first rejected row.
 
 ## What's proved, and what's tested
 Proved, for any output, history and options:

@@ -73,6 +73,21 @@ pub fn Limits.limit(self, school: Str?, measure: Measure) -> Rate {
   @above(@usual(school, measure))
 }
 
+// How many rejections the limits allow in all of these rows, in millionths of a row.
+pub spec fn Limits.stated_allowance(self, counted: Totals) -> Int {
+  counted.by_school.entry_list()
+      .sum(entry => entry.value.rows * @stated_limit(entry.key, :any_reason))
+    + counted.without_school.rows * @stated_limit(none, :any_reason)
+}
+
+pub fn Limits.allowance(self, counted: Totals) -> Int {
+  claim result == @stated_allowance(counted)
+
+  by_school =
+    counted.by_school.entry_list().sum(entry => entry.value.rows * @limit(entry.key, :any_reason))
+  by_school + counted.without_school.rows * @limit(none, :any_reason)
+}
+
 // Ten rejections more than the limit allows are too many to be chance.
 pub const clear_excess = 10 * one
 

@@ -16,6 +16,7 @@ pub type Monitor {
   pub readonly schools: Schools = Schools.new(),
   recent: Recent,
   stretches: Stretches,
+  first_rejection: Place? = none,
 }
   // The rows that are judged are those that are counted, up to a general failure.
   claim if @general_failure is none { @recent.seen.size == @totals.all.rows }
@@ -25,6 +26,12 @@ pub type Monitor {
     others.size <= @totals.all.rows - @totals.of_school(school).rows
       and others.count(row => row.is_rejected())
         <= @totals.all.rejected - @totals.of_school(school).rejected
+  }
+
+  claim if @general_failure is none {
+    @rates.stated_allowance(@totals)
+        == @recent.seen.sum(row => @rates.limit(row.school, :any_reason))
+      and @totals.all.rejected == @recent.seen.count(row => row.is_rejected())
   }
 
   claim @stretches.has_followed(@recent.seen, @rates)
@@ -65,7 +72,10 @@ pub fn Monitor.add(edit self, take row: Row) {
   claim if @totals.all.rows % @recent.window_size.ceil_div(10) == 0 { @has_missed_nothing() }
 
   @totals.add(row)
+  prove @rates.stated_allowance(@totals)
+    == @rates.stated_allowance(old @totals) + @rates.limit(row.school, :any_reason)
   if @general_failure is not none { return }
+  if @first_rejection is none and row.is_rejected() { @first_rejection = row.place }
   if row.school is some(school) { @schools.add(school, row, @totals.by_school[school], @rates) }
   spec stretches_before = @stretches
   @stretches.add(row, @rates)
@@ -94,11 +104,18 @@ pub fn Monitor.judge(edit self) {
 // import can't be stopped, and mustn't pass as good either.
 pub fn Monitor.is_undecided(self) -> Bool {
   has_too_few_rows = @totals.all.rows - @totals.most_rows_in_a_school() < @recent.window_size
-  has_too_few_rows and (@has_had_burst() or not @schools.troubles.is_empty())
+  has_too_few_rows
+    and (@has_had_burst() or not @schools.troubles.is_empty() or @has_lost_most_rows())
+}
+
+// A tiny file can lose every row without having enough for a burst.
+fn Monitor.has_lost_most_rows(self) -> Bool {
+  rejected = @totals.all.rejected
+  2 * rejected > @totals.all.rows and rejected * limits.one > @rates.allowance(@totals)
 }
 
 // Some stretch of rows had too many rejections to be chance, whichever schools they were from.
 pub fn Monitor.has_had_burst(self) -> Bool { @stretches.first_burst is not none }
 
 // Where the trouble began, if it's neither a general failure nor any one school's.
-pub fn Monitor.doubtful_since(self) -> Place? { @stretches.first_burst }
+pub fn Monitor.doubtful_since(self) -> Place? { @stretches.first_burst else @first_rejection }

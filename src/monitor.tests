@@ -237,7 +237,7 @@ fn monitor_after(runs: [ReasonRun], min_rows: WindowSize) -> Monitor {
   monitor
 }
 
-test "an import that's too short to judge is in doubt just if some part of it is clearly bad" (
+test "an import that's too short to judge is in doubt just if it's clearly or mostly bad" (
   drawn: List<ReasonRun>,
 ) {
   runs = drawn.first_items(20)
@@ -251,7 +251,36 @@ test "an import that's too short to judge is in doubt just if some part of it is
     }
   }
 
-  expect monitor.is_undecided() == (worst >= 1000 or not monitor.schools.troubles.is_empty())
+  expect monitor.is_undecided()
+    == (worst >= 1000 or not monitor.schools.troubles.is_empty() or is_mostly_lost(runs))
+}
+
+fn is_mostly_lost(runs: [ReasonRun]) -> Bool {
+  lead = runs.sum(run => if run.reason == 0 { -run.length } else { run.length })
+  lead > 0 and runs.sum(run => run.excess(0)) > 0
+}
+
+test "a tiny file is in doubt just if it lost over half of its rows, and more than its limits allow" {
+  // There are too few rejections for a burst. School 1's limit is 65%, so 13 of 20 is just at it.
+  runs = [
+    ReasonRun { school: each(0..=2), reason: 0, length: each(1..=8) },
+    ReasonRun { school: each(0..=2), reason: 1, length: each(1..=8) },
+    ReasonRun { school: 1, reason: 1, length: each(1, 5) },
+  ]
+
+  monitor = monitor_after(runs, 500)
+  expect not monitor.has_had_burst() and monitor.is_undecided() == is_mostly_lost(runs)
+}
+
+test "losing most rows is no cause for doubt by itself, if there were enough to judge" {
+  runs = [
+    ReasonRun { school: 2, reason: 1, length: 5 },
+    ReasonRun { school: 3, reason: 0, length: 4 },
+  ]
+
+  min_rows = each(4, 5)
+  monitor = monitor_after(runs, min_rows)
+  expect monitor.general_failure is none and monitor.is_undecided() == (min_rows == 5)
 }
 
 // The line at which a stretch first has ten rejections too many, and the line where it began.
@@ -270,12 +299,15 @@ fn model_burst(runs: [ReasonRun], measured: ReasonNumber) -> (Int, Int)? {
   none
 }
 
-test "a doubt dates from the first stretch to have ten rejections too many, by any rate" (
+test "a doubt dates from the first burst by any rate, or else from the first rejection" (
   drawn: List<ReasonRun>,
 ) {
   runs = drawn.first_items(20)
   first_burst = [0, 1, 2].filter_map(measured => model_burst(runs, measured)).min()
   monitor = monitor_after(runs, 10_000)
   expect monitor.has_had_burst() == (first_burst is not none)
-  expect monitor.doubtful_since()?.line == first_burst.map(((_, start)) => start)
+  first_rejected =
+    runs.find_where(run => run.reason != 0).map(at => runs[..at].sum(run => run.length) + 1)
+  expect monitor.doubtful_since()?.line
+    == (first_burst.map(((_, start)) => start) else first_rejected)
 }
