@@ -840,3 +840,72 @@ test "nor does one that lost most of them, and its trouble began at the first" {
     }
   })
 }
+
+test "19 good rows between two bad schools don't move the beginning" {
+  lines = List.filled_by(1100, n => {
+    school = if n < 600 { "A" } else if n < 1000 { "B" } else { "C" }
+    "{if school == "B" or n >= 1019 { "rejected" } else { "ok" }}\t{n + 1}\t{school}\tbad_date\n"
+  })
+
+  with_importer(Script { steps: [:stdout(lines.join("")), :sleep(5s)] }, () => {
+    run = run_command("--results out importer")
+    expect run.exit_code == 1 and run.stdout == """
+      GENERAL FAILURE: the rejections aren't confined to one school.
+      The trouble began at about row 601. Look for: bad_date.
+      At row 1100, 481 of the last 500 rows had been rejected.
+      That's 96.2%, where 0.0% is usual and 10.0% is the limit.
+      The importer was told to stop.
+
+      Rows reported: 1,100 (619 accepted, 481 rejected)
+      Of those, read after it was told to stop: 0
+      Last reported: row 1100
+      No earlier good imports were given, so no rejections count as usual.
+
+      Reason    Rejected  Out of   Rate  Usual
+      bad_date       481   1,100  43.7%   0.0%
+
+      School  Rejected  Out of    Rate  Usual
+      B            400     400  100.0%   0.0%
+      C             81     100   81.0%   0.0%
+      A              0     600    0.0%   0.0%
+
+      """
+  })
+}
+
+test "two schools' earlier troubles are each reported apart from a general failure" {
+  lines = List.filled_by(1400, n => {
+    school = ["A", "B", "C", "D"][n % 4]
+    is_bad = (600 <= n < 700 and school == "A") or (n >= 700 and school == "B") or n >= 1300
+    "{if is_bad { "rejected" } else { "ok" }}\t{n + 1}\t{school}\tbad_date\n"
+  })
+
+  with_importer(Script { steps: [:stdout(lines.join("")), :sleep(5s)] }, () => {
+    run = run_command("--results out importer")
+    expect run.exit_code == 1 and run.stdout == """
+      GENERAL FAILURE: the rejections aren't confined to one school.
+      The trouble began at about row 1301. Look for: bad_date.
+      At row 1400, 200 of the last 500 rows had been rejected.
+      That's 40.0%, where 0.0% is usual and 10.0% is the limit.
+      The importer was told to stop.
+
+      A: from row 601 to row 1397, 50 of its 200 rows were rejected, where 0.0% is usual. Look for: bad_date.
+      B: from row 702 to row 1398, 175 of its 175 rows were rejected, where 0.0% is usual. Look for: bad_date.
+
+      Rows reported: 1,400 (1,125 accepted, 275 rejected)
+      Of those, read after it was told to stop: 0
+      Last reported: row 1400
+      No earlier good imports were given, so no rejections count as usual.
+
+      Reason    Rejected  Out of   Rate  Usual
+      bad_date       275   1,400  19.6%   0.0%
+
+      School  Rejected  Out of   Rate  Usual
+      B            175     350  50.0%   0.0%
+      A             50     350  14.3%   0.0%
+      C             25     350   7.1%   0.0%
+      D             25     350   7.1%   0.0%
+
+      """
+  })
+}

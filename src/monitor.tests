@@ -123,6 +123,16 @@ test "one school's earlier trouble isn't taken for the beginning" {
   expect where_it_began([(3000, "A"), (20, "b"), (3000, "A"), (600, "C")]) == 3021
 }
 
+test "it takes 20 rows from other schools to tell one school's earlier trouble apart" {
+  (min_rows, gap, began) = each((500, 19, 601), (500, 20, 1021), (30, 14, 601), (30, 15, 1016))
+  expect where_it_began([(600, "a"), (400, "B"), (gap, "c"), (81, "C")], min_rows) == began
+}
+
+test "no single school's earlier trouble is the beginning, even after another's" {
+  runs = [(600, "a b c d"), (100, "A b c d"), (600, "a B c d"), (100, "A B C D")]
+  expect where_it_began(runs) == 1301
+}
+
 test "the beginning is found if the trouble is over before there are enough rows to judge it" {
   expect where_it_began([(300, "a b c"), (100, "A B C"), (600, "a b c")]) == 301
 }
