@@ -1,15 +1,11 @@
 # Notes
 
 ## Open questions about the spec
-- **What does a result line look like?** The spec doesn't say, so README.md defines one. An importer that prints something else needs a filter after it.
-- **Are two bad schools a general failure?** The spec only excuses one. So they are, if the rate is over its limit without either one. In a sorted file that takes two neighbors, and it holds even if the second had many good rows before its trouble began. But if good schools of over `--min-rows` rows lie between the bad ones, half of a file can be lost with no stop, and exit code 3. The alternative is to stop once some number of schools are in trouble.
-- **Whose is a row with a blank school?** Nobody's, so it always counts toward a general failure. A shifted column can blank the school, and that mustn't pass as one school's problem. The price is that one school's rows can stop the import, if their damage blanks or varies its name.
-- **What if a shifted column puts the same word in every row's school?** Then the import is never stopped, since it looks just like one school's bad rows, even if the shift comes partway through. The trouble is announced as it happens, and the exit code is 3. A list of the real schools would tell the two apart.
-- **Should a suspended worker stop the import, whatever suspended it?** It doesn't, since the operator may have paused it. So the import waits until it's interrupted if a worker's use of the terminal can't be seen: on an old kernel, under another user, or once a shell with job control (`set -m`) has noticed the suspension.
+None.
 
 ## What must always hold
 1. No rate stops an import before its minimum number of rows has been seen.
-2. One school's bad rows alone never stop an import.
+2. One school's bad rows alone never stop an import. A row's school is the name in its result line.
 3. A general failure does stop it, however many good rows came first.
 4. Mistakes at the usual rate don't stop it.
 5. The totals match every row that the importer reported, including those that it printed while shutting down.
@@ -17,6 +13,10 @@
 7. An import never exits with 0 if it printed a line with an unknown status, had a burst, or had too few rows to judge and lost over half of them, beyond its limit. None of these stops an importer, or changes the totals or what counts as a general failure.
 
 ## Other rules
+- A result line is as README.md defines it. An importer that prints something else needs a filter after it.
+- Only one school is excused. Two bad schools are a general failure if the rate is over its limit without either one, even if the second had many good rows before its trouble began. No number of schools in trouble stops an import by itself.
+- A row with a blank school is nobody's, so it always counts toward a general failure. Any other name is a school, since there's no list of the real ones.
+- A suspended worker stops the import only if it's seen to want the terminal, since the operator may have paused it.
 - A school with fewer than 100 rows in the earlier imports is held to the usual rate over all schools. With no earlier imports, the usual rate is 0.
 - A stretch begins at a rejection, and ends once its rejections are no more than its limit allows. Each rate has its own stretches. The first burst is the first of them to have ten too many, or on a tie the one that began earlier.
 - The report on a general failure lists only the schools whose trouble was noticed before it began.

@@ -54,6 +54,13 @@ These never stop an import, but turn exit code 0 into 3.
 - **A burst** is such a stretch of the whole import, whichever schools its rows are from and wherever it lies. With the default options and no history, 12 rejections in a row are one. The report gives the first row of the first burst. But where any school is in trouble, a burst changes nothing in the report, even if it's in other schools' rows.
 - **An import with too few rows to judge** has fewer than `--min-rows` outside its largest school. It's also in doubt if more than half of all its rows were rejected, and that's over the limit for all rejections. With no burst, the report gives its first rejected row.
 
+## Limits
+- **Lines in another form.** A row is only noticed if its line is a result or has an unknown status. So an importer that prints its rejections with spaces for tabs, or with both an unknown word and no plain row number, can still exit with 0.
+- **Two bad schools** are a general failure if their rows are mixed or come together. But if good schools of over `--min-rows` rows lie between the bad ones, half of a file can be lost with no stop. The exit code is then 3.
+- **A blank or varying school.** One school's rows can stop the import, if their damage blanks or varies its name.
+- **One word in every school field.** A shift that does this looks just like one school's bad rows, even if it comes partway through, so the import is never stopped. The trouble is announced as it happens, and the exit code is 3.
+- **A suspended worker** is waited for, unless it's seen to want the terminal. That can't be seen on an old kernel, under another user, or once a shell with job control (`set -m`) has noticed the suspension. The import then waits until it's interrupted.
+
 ## What's proved, and what's tested
 Proved, for any output, history and options:
 - **The limits.** Each row is held to its own school's usual rate if that school has 100 earlier rows, and otherwise to the rate over all schools. Its limit has exactly the value given above, to a millionth. The import is judged by the `--min-rows`, `--factor` and `--margin` that were given.

@@ -73,6 +73,26 @@ test "a shift that makes up a school for every row is general" {
   expect monitor.general_failure is some(failure) and failure.found_at.line == 550
 }
 
+test "two bad schools are a general failure if they're mixed or neighbors" {
+  expect where_it_began([(600, "a b c"), (900, "A B c")]) == 601
+  expect where_it_began([(600, "a"), (600, "B"), (3000, "c"), (600, "C")]) is not none
+}
+
+test "bad schools with large good ones between them are only each in trouble" {
+  monitor = import_file(:sorted, 0, (_, school) => school % 2 == 1)
+  expect monitor.general_failure is none
+  expect monitor.schools.troubles.keys() == ["1", "3", "5", "7", "9"]
+}
+
+test "a shift that blanks the school is general, and one that puts one word there is not" {
+  school = each("", "yes")
+  var monitor = new_monitor()
+  for number in 1..=1000 { monitor.add(row(number, "{number % school_count}")) }
+  for number in 1001..=5000 { monitor.add(row(number, school, "bad_date")) }
+  expect (monitor.general_failure is not none) == school.is_empty()
+  expect monitor.schools.troubles.keys() == if school.is_empty() { [] } else { ["yes"] }
+}
+
 test "the last rows are judged too" {
   var monitor = new_monitor()
   for number in 1..=501 { monitor.add(row(number, "applicant {number}", "bad_date")) }
