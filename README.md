@@ -70,13 +70,14 @@ Proved, for any output, history and options:
 - **The stop.** The importer is told to stop only for a general failure, a signal or its use of the terminal, and then always, before any more is read. That means asking the system to send SIGTERM, unless the importer has ended. No signal is sent without such a cause.
 - **The totals.** Whatever a read of the output brings is handed on, and reading goes on until the importer has ended and nothing is left. Each result line in it is counted once, as accepted or rejected, wherever the output was split and whether it came before or after the stop. Each row is counted under the school and the reason that were read for it, and those counts add up to the totals.
 - **The exit code.** It's 1 exactly for a general failure, even if the report is lost. It's never 0 if the importer was stopped, failed or printed no results, if its output didn't end, if the report wasn't written, or if a failure to save, a school's trouble or trouble in too few rows was noted. If a signal stopped the import, the system is asked to end the program by that signal instead.
+- **No OK for lost rows.** The exit code is never 0 if any line of the output has an unknown status, if any consecutive rows have ten more rejections than a limit allows, or if there are too few rows to judge and over half were rejected, beyond their limit. Each line with an unknown status is counted once.
 
 The proofs stop at the calls to the system, and at the outcome that the report is written from. They don't say that the program ends. These are only tested:
 - reading a line's row number, school and reason, the command line, and the files of earlier imports
-- finding trouble in single schools and in imports that are too short to judge, and where trouble began
-- the report's text, the choice among codes 0, 3 and 4 beyond what's said above, and saving the results
+- finding trouble in single schools, that a burst is only found where there is one, and where trouble or the unknown statuses began
+- the report's text, the announcements, the choice among codes 0, 3 and 4 beyond what's said above, and saving the results
 - all that the system does: noticing a signal or a use of the terminal, reaching every process that the importer started, and the kill after `--grace`. The scripts in test/ try these on real processes, and one needs util-linux's `script`.
 
-Indexes and overflow are checked at run time. So is the assumption, in working out where a failure began, that its rows are over the limit.
+Indexes and overflow are checked at run time. So are the assumptions, in working out where trouble began, that a failure's rows are over the limit and that an import in doubt has a rejected row.
 
 It handled five million rows in 1 to 11 seconds, in 4 MB. Memory grows by up to half a kilobyte for each different school or reason.
