@@ -46,18 +46,6 @@ pub proof fn total_loss_is_a_failure(monitor: Monitor) {
   }
 }
 
-pub spec fn Monitor.has_seen_no_burst(self) -> Bool { stretches.has_no_burst(@recent.seen, @rates) }
-
-// Without some school there are too few rows to judge, and more than half of all the rows were
-// rejected, which is more than their own limits allow.
-pub spec fn Monitor.is_short_and_mostly_lost(self) -> Bool {
-  (any school: Text {
-    @totals.all.rows - @totals.of_school(school).rows < @min_rows()
-  })
-    and @totals.all.rejected > @totals.all.rows - @totals.all.rejected
-    and recent.excess_of(@recent.seen, :any_reason, @rates) > 0
-}
-
 spec fn Monitor.window_without(self, left_out: Text?) -> [Row] {
   recent.window_of(@recent.seen, left_out, @recent.window_size)
 }

@@ -73,13 +73,14 @@ pub fn Limits.limit(self, school: Str?, measure: Measure) -> Rate {
   @above(@usual(school, measure))
 }
 
-// How many rejections the limits allow in all of these rows, in millionths of a row.
+// This can't overflow, so a type's claim can use it in place of `allowance`.
 pub spec fn Limits.stated_allowance(self, counted: Totals) -> Int {
   counted.by_school.entry_list()
       .sum(entry => entry.value.rows * @stated_limit(entry.key, :any_reason))
     + counted.without_school.rows * @stated_limit(none, :any_reason)
 }
 
+// How many rejections the limits allow in all of these rows, in millionths of a row.
 pub fn Limits.allowance(self, counted: Totals) -> Int {
   claim result == @stated_allowance(counted)
 

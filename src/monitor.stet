@@ -119,3 +119,15 @@ pub fn Monitor.has_had_burst(self) -> Bool { @stretches.first_burst is not none 
 
 // Where the trouble began, if it's neither a general failure nor any one school's.
 pub fn Monitor.doubtful_since(self) -> Place? { @stretches.first_burst else @first_rejection }
+
+pub spec fn Monitor.has_seen_no_burst(self) -> Bool { stretches.has_no_burst(@recent.seen, @rates) }
+
+// Without some school there are too few rows to judge, and more than half of all the rows were
+// rejected, which is more than their own limits allow.
+pub spec fn Monitor.is_short_and_mostly_lost(self) -> Bool {
+  (any school: Text {
+    @totals.all.rows - @totals.of_school(school).rows < @min_rows()
+  })
+    and @totals.all.rejected > @totals.all.rows - @totals.all.rejected
+    and recent.excess_of(@recent.seen, :any_reason, @rates) > 0
+}

@@ -28,56 +28,6 @@ pub type Stretches {
 
 pub fn Stretches.new(window_size: WindowSize) -> Stretches { Stretches { window_size } }
 
-// Some open stretch has at least this much excess, if it's any at all.
-spec fn Stretches.covers(self, measure: Measure, excess: Int) -> Bool {
-  excess <= 0 or any stretch in @open { stretch.measure == measure and stretch.excess >= excess }
-}
-
-// No consecutive rows have ten more rejections than a limit allows.
-pub spec fn has_no_burst(rows: [Row], rates: Limits) -> Bool {
-  every measure: Measure {
-    every end in 0..=rows.size {
-      every start in 0..=end {
-        recent.excess_of(rows[start..end], measure, rates) < 10_000_000
-      }
-    }
-  }
-}
-
-// It has found any burst in these rows, and has kept track of all that could still become one.
-pub spec fn Stretches.has_followed(self, rows: [Row], rates: Limits) -> Bool {
-  @first_burst is not none
-    or (has_no_burst(rows, rates) and every measure: Measure {
-      every start in 0..=rows.size {
-        @covers(measure, recent.excess_of(rows[start..], measure, rates))
-      }
-    })
-}
-
-// This is `before` with the row added.
-pub spec fn Stretches.follows(self, before: Stretches, row: Row, rates: Limits) -> Bool {
-  @first_burst is not none
-    or (before.first_burst is none and every measure: Measure {
-      every excess: Int {
-        if before.covers(measure, excess) {
-          raised = excess + rates.excess(row, measure)
-          raised < clear_excess and @covers(measure, raised)
-        }
-      }
-    })
-}
-
-pub proof fn one_more_row(
-  before: Stretches,
-  after: Stretches,
-  rows: [Row],
-  row: Row,
-  rates: Limits,
-) {
-  require before.has_followed(rows, rates), after.follows(before, row, rates)
-  claim after.has_followed(rows + [row], rates)
-}
-
 pub fn Stretches.add(edit self, row: Row, rates: Limits) {
   claim @follows(old self, row, rates)
 
@@ -144,4 +94,54 @@ pub fn Stretches.trouble_since(self, measure: Measure) -> Place {
   chosen = in_window.max_by(stretch => (min(stretch.peak, clear_excess), stretch.start.line))
     else panic("a window that's over the limit has a row that's over it")
   chosen.start
+}
+
+// Some open stretch has at least this much excess, if it's any at all.
+spec fn Stretches.covers(self, measure: Measure, excess: Int) -> Bool {
+  excess <= 0 or any stretch in @open { stretch.measure == measure and stretch.excess >= excess }
+}
+
+// No consecutive rows have ten more rejections than a limit allows.
+pub spec fn has_no_burst(rows: [Row], rates: Limits) -> Bool {
+  every measure: Measure {
+    every end in 0..=rows.size {
+      every start in 0..=end {
+        recent.excess_of(rows[start..end], measure, rates) < 10_000_000
+      }
+    }
+  }
+}
+
+// It has found any burst in these rows, and has kept track of all that could still become one.
+pub spec fn Stretches.has_followed(self, rows: [Row], rates: Limits) -> Bool {
+  @first_burst is not none
+    or (has_no_burst(rows, rates) and every measure: Measure {
+      every start in 0..=rows.size {
+        @covers(measure, recent.excess_of(rows[start..], measure, rates))
+      }
+    })
+}
+
+// This is `before` with the row added.
+pub spec fn Stretches.follows(self, before: Stretches, row: Row, rates: Limits) -> Bool {
+  @first_burst is not none
+    or (before.first_burst is none and every measure: Measure {
+      every excess: Int {
+        if before.covers(measure, excess) {
+          raised = excess + rates.excess(row, measure)
+          raised < clear_excess and @covers(measure, raised)
+        }
+      }
+    })
+}
+
+pub proof fn one_more_row(
+  before: Stretches,
+  after: Stretches,
+  rows: [Row],
+  row: Row,
+  rates: Limits,
+) {
+  require before.has_followed(rows, rates), after.follows(before, row, rates)
+  claim after.has_followed(rows + [row], rates)
 }
