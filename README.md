@@ -51,12 +51,12 @@ The importer and all that it started then get SIGTERM, and SIGKILL 10 seconds la
 ## When it's in doubt
 These never stop an import, but turn exit code 0 into 3.
 - **A school is in trouble** once a stretch of its rows has ten more rejections than a limit allows. That's announced on standard error at once.
-- **A burst** is such a stretch of the whole import, whichever schools its rows are from and wherever it lies. With the default options and no history, 12 rejections in a row are one. The report gives the first row of the first burst. But where any school is in trouble, a burst changes nothing in the report, even if it's in other schools' rows.
-- **An import with too few rows to judge** has fewer than `--min-rows` outside its largest school. It's also in doubt if more than half of all its rows were rejected, and that's over the limit for all rejections. With no burst, the report gives its first rejected row.
+- **A burst** is such a stretch of the whole import, whichever schools its rows are from and wherever it lies. With the default options and no history, 12 rejections in a row are one. A TROUBLE report gives the first row of the first burst. But where any school is in trouble, a burst changes nothing in the report, even if it's in other schools' rows.
+- **An import with too few rows to judge** has fewer than `--min-rows` outside its largest school. It's also in doubt if more than half of all its rows were rejected, and that's over the limit for all rejections. With no burst and no school in trouble, the report gives its first rejected row.
 
 ## Limits
 - **Lines in another form.** A row is only noticed if its line is a result or has an unknown status. So an importer that prints its rejections with spaces for tabs, or with both an unknown word and no plain row number, can still exit with 0.
-- **Two bad schools** are a general failure if their rows are mixed or come together. But if good schools of over `--min-rows` rows lie between the bad ones, half of a file can be lost with no stop. The exit code is then 3.
+- **Two bad schools** are a general failure if the rate is over its limit without either one, as when they're neighbors in a sorted file. But if good schools of over `--min-rows` rows lie between the bad ones, half of a file can be lost with no stop. The exit code is then 3.
 - **A blank or varying school.** One school's rows can stop the import, if their damage blanks or varies its name.
 - **One word in every school field.** A shift that does this looks just like one school's bad rows, even if it comes partway through, so the import is never stopped. The trouble is announced as it happens, and the exit code is 3.
 - **A suspended worker** is waited for, unless it's seen to want the terminal. That can't be seen on an old kernel, under another user, or once a shell with job control (`set -m`) has noticed the suspension. The import then waits until it's interrupted.
@@ -74,7 +74,7 @@ Proved, for any output, history and options:
 
 The proofs stop at the calls to the system, and at the outcome that the report is written from. They don't say that the program ends. These are only tested:
 - reading a line's row number, school and reason, the command line, and the files of earlier imports
-- finding trouble in single schools, that a burst is only found where there is one, and where trouble or the unknown statuses began
+- finding trouble in single schools, that an import is never put in doubt without cause, and where trouble or the unknown statuses began
 - the report's text, the announcements, the choice among codes 0, 3 and 4 beyond what's said above, and saving the results
 - all that the system does: noticing a signal or a use of the terminal, reaching every process that the importer started, and the kill after `--grace`. The scripts in test/ try these on real processes, and one needs util-linux's `script`.
 
