@@ -36,9 +36,11 @@ interrupt TERM 143 1m "trap 'cat rows; exit' TERM; (sleep 0.3; echo \$\$ > pid) 
 expect_total rows
 
 echo "So is a suspended worker, wherever it is among the importer's processes."
+# `timeout` passes on the SIGTERM that it gets, so its worker may get a second while shutting down.
+# The worker ignores that one, which would make it print its rows again, or kill its `cat`.
 cat > worker <<'END'
 #!/bin/sh
-trap 'cat rows; exit' TERM
+trap 'trap "" TERM; cat rows; exit' TERM
 (sleep 0.3; echo $$ > pid) &
 kill -STOP $$
 while :; do sleep 0.05; done

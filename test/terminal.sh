@@ -23,10 +23,11 @@ expect_stopped() {
 
 printf 'ok\t1\tNorth\nrejected\t2\tSouth\tbad_date\n' > rows
 
-# It runs the command in its arguments, and prints its rows only if it's told to stop.
+# It runs the command in its arguments, and prints its rows only if it's told to stop. It prints
+# them once, though `timeout` may pass on a second SIGTERM.
 cat > importer <<'END'
 #!/bin/sh
-trap 'cat rows; exit' TERM
+trap 'trap "" TERM; cat rows; exit' TERM
 echo $$ > pid
 eval "$@" < /dev/tty
 END
