@@ -32,5 +32,6 @@ None.
 - The import lasts until all that the importer started has ended, so an importer that leaves a daemon running has to be interrupted. Only the first process's exit code is known, so a worker's failure shows only if that process passes it on.
 - Ctrl-Z suspends only this program. The importer goes on until its output is full, which takes a few thousand rows, and they're judged afterward.
 - The importer gets standard input unless that's a terminal. If it or any of its workers tries to use the terminal, as for a password, it's stopped. A worker is found through /proc once the output has been silent for a second.
+- Each of the importer's processes is sent SIGTERM. So a worker under a wrapper that passes signals on, such as `timeout`, may get it again while it's shutting down.
 - When the importer is stopped, its suspended processes are woken, so that they can shut down. One that has left its process group is woken once the output has been silent for a second, so it needs a longer `--grace` than that.
 - After SIGINT, SIGTERM, SIGHUP or SIGQUIT, the program prints its report if it can, and ends by that signal, unless it was already stopping the importer. If it's killed outright, the importer is still stopped.
