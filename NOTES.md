@@ -5,27 +5,31 @@ None.
 
 ## What must always hold
 1. No rate stops an import before its minimum number of rows has been seen.
-2. One school's bad rows alone never stop an import. A row's school is the name in its result line.
+2. One school's bad rows alone never stop an import. Without `--schools`, a row's school is the name in its result line. With it, that's the listed school that the name is a spelling of, so this holds under any mix of its spellings, and an unlisted name is never excused.
 3. A general failure does stop it, however many good rows came first.
 4. Mistakes at the usual rate don't stop it.
-5. The totals match every row that the importer reported, including those that it printed while shutting down.
+5. The totals match every row that the importer reported, including those that it printed while shutting down. Every row is counted once in the totals and once in the school table, whatever the list of schools says.
 6. Once the report is printed, nothing that the importer started is still importing, unless the report says so.
 7. An import never exits with 0 if it printed a line with an unknown status, had a burst, or had too few rows to judge and lost over half of them, beyond its limit. None of these stops an importer, or changes the totals or what counts as a general failure.
+8. With a list of schools, an import never exits with 0 if it accepted an unlisted row, or had ten rows under one unlisted name. That doubt never stops an importer.
 
 ## Other rules
 - A result line is as README.md defines it. An importer that prints something else needs a filter after it.
 - Only one school is excused. Two bad schools are a general failure if the rate is over its limit without either one, even if the second had many good rows before its trouble began. No number of schools in trouble stops an import by itself.
-- A row with a blank school is nobody's, so it always counts toward a general failure. Any other name is a school, since there's no list of the real ones.
+- A row with a blank school is nobody's, so it always counts toward a general failure. So does an unlisted row. Without `--schools`, any other name is a school.
 - A suspended worker stops the import only if it's seen to want the terminal, since the operator may have paused it.
 - A school with fewer than 100 rows in the earlier imports is held to the usual rate over all schools. With no earlier imports, the usual rate is 0.
 - A stretch begins at a rejection, and ends once its rejections are no more than its limit allows. Each rate has its own stretches. The first burst is the first of them to have ten too many, or on a tie the one that began earlier.
 - The report on a general failure lists only the schools whose trouble was noticed before it began.
 - Where trouble began is an estimate. An ordinary mistake just before it can make it a few rows early, and a rate that's barely over its limit can make it late. One school's earlier trouble is told apart from it if the others had 20 rows in between (or half of `--min-rows`, if that's fewer).
-- Names are compared exactly, apart from spaces around them.
+- Names are compared exactly, apart from spaces around them. Only a match with the list of schools ignores the case of A to Z, so `Fern` and `FERN` are two unlisted names, and `É` doesn't match `é`.
+- The list's line numbers count its blank lines. If it has several clashes, only the first is reported.
+- An unlisted name in an earlier good import raises no doubt, and isn't reported.
+- The first name in doubt is announced even during a shutdown, or after a general failure.
 - A line that begins with `ok` or `rejected` and a tab counts as a row, even if the rest is damaged or its row number is a repeat. A byte-order mark may come first.
 - Lines with an unknown status in earlier good imports are skipped, like any others that aren't results.
 - If a stopped or failed importer's last line has no line ending, its last field is ignored.
-- The report's tables have at most 20 lines of names, and the last of those sums up the rest.
+- The report's tables have at most 20 lines of names, and the last of those sums up the rest. The school table's `(not listed)` and `(no school)` come after those, in that order.
 - `--min-rows` is at most 10,000, because confirming a failure can take that number squared in steps.
 - Hidden files in a `--good` folder are skipped. A `--good` file or folder with no results is refused, and so is a `--results` that exists or is inside one. So is a folder that holds a subfolder or a link that leads out of it, and a shell's `<(command)`. A file that's named twice counts twice.
 - The results are on disk before the report is printed. If they can't be saved, the import goes on, and the report says so.
