@@ -1,4 +1,4 @@
-// import-guard [--good PATH]... --results FILE IMPORTER [ARGUMENT...]
+// import-guard [--good PATH]... [--schools FILE] --results FILE IMPORTER [ARGUMENT...]
 import cli
 import io
 import sockets
@@ -10,6 +10,7 @@ import ./monitor { Monitor }
 import ./progress
 import ./recent { WindowSize }
 import ./report
+import ./school_list { SchoolList }
 import ./supervisor { ResultsFile }
 import ./totals { Totals }
 import ./workers
@@ -17,6 +18,7 @@ import ./workers
 // Runs an importer, and stops it if its rejections show that the whole file is wrong.
 data Options {
   good: List<cli.File>,        // the results of an earlier good import, or a folder of them
+  schools: cli.File?,          // the real schools, each on a line with its other spellings
   results: cli.File,           // a new file, to save the importer's output in
   min_rows: WindowSize = 500,  // a rate is taken over this many rows, and never over fewer
   factor: Factor = 2,          // a rate's limit is this many times the usual rate, plus the margin
@@ -30,6 +32,7 @@ data Options {
 
 Options is cli.Cli {
   good as "--good PATH"
+  schools as "--schools FILE"
   results as "--results FILE"
   grace as "--grace DURATION"
   importer as "IMPORTER"
@@ -66,6 +69,11 @@ claim never uses Exec.signal except [supervisor.supervise]
 claim never uses Exec.signal_adopted
 claim never uses unix.ProcessControl except [workers.wake_suspended]
 claim never uses workers.wake_suspended except [supervisor.supervise]
+
+fn read_list(options: Options) -> SchoolList? {
+  file = try options.schools
+  school_list.read(file.path())
+}
 
 fn read_limits(options: Options) -> Limits {
   var earlier = Totals.new()
@@ -125,6 +133,14 @@ fn main() -> u8 {
   claim every guard(_, _, _) returned code { result == code }
 
   options = cli.read<Options>("import-guard") catch e { return cli.report(e) }
+  _ = read_list(options) catch e {
+    return io.report(not_started, match e {
+      io.Error(cause) => "import-guard: {cause}"
+      school_list.NoSchools(empty) => "import-guard: {empty.path} has no schools"
+      school_list.Clash(clash) => "import-guard: lines {clash.earlier_line} and {clash.line} of --schools both have {clash.spelling}"
+    })
+  }
+
   rates = read_limits(options) catch e {
     return io.report(not_started, match e {
       io.Error(cause) => "import-guard: {cause}"

@@ -909,3 +909,20 @@ test "two schools' earlier troubles are each reported apart from a general failu
       """
   })
 }
+
+test "nothing is imported or created if the list of schools is wrong" {
+  (path, message) = each(
+    ("missing", "\"missing\": no such file or folder"),
+    ("good", "\"good\": it's a folder"),
+    ("blank", "blank has no schools"),
+    ("clash", "lines 1 and 3 of --schools both have \"ST MARY'S\""),
+  )
+
+  with_importer(printing("ok\t1\tAshby High\n"), () => {
+    write_file("blank", "\u{feff}\r\n \t\n")
+    write_file("clash", "St Mary's, Leeds\tSt Mary's\nAshby High\nSt Mary's, York\tST MARY'S\n")
+    expect run_command("--schools {path} --results out importer")
+      == CommandResult { exit_code: 2, stderr: "import-guard: {message}\n" }
+    expect read_file("out") is none and Exec.calls.is_empty()
+  })
+}

@@ -91,6 +91,6 @@ fn next_field(fields: [u8]) -> ([u8], [u8]) {
 }
 
 // Bytes that aren't UTF-8 are escaped and not replaced, so different names stay different.
-fn name(field: [u8]) -> Text? {
+pub fn name(field: [u8]) -> Text? {
   if field.is_empty() { none } else { system.decode_file_name(field) }
 }

@@ -1,0 +1,46 @@
+// The office's list of the real schools. Each line has a school's name and then its other
+// spellings, with tabs between them.
+import io
+import ./results
+
+data Listing { school: Text, line: Size }
+
+// The keys are in lowercase.
+pub type SchoolList { by_spelling: Map<Text, Listing> = Map() }
+
+// With an empty list, every row would be unlisted.
+pub data NoSchools { path: Text }
+
+// `spelling` is on `line`, and matches one on `earlier_line`.
+pub data Clash { spelling: Text, line: Size, earlier_line: Size }
+
+pub fn read(path: Path) -> SchoolList {
+  var list = SchoolList.new(), line_number = 0
+  io.reader(path).each_line(line => {
+    line_number += 1
+    list.add(line.split('\t').filter_map(field => results.name(field.trim())), line_number)
+  })
+
+  if list.by_spelling.is_empty() { fail NoSchools { path: path.display() } }
+  list
+}
+
+pub fn SchoolList.new() -> SchoolList { SchoolList {} }
+
+// The first spelling is the school's name. A blank line has none.
+pub fn SchoolList.add(edit self, spellings: [Text], line: Size) {
+  for spelling in spellings {
+    if @by_spelling.get(spelling.lower_ascii()) is some(earlier) {
+      fail Clash { spelling, line, earlier_line: earlier.line }
+    }
+  }
+
+  for spelling in spellings {
+    @by_spelling[spelling.lower_ascii()] = Listing { school: spellings[0], line }
+  }
+}
+
+// The name of the school that has this spelling, if any does.
+pub fn SchoolList.find(self, spelling: Str) -> Text? {
+  @by_spelling.get(spelling.lower_ascii())?.school
+}
