@@ -75,17 +75,22 @@ fn read_list(options: Options) -> SchoolList? {
   school_list.read(file.path())
 }
 
-fn read_limits(options: Options) -> Limits {
+fn read_limits(options: Options, list: SchoolList?) -> Limits {
   var earlier = Totals.new()
   for good in options.good {
     if io.is_within(options.results.path(), good.path()) { fail ResultsAmongGood {} }
-    history.read(edit earlier, good.path())
+    history.read(edit earlier, good.path(), list)
   }
 
   Limits { history: earlier, factor: options.factor, margin: options.margin }
 }
 
-fn guard(options: Options, take rates: Limits, signals: sockets.SignalQueue) -> u8 {
+fn guard(
+  options: Options,
+  take rates: Limits,
+  take list: SchoolList?,
+  signals: sockets.SignalQueue,
+) -> u8 {
   // Whatever becomes of the report, the way that the program ends tells what happened.
   claim every supervisor.supervise(_, _, _, _) returned outcome {
     (result == 1) == (outcome.monitor.general_failure is not none)
@@ -115,7 +120,7 @@ fn guard(options: Options, take rates: Limits, signals: sockets.SignalQueue) -> 
     return io.report(not_started, "import-guard: can't run {options.importer.text()}: {e.reason}")
   }
 
-  judge = Monitor.new(rates, options.min_rows)
+  judge = Monitor.new(rates, options.min_rows, list)
   results_file = ResultsFile { path, file }
   outcome = supervisor.supervise(running, judge, results_file, signals)
   var verdict = report.verdict(outcome)
@@ -130,10 +135,10 @@ fn guard(options: Options, take rates: Limits, signals: sockets.SignalQueue) -> 
 }
 
 fn main() -> u8 {
-  claim every guard(_, _, _) returned code { result == code }
+  claim every guard(_, _, _, _) returned code { result == code }
 
   options = cli.read<Options>("import-guard") catch e { return cli.report(e) }
-  _ = read_list(options) catch e {
+  list = read_list(options) catch e {
     return io.report(not_started, match e {
       io.Error(cause) => "import-guard: {cause}"
       school_list.NoSchools(empty) => "import-guard: {empty.path} has no schools"
@@ -141,7 +146,7 @@ fn main() -> u8 {
     })
   }
 
-  rates = read_limits(options) catch e {
+  rates = read_limits(options, list) catch e {
     return io.report(not_started, match e {
       io.Error(cause) => "import-guard: {cause}"
       history.NoResults(empty) => "import-guard: {empty.path} has no result lines"
@@ -149,5 +154,8 @@ fn main() -> u8 {
     })
   }
 
-  sockets.receive_signals([:int, :term, :hup, :quit], signals => guard(options, rates, signals))
+  sockets.receive_signals(
+    [:int, :term, :hup, :quit],
+    signals => guard(options, rates, list, signals),
+  )
 }

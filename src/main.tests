@@ -926,3 +926,177 @@ test "nothing is imported or created if the list of schools is wrong" {
     expect read_file("out") is none and Exec.calls.is_empty()
   })
 }
+
+const four_schools = ["Ashby High", "Brook School", "Cedar Academy", "Dale College"]
+
+// Like `with_importer`, with those four in the file `schools`.
+fn with_list(script: Script, scene: fn()) {
+  with_importer(script, () => {
+    write_file(
+      "schools",
+      "Ashby High\nBrook School\nCedar Academy\nDale College\tDale Coll.\tDale Sixth Form\n",
+    )
+    scene()
+  })
+}
+
+// Rows 1 to `count`. `fields` takes a row's number and the school whose turn it is, and gives the
+// name to print and the reason, which is empty for a good row.
+fn named_rows(count: Int, fields: fn(Int, Text) -> (Text, Text)) -> Text {
+  lines = List.filled_by(count, n => {
+    (name, reason) = fields(n + 1, four_schools[n % 4])
+    "{if reason.is_empty() { "ok" } else { "rejected" }}\t{n + 1}\t{name}\t{reason}\n"
+  })
+
+  lines.join("")
+}
+
+test "a shift that puts one word in every school field is stopped if there's a list" {
+  output =
+    named_rows(700, (row, school) => if row > 600 { ("2027", "bad_date") } else { (school, "") })
+  with_list(Script { steps: [:stdout(output), :sleep(5s)] }, () => {
+    expect run_command("--results unchecked importer").exit_code == 3 and Exec.signals.is_empty()
+    expect run_command("--schools schools --results out importer") == CommandResult {
+      exit_code: 1,
+      stdout: """
+        GENERAL FAILURE: the rejections aren't confined to one school.
+        The trouble began at about row 601. Look for: bad_date.
+        At row 700, 100 of the last 500 rows had been rejected.
+        That's 20.0%, where 0.0% is usual and 10.0% is the limit.
+        The importer was told to stop.
+
+        Rows reported: 700 (600 accepted, 100 rejected)
+        Of those, read after it was told to stop: 0
+        Last reported: row 700
+        No earlier good imports were given, so no rejections count as usual.
+
+        Reason    Rejected  Out of   Rate  Usual
+        bad_date       100     700  14.3%   0.0%
+
+        School         Rejected  Out of    Rate  Usual
+        Ashby High            0     150    0.0%   0.0%
+        Brook School          0     150    0.0%   0.0%
+        Cedar Academy         0     150    0.0%   0.0%
+        Dale College          0     150    0.0%   0.0%
+        (not listed)        100     100  100.0%
+
+        """,
+    }
+  })
+}
+
+test "a listed school's bad rows don't stop an import, however it's spelled" {
+  output = named_rows(1200, (row, school) => match row {
+    601..=900 => (["Dale Sixth Form", "DALE COLLEGE", "dale coll."][row % 3], "bad_course")
+    1000 => ("Fern Academy", "")
+    else => (school, "")
+  })
+
+  with_list(Script { steps: [:stdout(output), :sleep(5s)] }, () => {
+    expect run_command("--schools schools --results out importer") == CommandResult {
+      exit_code: 3,
+      stderr: """
+        import-guard: too many rejections for "Dale College", from row 601
+
+        """,
+      stdout: """
+        SCHOOL TROUBLE: the import finished, with trouble only in the schools below.
+
+        Dale College: from row 601 to row 900, 300 of its 300 rows were rejected, where 0.0% is usual. Look for: bad_course.
+
+        Rows reported: 1,200 (900 accepted, 300 rejected)
+        Last reported: row 1200
+        No earlier good imports were given, so no rejections count as usual.
+
+        Reason      Rejected  Out of   Rate  Usual
+        bad_course       300   1,200  25.0%   0.0%
+
+        School         Rejected  Out of   Rate  Usual
+        Dale College        300     524  57.3%   0.0%
+        Ashby High            0     225   0.0%   0.0%
+        Brook School          0     225   0.0%   0.0%
+        Cedar Academy         0     225   0.0%   0.0%
+        (not listed)          0       1   0.0%
+
+        """,
+    }
+
+    expect Exec.signals.is_empty() and read_file("out") == output
+    expect run_command("--results unchecked importer").exit_code == 1
+  })
+}
+
+test "in earlier imports, a school's spellings count together, and an unlisted name only over all" {
+  earlier = named_rows(400, (row, _) => match row {
+    1..=120 => (
+      if row <= 60 { "Dale College" } else { "DALE COLL." },
+      if row % 10 is 1..=3 { "no_email" } else { "" },
+    )
+    121..=300 => (four_schools[(row - 1) % 3], "")
+    else => ("Closed School", if row <= 304 { "no_email" } else { "" })
+  })
+
+  output = named_rows(800, (row, school) => {
+    (
+      if row % 4 == 0 { "Dale Sixth Form" } else { school },
+      if row % 8 == 0 { "no_email" } else { "" },
+    )
+  })
+
+  with_importer(printing(output), () => {
+    write_file("earlier", earlier)
+    write_file(
+      "schools",
+      "\u{feff}Ashby High\t\t\r\n\r\n Brook School \tbrook school\r\n\tCedar Academy\r\n"
+        + "Dale College\tDale Coll.\t Dale Sixth Form\r\nElm School",
+    )
+    expect run_command("--schools schools --good earlier --results out importer") == CommandResult {
+      stdout: """
+        OK: the import finished.
+
+        Rows reported: 800 (700 accepted, 100 rejected)
+        Last reported: row 800
+        Rows in earlier good imports: 400 (10.0% rejected)
+
+        Reason    Rejected  Out of   Rate  Usual
+        no_email       100     800  12.5%  10.0%
+
+        School         Rejected  Out of   Rate  Usual
+        Dale College        100     200  50.0%  30.0%
+        Ashby High            0     200   0.0%  10.0%
+        Brook School          0     200   0.0%  10.0%
+        Cedar Academy         0     200   0.0%  10.0%
+
+        """,
+    }
+  })
+}
+
+test "an unlisted name is held to the rate over all schools, whatever its own used to be" {
+  // Poor loses 40%. Its own limit was 50%, and the one over all schools is 20%.
+  with_list(
+    printing(named_rows(200, (row, _) => ("Poor", if row % 5 < 2 { "no_email" } else { "" }))),
+    () => {
+      write_uneven_history()
+      run = run_command("--schools schools --good uneven --results out --min-rows 100 importer")
+      expect run.exit_code == 1 and not run.stderr.contains("too many rejections")
+      expect run.stdout.contains("That's 40.0%, where 5.0% is usual and 20.0% is the limit.")
+    },
+  )
+}
+
+test "the unlisted and the blank rows follow the twenty lines of schools" {
+  names = List.filled_by(21, n => "S{n + 10}")
+  output = names.map(name => "ok\t1\t{name}\n").join("")
+    + "ok\t1\t\nrejected\t1\t \tx\nok\t1\t\nrejected\t1\tT\tx\nrejected\t1\tU\tx\n"
+  with_importer(printing(output), () => {
+    write_file("schools", names.join("\n"))
+    expect run_command("--schools schools --results out importer").stdout.contains("""
+      S28                  0       1    0.0%   0.0%
+      (2 more)             0       2    0.0%
+      (not listed)         2       2  100.0%
+      (no school)          1       3   33.3%
+
+      """)
+  })
+}

@@ -5,13 +5,17 @@ import ./diagnosis { Diagnosis }
 import ./limits { Limits }
 import ./recent { Recent, WindowSize }
 import ./results { Place, Row }
+import ./school_list { SchoolList }
 import ./schools { Schools }
 import ./stretches { Stretches }
 import ./totals { Measure, Totals }
+import ./unlisted { Unlisted }
 
 pub type Monitor {
   pub readonly rates: Limits,
+  pub readonly list: SchoolList?,
   pub readonly totals: Totals = Totals.new(),
+  pub readonly unlisted: Unlisted = Unlisted.new(),  // The totals have these rows under no school.
   pub readonly general_failure: Diagnosis? = none,
   pub readonly schools: Schools = Schools.new(),
   recent: Recent,
@@ -39,11 +43,15 @@ pub type Monitor {
     recent.fails_generally(@recent.seen, @recent.window_size, failure.measure, @rates)
   }
 
-pub fn Monitor.new(take rates: Limits, min_rows: WindowSize) -> Monitor {
+pub fn Monitor.new(
+  take rates: Limits,
+  min_rows: WindowSize,
+  take list: SchoolList? = none,
+) -> Monitor {
   claim result.min_rows() == min_rows and identical(result.rates, rates)
   claim result.totals.all.rows == 0 and result.general_failure is none
 
-  Monitor { rates, recent: Recent.new(min_rows), stretches: Stretches.new(min_rows) }
+  Monitor { rates, list, recent: Recent.new(min_rows), stretches: Stretches.new(min_rows) }
 }
 
 pub spec fn Monitor.min_rows(self) -> Int { @recent.window_size }
@@ -60,6 +68,11 @@ const judgments_per_window = 10
 
 // After a general failure, rows are still counted, but no longer judged.
 pub fn Monitor.add(edit self, take row: Row) {
+  if school_list.identify(@list, edit row) is some(name) { @unlisted.add(name, row) }
+  @add_identified(row)
+}
+
+fn Monitor.add_identified(edit self, take row: Row) {
   claim @continues(old self) and @totals.follows(old @totals, row)
   claim @totals.all.rows == old @totals.all.rows + 1
   claim @totals.all.rejected == old @totals.all.rejected + if row.rejection is none { 0 } else { 1 }

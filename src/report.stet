@@ -6,6 +6,7 @@ import ./limits { Limits, Rate }
 import ./monitor { Monitor }
 import ./supervisor { Outcome, Stop }
 import ./totals { Measure, Tally, Totals }
+import ./unlisted { Unlisted }
 
 pub table Verdict | exit_code: u8 | headline: Str {
   fine            | 0             | "OK: the import finished."
@@ -57,7 +58,7 @@ pub fn write(outcome: Outcome) -> Text {
     paragraph(school_troubles(monitor)),
     paragraph(overall(outcome)),
     reason_table(monitor.totals.all, monitor.rates),
-    school_table(monitor.totals, monitor.rates),
+    school_table(monitor.totals, monitor.unlisted, monitor.rates),
   ]
 
   sections.filter(section => not section.is_empty()).join("\n")
@@ -216,7 +217,7 @@ fn reason_table(all: Tally, rates: Limits) -> Text {
   format_table("Reason", entries)
 }
 
-fn school_table(counted: Totals, rates: Limits) -> Text {
+fn school_table(counted: Totals, not_listed: Unlisted, rates: Limits) -> Text {
   var entries = worst_first(counted.by_school.map((name, tally) => {
     Entry {
       name,
@@ -235,10 +236,21 @@ fn school_table(counted: Totals, rates: Limits) -> Text {
     })
   }
 
-  blank = counted.without_school
-  if blank.rows > 0 {
-    entries.push(Entry { name: "(no school)", rows: blank.rows, rejected: blank.rejected })
+  if not_listed.rows > 0 {
+    entries.push(Entry {
+      name: "(not listed)",
+      rows: not_listed.rows,
+      rejected: not_listed.rejected,
+    })
   }
+
+  blank = Entry {
+    name: "(no school)",
+    rows: counted.without_school.rows - not_listed.rows,
+    rejected: counted.without_school.rejected - not_listed.rejected,
+  }
+
+  if blank.rows > 0 { entries.push(blank) }
 
   format_table("School", entries)
 }

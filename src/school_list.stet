@@ -1,7 +1,7 @@
 // The office's list of the real schools. Each line has a school's name and then its other
 // spellings, with tabs between them.
 import io
-import ./results
+import ./results { Row }
 
 data Listing { school: Text, line: Size }
 
@@ -43,4 +43,13 @@ pub fn SchoolList.add(edit self, spellings: [Text], line: Size) {
 // The name of the school that has this spelling, if any does.
 pub fn SchoolList.find(self, spelling: Str) -> Text? {
   @by_spelling.get(spelling.lower_ascii())?.school
+}
+
+// Puts the row under its school's name in the list. An unlisted row is left with no school, like a
+// blank one, and the name that it had is returned. With no list, every name is a school's.
+pub fn identify(list: SchoolList?, edit row: Row) -> Text? {
+  schools = try list
+  spelling = try row.school.take()
+  row.school = schools.find(spelling)
+  if row.school is none { spelling } else { none }
 }

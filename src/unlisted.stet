@@ -1,0 +1,24 @@
+// The names in an import that aren't on the list of schools.
+import ./results { Place, Row }
+
+// The rows that came under one name.
+pub data Counts { first: Place, accepted: Size = 0, rejected: Size = 0 }
+
+pub type Unlisted {
+  pub readonly rows: Size = 0,
+  pub readonly rejected: Size = 0,
+  pub readonly by_name: Map<Text, Counts> = Map(),
+}
+
+pub fn Unlisted.new() -> Unlisted { Unlisted {} }
+
+pub fn Unlisted.add(edit self, name: Str, row: Row) {
+  edit counts = @by_name.get_or_insert(name, Counts { first: row.place })
+  @rows += 1
+  if row.is_rejected() {
+    @rejected += 1
+    counts.rejected += 1
+  } else {
+    counts.accepted += 1
+  }
+}
