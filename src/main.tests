@@ -980,6 +980,9 @@ test "a shift that puts one word in every school field is stopped if there's a l
         Dale College          0     150    0.0%   0.0%
         (not listed)        100     100  100.0%
 
+        Not listed  Accepted  Rejected    First
+        2027               0       100  row 601
+
         """,
     }
   })
@@ -1017,6 +1020,9 @@ test "a listed school's bad rows don't stop an import, however it's spelled" {
         Brook School          0     225   0.0%   0.0%
         Cedar Academy         0     225   0.0%   0.0%
         (not listed)          0       1   0.0%
+
+        Not listed    Accepted  Rejected     First
+        Fern Academy         1         0  row 1000
 
         """,
     }
@@ -1098,5 +1104,74 @@ test "the unlisted and the blank rows follow the twenty lines of schools" {
       (no school)          1       3   33.3%
 
       """)
+  })
+}
+
+test "rejected mistypings are ordinary mistakes, and are reported just as they were written" {
+  output = named_rows(800, (row, school) => match row {
+    301 => ("", "")
+    400 => ("FERN ACADEMY", "bad_school")
+    else => if row % 80 == 0 { ("Fern Academy", "bad_school") } else { (school, "") }
+  })
+
+  with_list(printing(output), () => {
+    expect run_command("--schools schools --results out importer") == CommandResult {
+      stdout: """
+        OK: the import finished.
+
+        Rows reported: 800 (790 accepted, 10 rejected)
+        Last reported: row 800
+        No earlier good imports were given, so no rejections count as usual.
+
+        Reason      Rejected  Out of  Rate  Usual
+        bad_school        10     800  1.3%   0.0%
+
+        School         Rejected  Out of    Rate  Usual
+        Ashby High            0     199    0.0%   0.0%
+        Brook School          0     200    0.0%   0.0%
+        Cedar Academy         0     200    0.0%   0.0%
+        Dale College          0     190    0.0%   0.0%
+        (not listed)         10      10  100.0%
+        (no school)           0       1    0.0%
+
+        Not listed    Accepted  Rejected    First
+        Fern Academy         0         9   row 80
+        FERN ACADEMY         0         1  row 400
+
+        """,
+    }
+  })
+}
+
+test "unlisted names go by accepted rows, then rejected ones, and then their order in the output" {
+  output =
+    "starting\nrejected\t9\tZ\tx\nrejected\t8\tY\tx\nok\t?\t X \nok\t6\tW\nrejected\t5\tW\tx\n"
+      + "rejected\t4\tV\tx\n".repeat(3)
+      + "ok\t1234\t\u{1b}U\n".repeat(1000)
+  with_list(printing(output), () => {
+    expect run_command("--schools schools --results out importer").stdout.ends_with("""
+
+      Not listed  Accepted  Rejected                  First
+      \u{fffd}U             1,000         0               row 1234
+      W                  1         1                  row 6
+      X                  1         0  line 4 of the results
+      V                  0         3                  row 4
+      Z                  0         1                  row 9
+      Y                  0         1                  row 8
+
+      """)
+  })
+}
+
+test "the twentieth line sums up the rest only if there are over twenty unlisted names" {
+  (names, last_line) = each(
+    (20, "N20                1         0  row 80"),
+    (21, "(2 more)           2         0  row 80"),
+  )
+
+  output = List.filled_by(names, n => "ok\t{99 - n}\tN{n + 1}\n").join("")
+  with_list(printing(output), () => {
+    printed = run_command("--schools schools --results out importer").stdout
+    expect printed.ends_with("\nN19                1         0  row 81\n{last_line}\n")
   })
 }

@@ -59,6 +59,7 @@ pub fn write(outcome: Outcome) -> Text {
     paragraph(overall(outcome)),
     reason_table(monitor.totals.all, monitor.rates),
     school_table(monitor.totals, monitor.unlisted, monitor.rates),
+    unlisted_table(monitor.unlisted),
   ]
 
   sections.filter(section => not section.is_empty()).join("\n")
@@ -269,6 +270,28 @@ fn format_table(title: Str, entries: [Entry]) -> Text {
   }
 
   unicode.format_table(rows, [:left, :right, :right, :right, :right])
+}
+
+fn unlisted_table(not_listed: Unlisted) -> Text {
+  if not_listed.by_name.is_empty() { return "" }
+  var entries = not_listed.by_name.map((name, counts) => (name, counts))
+  entries.sort_by(((_, counts)) => (-counts.accepted, -counts.rejected, counts.first.line))
+  if entries.size > max_entries {
+    rest = entries.split_off(max_entries - 1).map(((_, counts)) => counts)
+    entries.push(("({rest.size.with_commas()} more)", unlisted.combined(rest)))
+  }
+
+  var rows: List<List<Text>> = [["Not listed", "Accepted", "Rejected", "First"]]
+  for (name, counts) in entries {
+    rows.push([
+      name,
+      counts.accepted.with_commas(),
+      counts.rejected.with_commas(),
+      "{counts.first}",
+    ])
+  }
+
+  unicode.format_table(rows, [:left, :right, :right, :right])
 }
 
 fn percent(part: Int, whole: Int) -> Text { "{(100.0 * F64(part) / F64(whole)).to_fixed(1)}%" }

@@ -4,6 +4,15 @@ import ./results { Place, Row }
 // The rows that came under one name.
 pub data Counts { first: Place, accepted: Size = 0, rejected: Size = 0 }
 
+pub fn combined(names: [Counts]) -> Counts {
+  earliest = names.min_by(counts => counts.first.line) else panic("there's a name to combine")
+  Counts {
+    first: earliest.first,
+    accepted: names.sum(counts => counts.accepted),
+    rejected: names.sum(counts => counts.rejected),
+  }
+}
+
 pub type Unlisted {
   pub readonly rows: Size = 0,
   pub readonly rejected: Size = 0,
