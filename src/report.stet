@@ -14,6 +14,7 @@ pub table Verdict | exit_code: u8 | headline: Str {
   school_trouble  | 3             | "SCHOOL TROUBLE: the import finished, with trouble only in the schools below."
   undecided       | 3             | "TROUBLE: the import finished, with too few rows from different schools to tell if the trouble is general."
   burst           | 3             | "TROUBLE: the import finished, but a burst of its rows was rejected."
+  not_listed      | 3             | "TROUBLE: the import finished, but with schools that aren't listed."
   incomplete      | 4             | "CHECK: the import didn't go as it should."
 }
 
@@ -40,7 +41,8 @@ pub fn verdict(outcome: Outcome) -> Verdict {
   if not faults(outcome).is_empty() { return :incomplete }
   if outcome.monitor.is_undecided() { return :undecided }
   if not outcome.monitor.schools.troubles.is_empty() { return :school_trouble }
-  if outcome.monitor.has_had_burst() { :burst } else { :fine }
+  if outcome.monitor.has_had_burst() { return :burst }
+  if outcome.monitor.unlisted.first_in_doubt is not none { :not_listed } else { :fine }
 }
 
 pub fn write(outcome: Outcome) -> Text {

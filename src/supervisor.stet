@@ -33,6 +33,7 @@ type Supervisor {
   progress: Progress,
   troubles_announced: Size = 0,
   has_announced_unknown_status: Bool = false,
+  has_announced_unlisted: Bool = false,
   stop: Stop? = none,
   save_failure: io.Error? = none,
 }
@@ -176,6 +177,7 @@ fn Supervisor.act_on_findings(edit self) {
     @announce_troubles()
   }
 
+  @announce_unlisted()
   @announce_unknown_status()
 }
 
@@ -188,6 +190,13 @@ fn Supervisor.announce_troubles(edit self) {
   }
 
   @troubles_announced = troubles.size
+}
+
+fn Supervisor.announce_unlisted(edit self) {
+  if @has_announced_unlisted { return }
+  name = @progress.monitor.unlisted.first_in_doubt else return
+  Log.line("import-guard: the school {name} is not listed")
+  @has_announced_unlisted = true
 }
 
 fn Supervisor.announce_unknown_status(edit self) {
