@@ -17,6 +17,17 @@ pub proof fn no_failure_too_soon_or_for_one_school(monitor: Monitor, school: Tex
   }
 }
 
+// An import in which only one school's rows were rejected isn't stopped, however it was spelled.
+pub proof fn no_failure_for_one_school_under_any_spellings(monitor: Monitor, school: Text) {
+  require every row in monitor.reported {
+    if row.is_rejected() { school_list.school_of(monitor.list, row.school) == school }
+  }
+
+  claim monitor.general_failure is none
+
+  if monitor.general_failure is not none { no_failure_too_soon_or_for_one_school(monitor, school) }
+}
+
 // Whichever school is blamed, the others' latest rows are worse than is usual for them.
 pub proof fn no_failure_for_usual_mistakes(monitor: Monitor, school: Text) {
   claim if monitor.general_failure is some(failure) {
@@ -46,6 +57,30 @@ pub proof fn total_loss_is_a_failure(monitor: Monitor) {
   }
 }
 
+// An unlisted name is never excused. Losing the minimum number of such rows in a row is a failure,
+// even if they all have one name, and whatever came before them.
+pub proof fn unlisted_loss_is_a_failure(monitor: Monitor, before: [Row], lost: [Row]) {
+  require monitor.has_missed_nothing(), monitor.rates.stated_usual(none, :any_reason) < limits.one
+  require monitor.reported == before + lost, lost.size == monitor.min_rows()
+  require every row in lost {
+    row.is_rejected() and school_list.is_unlisted(monitor.list, row.school)
+  }
+
+  claim monitor.general_failure is not none
+
+  if monitor.general_failure is none {
+    judged = lost.map(row => school_list.identified(monitor.list, row))
+    earlier = before.map(row => school_list.identified(monitor.list, row))
+    prove monitor.recent.seen == earlier + judged
+    prove every row in judged { row.school is none and row.rejection is not none }
+    prove every left_out: Text? { monitor.window_without(left_out) == judged } by {
+      never_left_out(earlier, judged, left_out)
+    }
+
+    total_loss_is_a_failure(monitor)
+  }
+}
+
 spec fn Monitor.window_without(self, left_out: Text?) -> [Row] {
   recent.window_of(@recent.seen, left_out, @recent.window_size)
 }
@@ -54,6 +89,13 @@ spec fn is_unusual_total_loss(rows: [Row], rates: Limits) -> Bool {
   every row in rows {
     row.rejection is not none and rates.stated_usual(row.school, :any_reason) < limits.one
   }
+}
+
+proof fn never_left_out(earlier: [Row], latest: [Row], left_out: Text?) {
+  require every row in latest { row.school is none }
+  claim recent.window_of(earlier + latest, left_out, latest.size) == latest
+
+  prove recent.remaining(latest, left_out) == latest
 }
 
 proof fn window_is_over_limit(monitor: Monitor, left_out: Text?, measure: Measure) {

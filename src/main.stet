@@ -52,7 +52,15 @@ claim before supervisor.supervise(_, judge, _, _) {
     judge.min_rows() == options.min_rows
       and judge.rates.factor == options.factor
       and judge.rates.margin == options.margin
+      and (judge.list is none) == (options.schools is none)
   }
+}
+
+// The earlier imports and this one are read by the same list, which is the one from the file.
+claim before history.read(_, _, list) { last read_list returned read and identical(read, list) }
+
+claim before supervisor.supervise(_, judge, _, _) {
+  last read_list returned read and identical(read, judge.list)
 }
 
 // The report and the verdict are on the outcome as the supervisor left it.

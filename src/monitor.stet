@@ -18,10 +18,24 @@ pub type Monitor {
   pub readonly unlisted: Unlisted = Unlisted.new(),  // The totals have these rows under no school.
   pub readonly general_failure: Diagnosis? = none,
   pub readonly schools: Schools = Schools.new(),
+  reported: ProofOnly<List<Row>> = proof_only([]),  // With the importer's own spellings.
   recent: Recent,
   stretches: Stretches,
   first_rejection: Place? = none,
 }
+  // Every row is counted and judged as the list says.
+  claim @totals.all.rows == @reported.size
+  claim @totals.all.rejected == @reported.count(row => row.is_rejected())
+  claim every school: Text {
+    @totals.of_school(school).rejected == @reported.count(
+      row => row.is_rejected() and school_list.school_of(@list, row.school) == school
+    )
+  }
+
+  claim if @general_failure is none {
+    @recent.seen == @reported.map(row => school_list.identified(@list, row))
+  }
+
   // The rows that are judged are those that are counted, up to a general failure.
   claim if @general_failure is none { @recent.seen.size == @totals.all.rows }
   claim @recent.seen.size <= @totals.all.rows
@@ -49,6 +63,7 @@ pub fn Monitor.new(
   take list: SchoolList? = none,
 ) -> Monitor {
   claim result.min_rows() == min_rows and identical(result.rates, rates)
+  claim identical(result.list, list)
   claim result.totals.all.rows == 0 and result.general_failure is none
 
   Monitor { rates, list, recent: Recent.new(min_rows), stretches: Stretches.new(min_rows) }
@@ -60,6 +75,7 @@ pub spec fn Monitor.min_rows(self) -> Int { @recent.window_size }
 pub spec fn Monitor.continues(self, earlier: Monitor) -> Bool {
   @min_rows() == earlier.min_rows()
     and identical(@rates, earlier.rates)
+    and identical(@list, earlier.list)
     and (earlier.general_failure is none or @general_failure is not none)
 }
 
@@ -68,22 +84,21 @@ const judgments_per_window = 10
 
 // After a general failure, rows are still counted, but no longer judged.
 pub fn Monitor.add(edit self, take row: Row) {
-  if school_list.identify(@list, edit row) is some(name) { @unlisted.add(name, row) }
-  @add_identified(row)
-}
-
-fn Monitor.add_identified(edit self, take row: Row) {
-  claim @continues(old self) and @totals.follows(old @totals, row)
+  spec identified = school_list.identified(old @list, old row)
+  claim @continues(old self) and @totals.follows(old @totals, identified)
+  claim @reported == old @reported + [old row]
   claim @totals.all.rows == old @totals.all.rows + 1
   claim @totals.all.rejected == old @totals.all.rejected + if row.rejection is none { 0 } else { 1 }
   claim if old @general_failure is none {
-    @recent.seen == old @recent.seen + [row]
+    @recent.seen == old @recent.seen + [identified]
   } else {
     @general_failure is not none
   }
 
   claim if @totals.all.rows % @recent.window_size.ceil_div(10) == 0 { @has_missed_nothing() }
 
+  @reported = proof_only(@reported + [row])
+  if school_list.identify(@list, edit row) is some(name) { @unlisted.add(name, row) }
   @totals.add(row)
   prove @rates.stated_allowance(@totals)
     == @rates.stated_allowance(old @totals) + @rates.limit(row.school, :any_reason)
