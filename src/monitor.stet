@@ -36,6 +36,14 @@ pub type Monitor {
     @recent.seen == @reported.map(row => school_list.identified(@list, row))
   }
 
+  claim has_counted(@unlisted, @reported, @list)
+
+  // The rows with no school are the unlisted ones and the blank ones.
+  claim @totals.without_school.rows == @unlisted.rows + @reported.count(row => row.school is none)
+  claim 0
+    <= @totals.without_school.rejected - @unlisted.rejected
+    <= @totals.without_school.rows - @unlisted.rows
+
   // The rows that are judged are those that are counted, up to a general failure.
   claim if @general_failure is none { @recent.seen.size == @totals.all.rows }
   claim @recent.seen.size <= @totals.all.rows
@@ -99,6 +107,7 @@ pub fn Monitor.add(edit self, take row: Row) {
 
   @reported = proof_only(@reported + [row])
   if school_list.identify(@list, edit row) is some(name) { @unlisted.add(name, row) }
+  proof one_more_name(old @unlisted, @unlisted, old @reported, old row, @list)
   @totals.add(row)
   prove @rates.stated_allowance(@totals)
     == @rates.stated_allowance(old @totals) + @rates.limit(row.school, :any_reason)
@@ -158,4 +167,46 @@ pub spec fn Monitor.is_short_and_mostly_lost(self) -> Bool {
   })
     and @totals.all.rejected > @totals.all.rows - @totals.all.rejected
     and recent.excess_of(@recent.seen, :any_reason, @rates) > 0
+}
+
+// A row was accepted under a name that isn't on the list, or one such name had ten rows.
+pub spec fn Monitor.has_doubtful_name(self) -> Bool {
+  any name: Text {
+    school_list.is_unlisted(@list, name)
+      and ((any row in @reported { row.school == name and row.rejection is none })
+        or @reported.count(row => row.school == name) >= 10)
+  }
+}
+
+spec fn has_counted(counted: Unlisted, rows: [Row], list: SchoolList?) -> Bool {
+  every name: Text {
+    if school_list.is_unlisted(list, name) {
+      counted.accepted_as(name) == rows.count(row => row.school == name and row.rejection is none)
+        and counted.rejected_as(name)
+          == rows.count(row => row.school == name and row.rejection is not none)
+    } else {
+      counted.accepted_as(name) == 0 and counted.rejected_as(name) == 0
+    }
+  }
+}
+
+proof fn one_more_name(
+  before: Unlisted,
+  after: Unlisted,
+  rows: [Row],
+  row: Row,
+  list: SchoolList?,
+) {
+  require has_counted(before, rows, list)
+  require if row.school is some(name) and school_list.is_unlisted(list, name) {
+    after.follows(before, name, row)
+  } else {
+    identical(after, before)
+  }
+
+  claim has_counted(after, rows + [row], list)
+}
+
+pub proof fn doubt_is_exact(monitor: Monitor) {
+  claim (monitor.unlisted.first_in_doubt is not none) == monitor.has_doubtful_name()
 }

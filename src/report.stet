@@ -37,6 +37,11 @@ pub fn verdict(outcome: Outcome) -> Verdict {
   claim if result.exit_code == 0 { outcome.monitor.has_seen_no_burst() }
   claim if result.exit_code == 0 { not outcome.monitor.is_short_and_mostly_lost() }
 
+  // Nor do schools that aren't listed, and the report never says so without cause.
+  claim if result.exit_code == 0 { not outcome.monitor.has_doubtful_name() }
+  claim if result is :not_listed { outcome.monitor.has_doubtful_name() }
+
+  proof monitor.doubt_is_exact(outcome.monitor)
   if outcome.monitor.general_failure is not none { return :general_failure }
   if not faults(outcome).is_empty() { return :incomplete }
   if outcome.monitor.is_undecided() { return :undecided }
@@ -60,7 +65,7 @@ pub fn write(outcome: Outcome) -> Text {
     paragraph(school_troubles(monitor)),
     paragraph(overall(outcome)),
     reason_table(monitor.totals.all, monitor.rates),
-    school_table(monitor.totals, monitor.unlisted, monitor.rates),
+    format_table("School", school_entries(monitor)),
     unlisted_table(monitor.unlisted),
   ]
 
@@ -220,25 +225,26 @@ fn reason_table(all: Tally, rates: Limits) -> Text {
   format_table("Reason", entries)
 }
 
-fn school_table(counted: Totals, not_listed: Unlisted, rates: Limits) -> Text {
-  var entries = worst_first(counted.by_school.map((name, tally) => {
+fn school_entries(monitor: Monitor) -> List<Entry> {
+  // Every row is in the table once, whatever the list says.
+  claim result.sum(entry => entry.rows) == monitor.totals.all.rows
+  claim result.sum(entry => entry.rejected) == monitor.totals.all.rejected
+
+  counted = monitor.totals
+  schools = counted.by_school.map((name, tally) => {
     Entry {
       name,
       rows: tally.rows,
       rejected: tally.rejected,
-      usual: rates.usual(name, :any_reason),
+      usual: monitor.rates.usual(name, :any_reason),
     }
-  }))
+  })
 
-  if entries.size > max_entries {
-    rest = entries.split_off(max_entries - 1)
-    entries.push(Entry {
-      name: "({rest.size.with_commas()} more)",
-      rows: rest.sum(entry => entry.rows),
-      rejected: rest.sum(entry => entry.rejected),
-    })
-  }
-
+  prove schools.sum(entry => entry.rejected)
+    == counted.by_school.values().sum(tally => tally.rejected)
+  var entries = shortened(worst_first(schools))
+  prove entries.sum(entry => entry.rejected) == schools.sum(entry => entry.rejected)
+  not_listed = monitor.unlisted
   if not_listed.rows > 0 {
     entries.push(Entry {
       name: "(not listed)",
@@ -255,7 +261,24 @@ fn school_table(counted: Totals, not_listed: Unlisted, rates: Limits) -> Text {
 
   if blank.rows > 0 { entries.push(blank) }
 
-  format_table("School", entries)
+  entries
+}
+
+fn shortened(take entries: List<Entry>) -> List<Entry> {
+  claim result.sum(entry => entry.rows) == (old entries).sum(entry => entry.rows)
+  claim result.sum(entry => entry.rejected) == (old entries).sum(entry => entry.rejected)
+
+  if entries.size > max_entries {
+    rest = entries.split_off(max_entries - 1)
+    prove entries + rest == old entries
+    entries.push(Entry {
+      name: "({rest.size.with_commas()} more)",
+      rows: rest.sum(entry => entry.rows),
+      rejected: rest.sum(entry => entry.rejected),
+    })
+  }
+
+  entries
 }
 
 fn format_table(title: Str, entries: [Entry]) -> Text {
