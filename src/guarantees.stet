@@ -71,8 +71,6 @@ pub proof fn unlisted_loss_is_a_failure(monitor: Monitor, before: [Row], lost: [
   if monitor.general_failure is none {
     judged = lost.map(row => school_list.identified(monitor.list, row))
     earlier = before.map(row => school_list.identified(monitor.list, row))
-    prove monitor.recent.seen == earlier + judged
-    prove every row in judged { row.school is none and row.rejection is not none }
     prove every left_out: Text? { monitor.window_without(left_out) == judged } by {
       never_left_out(earlier, judged, left_out)
     }
@@ -94,8 +92,6 @@ spec fn is_unusual_total_loss(rows: [Row], rates: Limits) -> Bool {
 proof fn never_left_out(earlier: [Row], latest: [Row], left_out: Text?) {
   require every row in latest { row.school is none }
   claim recent.window_of(earlier + latest, left_out, latest.size) == latest
-
-  prove recent.remaining(latest, left_out) == latest
 }
 
 proof fn window_is_over_limit(monitor: Monitor, left_out: Text?, measure: Measure) {

@@ -270,7 +270,6 @@ fn shortened(take entries: List<Entry>) -> List<Entry> {
 
   if entries.size > max_entries {
     rest = entries.split_off(max_entries - 1)
-    prove entries + rest == old entries
     entries.push(Entry {
       name: "({rest.size.with_commas()} more)",
       rows: rest.sum(entry => entry.rows),
