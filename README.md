@@ -1,7 +1,7 @@
 # import-guard
 Runs an importer on Linux, reads the result that it prints for each row, and stops it when the rejections show that the whole file is wrong. Scattered mistakes are tolerated, and one school's trouble is reported without stopping the import.
 
-    import-guard [--good PATH]... --results FILE [options] IMPORTER [ARGUMENT...]
+    import-guard [--good PATH]... [--schools FILE] --results FILE [options] IMPORTER [ARGUMENT...]
 
 `--good` names the saved results of an earlier good import, or a folder of them. `--results` is a new file for this import's output. If the import turns out well, move that file into the folder. `--help` lists the options.
 
@@ -23,8 +23,8 @@ The first import runs to its end, and the report names the school. The second is
 |-|-|
 | 0 | The import finished, with no trouble. |
 | 1 | There was a general failure. Rows that were already imported aren't undone. |
-| 2 | Nothing was imported: an option, the history or the importer's name is wrong. |
-| 3 | The import finished, with trouble in some schools, with a burst of rejections, or with too few rows to tell if it was general. |
+| 2 | Nothing was imported: an option, the list of schools, the history or the importer's name is wrong. |
+| 3 | The import finished, with trouble in some schools, with a burst of rejections, with too few rows to tell if it was general, or with schools that aren't listed. |
 | 4 | There was no general failure, but the importer failed, printed no results or printed a line with an unknown status, or its results or the report couldn't be written. |
 
 ## What the importer prints
@@ -41,6 +41,19 @@ If the importer prints something else, put a filter after it. The filter has to 
 
     import-guard --results FILE bash -o pipefail -c 'importer FILE.csv | (trap "" TERM; exec filter)'
 
+## The list of schools
+Without `--schools`, every name in a result line is a school. With it, the schools are those in the file, one to a line: its name and then any other spellings, with tabs between them.
+
+    Ashby High
+    Dale College	Dale Coll.	Dale Sixth Form
+
+Spellings match if they differ at most in the case of A to Z. Spaces around them, empty fields, blank lines, a byte-order mark and CRLF endings are ignored. The list is refused if it can't be read, has no school, or has matching spellings on two lines.
+
+- **A listed row** matches a spelling, and is that school's in every rule, report and announcement, under the line's first name. That goes for earlier good imports too. The saved results keep the importer's own spellings, so a later list applies to them.
+- **An unlisted row** has a name that matches none. Like a row with a blank school, it's held to the usual rate over all schools, is never left out, and is never a school in trouble. In earlier good imports it counts only toward the rates over all schools.
+
+The school table sums the unlisted rows as `(not listed)`. One more table then gives their names and where each first came, with the most accepted first.
+
 ## When it stops
 - There's a rate for all rejections, and one for each reason. Each is taken over the latest 500 rows (`--min-rows`), and never over fewer.
 - Its limit is twice the usual rate (`--factor`) plus 10 percentage points (`--margin`), but at most halfway from the usual rate to 100%. Each row is held to what's usual for its own school.
@@ -53,12 +66,14 @@ These never stop an import, but turn exit code 0 into 3.
 - **A school is in trouble** once a stretch of its rows has ten more rejections than a limit allows. That's announced on standard error at once.
 - **A burst** is such a stretch of the whole import, whichever schools its rows are from and wherever it lies. With the default options and no history, 12 rejections in a row are one. A TROUBLE report gives the first row of the first burst. But where any school is in trouble, a burst changes nothing in the report, even if it's in other schools' rows.
 - **An import with too few rows to judge** has fewer than `--min-rows` outside its largest school. It's also in doubt if more than half of all its rows were rejected, and that's over the limit for all rejections. With no burst and no school in trouble, the report gives its first rejected row.
+- **An unlisted name** is in doubt once a row of it is accepted, or it has ten rows. These names are compared exactly, apart from spaces around them. The first is announced on standard error at once. The headline says so only if nothing else was wrong.
 
 ## Limits
 - **Lines in another form.** A row is only noticed if its line is a result or has an unknown status. So an importer that prints its rejections with spaces for tabs, or with both an unknown word and no plain row number, can still exit with 0.
 - **Two bad schools** are a general failure if the rate is over its limit without either one, as when they're neighbors in a sorted file. But if good schools of over `--min-rows` rows lie between the bad ones, half of a file can be lost with no stop. The exit code is then 3.
-- **A blank or varying school.** One school's rows can stop the import, if their damage blanks or varies its name.
-- **One word in every school field.** A shift that does this looks just like one school's bad rows, even if it comes partway through, so the import is never stopped. The trouble is announced as it happens, and the exit code is 3.
+- **A blank or varying school.** One school's rows can stop the import, if their damage blanks or varies its name. With a list, that takes a blank or a name that isn't among its spellings.
+- **A school that's missing from the list** is never excused, so its bad rows alone can stop an import. So can its usual mistakes, if they're over the limit for all schools.
+- **One word in every school field.** Without a list, or if the word is on it, a shift that does this looks just like one school's bad rows, even if it comes partway through, so the import is never stopped. The trouble is announced as it happens, and the exit code is 3.
 - **A suspended worker** is waited for, unless it's seen to want the terminal. That can't be seen on an old kernel, under another user, or once a shell with job control (`set -m`) has noticed the suspension. The import then waits until it's interrupted.
 
 ## What's proved, and what's tested
@@ -67,17 +82,19 @@ Proved, for any output, history and options:
 - **The rule.** At each check, and after the last row, a general failure is declared exactly when the last rule above holds, even though old rows are forgotten.
 - **No false alarm.** None is declared until, whichever school is left out, the others have had the minimum number of rows, more rejections than the margin allows in that many, and a rate above their usual one.
 - **No missed disaster.** If the others have had the minimum number of rows and lost all of the latest, whichever school is left out, that's a general failure, unless losing every row is usual for one of their schools.
+- **The list.** Adding a line's spellings is refused exactly when one matches an earlier line's. Otherwise the names that match them become that school's, and no other name changes. Each row of the import is counted and judged as its listed school's, or as nobody's if it's unlisted. There's no general failure if all the rejected rows are one listed school's, under any mix of its spellings. There is one at a check if the latest `--min-rows` rows were all unlisted and rejected, unless losing every row is usual over all schools.
 - **The stop.** The importer is told to stop only for a general failure, a signal or its use of the terminal, and then always, before any more is read. That means asking the system to send SIGTERM, unless the importer has ended. No signal is sent without such a cause.
-- **The totals.** Whatever a read of the output brings is handed on, and reading goes on until the importer has ended and nothing is left. Each result line in it is counted once, as accepted or rejected, wherever the output was split and whether it came before or after the stop. Each row is counted under the school and the reason that were read for it, and those counts add up to the totals.
+- **The totals.** Whatever a read of the output brings is handed on, and reading goes on until the importer has ended and nothing is left. Each result line in it is counted once, as accepted or rejected, wherever the output was split and whether it came before or after the stop. Each row is counted under the school and the reason that were read for it, with any list applied, and those counts add up to the totals. So do the numbers that the school table is written from.
 - **The exit code.** It's 1 exactly for a general failure, even if the report is lost. It's never 0 if the importer was stopped, failed or printed no results, if its output didn't end, if the report wasn't written, or if a failure to save, a school's trouble or trouble in too few rows was noted. If a signal stopped the import, the system is asked to end the program by that signal instead.
 - **No OK for lost rows.** The exit code is never 0 if any line of the output has an unknown status, if any consecutive rows have ten more rejections than a limit allows, or if there are too few rows to judge and over half were rejected, beyond their limit. Each line with an unknown status is counted once.
+- **No OK for unlisted schools.** The exit code is never 0 if an unlisted row was accepted, or one unlisted name had ten rows. The verdict on schools that aren't listed is given only then.
 
 The proofs stop at the calls to the system, and at the outcome that the report is written from. They don't say that the program ends. These are only tested:
-- reading a line's row number, school and reason, the command line, and the files of earlier imports
-- finding trouble in single schools, that an import is never put in doubt without cause, and where trouble or the unknown statuses began
+- reading a line's row number, school and reason, the command line, the lines of the list of schools, and the files of earlier imports, with the list applied to them
+- finding trouble in single schools, that an import is never put in doubt without cause (other than for an unlisted name), and where trouble, the unknown statuses or an unlisted name began
 - the report's text, the announcements, the choice among codes 0, 3 and 4 beyond what's said above, and saving the results
 - all that the system does: noticing a signal or a use of the terminal, reaching every process that the importer started, and the kill after `--grace`. The scripts in test/ try these on real processes, and one needs util-linux's `script`.
 
 Indexes and overflow are checked at run time. So are the assumptions, in working out where trouble began, that a failure's rows are over the limit and that an import in doubt has a rejected row.
 
-It handled five million rows in 1 to 11 seconds, in 4 MB. Memory grows by up to half a kilobyte for each different school or reason.
+It handled five million rows in 1 to 11 seconds, in 4 MB. Memory grows by up to half a kilobyte for each different school, unlisted name or reason, and for each spelling in the list.
