@@ -1,22 +1,26 @@
 # Notes
 
 ## Open questions about the spec
-None.
+**Should `--stop-on` stop an import if a reason's rows are all one school's?** Its ticket makes ten rows for a named reason a general failure, with no word on schools. But SPEC.md says that one school's bad rows alone never count as one (rule 2). For now rule 2 wins, on just those imports: they run to their end, the report names the school and the reason, and the exit code isn't 0. So a file from a single school is never stopped for a named reason. One row for that reason from anywhere else makes it a general failure, as the ticket says.
 
 ## What must always hold
-1. No rate stops an import before its minimum number of rows has been seen.
-2. One school's bad rows alone never stop an import. Without `--schools`, a row's school is the name in its result line. With it, that's the listed school that the name is a spelling of, so this holds under any mix of its spellings, and an unlisted name is never excused.
+1. No rate stops an import before its minimum number of rows has been seen, and nor does a reason that `--stop-on` names.
+2. One school's bad rows alone never stop an import, even if `--stop-on` names their reason. Without `--schools`, a row's school is the name in its result line. With it, that's the listed school that the name is a spelling of, so this holds under any mix of its spellings, and an unlisted name is never excused.
 3. A general failure does stop it, however many good rows came first.
-4. Mistakes at the usual rate don't stop it.
+4. Mistakes at the usual rate don't stop it, unless `--stop-on` names their reason.
 5. The totals match every row that the importer reported, including those that it printed while shutting down. Every row is counted once in the totals and once in the school table, whatever the list of schools says.
 6. Once the report is printed, nothing that the importer started is still importing, unless the report says so.
 7. An import never exits with 0 if it printed a line with an unknown status, had a burst, or had too few rows to judge and lost over half of them, beyond its limit. None of these stops an importer, or changes the totals or what counts as a general failure.
 8. With a list of schools, an import never exits with 0 if it accepted an unlisted row, or had ten rows under one unlisted name. That doubt never stops an importer.
+9. An import with ten rows rejected for one named reason never exits with 0. Unless they're all one school's, they're a general failure at the next check that has `--min-rows` rows, or after the last row.
+10. Without `--stop-on`, or with under ten rows for each named reason, the option changes no answer.
 
 ## Other rules
 - A result line is as README.md defines it. An importer that prints something else needs a filter after it.
 - Only one school is excused. Two bad schools are a general failure if the rate is over its limit without either one, even if the second had many good rows before its trouble began. No number of schools in trouble stops an import by itself.
 - A row with a blank school is nobody's, so it always counts toward a general failure. So does an unlisted row. Without `--schools`, any other name is a school.
+- A named reason whose rows are all one school's is passed over when several have ten rows at a check. It isn't announced, and the report on a general failure has no line for it. It gives the headline SCHOOL TROUBLE only where that would have been OK or about schools that aren't listed.
+- The value of `--stop-on` is taken as it is, so one that's empty or has spaces around it matches no row. `(no reason given)` matches the rejections with a blank reason. Naming a reason twice changes nothing.
 - A suspended worker stops the import only if it's seen to want the terminal, since the operator may have paused it.
 - A school with fewer than 100 rows in the earlier imports is held to the usual rate over all schools. With no earlier imports, the usual rate is 0.
 - A stretch begins at a rejection, and ends once its rejections are no more than its limit allows. Each rate has its own stretches. The first burst is the first of them to have ten too many, or on a tie the one that began earlier.
