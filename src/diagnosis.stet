@@ -1,5 +1,6 @@
 // What the report says about a general failure, worked out when it's found.
 import ./limits { Limits, Rate }
+import ./named_reasons { Rejections }
 import ./onset
 import ./recent { Recent }
 import ./results { Place }
@@ -7,19 +8,20 @@ import ./schools { Schools }
 import ./stretches { Stretches }
 import ./totals { Measure, Totals }
 
-// `rows`, `rejected` and the rates are those of the window that ends at `found_at`.
 pub data Diagnosis {
   began: Place,
   reasons: List<Text>,  // Since it began, commonest first.
-  measure: Measure,
   found_at: Place,
-  rows: Size,
-  rejected: Size,
-  usual: Rate,
-  limit: Rate,
+  evidence: Evidence,
 }
 
-pub fn diagnose(
+// What showed the failure, as it stood at `found_at`.
+pub type Evidence = rate(Window) | named_reason(Rejections)
+
+// The latest rows, whose rate is over its limit.
+pub data Window { measure: Measure, rows: Size, rejected: Size, usual: Rate, limit: Rate }
+
+pub fn of_rate(
   latest: Recent,
   overall: Stretches,
   by_school: Schools,
@@ -33,11 +35,23 @@ pub fn diagnose(
   Diagnosis {
     began,
     reasons: since_began.all.reasons_commonest_first(),
-    measure,
     found_at: last.place,
-    rows: window.size,
-    rejected: window.count(row => measure.counts(row)),
-    usual: window.sum(row => Int(rates.usual(row.school, measure))) / window.size,
-    limit: window.sum(row => Int(rates.limit(row.school, measure))) / window.size,
+    evidence: :rate(Window {
+      measure,
+      rows: window.size,
+      rejected: window.count(row => measure.counts(row)),
+      usual: window.sum(row => Int(rates.usual(row.school, measure))) / window.size,
+      limit: window.sum(row => Int(rates.limit(row.school, measure))) / window.size,
+    }),
+  }
+}
+
+pub fn of_named_reason(latest: Recent, counted: Rejections) -> Diagnosis {
+  last = latest.window().last() else panic("a general failure has rows")
+  Diagnosis {
+    began: counted.first,
+    reasons: [counted.reason],
+    found_at: last.place,
+    evidence: :named_reason(counted),
   }
 }

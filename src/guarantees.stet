@@ -2,17 +2,17 @@
 // the limits, so they'd catch a rule that was itself wrong.
 part of monitor
 
-// Whichever school is blamed, the others have had the minimum number of rows, and more rejections
-// than the margin allows in that many.
+// Whichever school is blamed for a rate, the others have had the minimum number of rows, and more
+// rejections than the margin allows in that many.
 pub proof fn no_failure_too_soon_or_for_one_school(monitor: Monitor, school: Text) {
-  require monitor.general_failure is not none
+  require monitor.general_failure?.evidence is some(:rate(_))
   claim monitor.totals.all.rows - monitor.totals.of_school(school).rows
     >= monitor.recent.window_size
   claim (monitor.totals.all.rejected - monitor.totals.of_school(school).rejected) * 100
     > monitor.rates.margin * monitor.recent.window_size
 
   window = monitor.window_without(school)
-  if monitor.general_failure is some(failure) {
+  if monitor.general_failure?.evidence is some(:rate(failure)) {
     over_limit_is_over_margin(window, failure.measure, monitor.rates)
   }
 }
@@ -25,18 +25,20 @@ pub proof fn no_failure_for_one_school_under_any_spellings(monitor: Monitor, sch
 
   claim monitor.general_failure is none
 
-  if monitor.general_failure is not none { no_failure_too_soon_or_for_one_school(monitor, school) }
+  if monitor.general_failure?.evidence is some(:rate(_)) {
+    no_failure_too_soon_or_for_one_school(monitor, school)
+  }
 }
 
-// Whichever school is blamed, the others' latest rows are worse than is usual for them.
+// Whichever school is blamed for a rate, the others' latest rows are worse than is usual for them.
 pub proof fn no_failure_for_usual_mistakes(monitor: Monitor, school: Text) {
-  claim if monitor.general_failure is some(failure) {
+  claim if monitor.general_failure?.evidence is some(:rate(failure)) {
     window = monitor.window_without(school)
     window.count(row => failure.measure.counts(row)) * limits.one
       > window.sum(row => monitor.rates.stated_usual(row.school, failure.measure))
   }
 
-  if monitor.general_failure is some(failure) {
+  if monitor.general_failure?.evidence is some(:rate(failure)) {
     window_is_over_limit(monitor, school, failure.measure)
   }
 }
@@ -95,7 +97,7 @@ proof fn never_left_out(earlier: [Row], latest: [Row], left_out: Text?) {
 }
 
 proof fn window_is_over_limit(monitor: Monitor, left_out: Text?, measure: Measure) {
-  require monitor.general_failure is some(failure) and failure.measure == measure
+  require monitor.general_failure?.evidence is some(:rate(failure)) and failure.measure == measure
   claim monitor.window_without(left_out).size == monitor.recent.window_size
   claim recent.excess_of(monitor.window_without(left_out), measure, monitor.rates) > 0
 }

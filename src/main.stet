@@ -23,7 +23,9 @@ data Options {
   min_rows: WindowSize = 500,  // a rate is taken over this many rows, and never over fewer
   factor: Factor = 2,          // a rate's limit is this many times the usual rate, plus the margin
   margin: Margin = 10,         // in percentage points
-  grace: Grace = 10s,          // how long the importer gets to shut down before it's killed
+  // ten rows rejected for this reason are a general failure, unless they're all one school's
+  stop_on: List<Text>,
+  grace: Grace = 10s,  // how long the importer gets to shut down before it's killed
   // give the importer a terminal to print to, so that it holds no results back
   line_buffered: Bool,
   importer: cli.Setting,
@@ -34,6 +36,7 @@ Options is cli.Cli {
   good as "--good PATH"
   schools as "--schools FILE"
   results as "--results FILE"
+  stop_on as "--stop-on REASON"
   grace as "--grace DURATION"
   importer as "IMPORTER"
   arguments as "ARGUMENT"
@@ -128,7 +131,7 @@ fn guard(
     return io.report(not_started, "import-guard: can't run {options.importer.text()}: {e.reason}")
   }
 
-  judge = Monitor.new(rates, options.min_rows, list)
+  judge = Monitor.new(rates, options.min_rows, list, options.stop_on)
   results_file = ResultsFile { path, file }
   outcome = supervisor.supervise(running, judge, results_file, signals)
   var verdict = report.verdict(outcome)

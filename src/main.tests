@@ -1341,3 +1341,274 @@ test "a name that was cut short isn't taken for an unlisted one" {
     expect run.stderr == "" and run.stdout.ends_with("\n(no school)         0       1  0.0%\n")
   })
 }
+
+// Rows 1 to `count`, from five schools in turn. `reason` takes a row's number, and is empty for a
+// good one.
+fn five_schools(count: Int, reason: fn(Int) -> Text) -> Text {
+  named_rows(count, (row, _) => ("S{row % 5}", reason(row)))
+}
+
+fn still_running_after(output: Str) -> Script { Script { steps: [:stdout(output), :sleep(5s)] } }
+
+fn bad_encoding_if(is_rejected: Bool) -> Text {
+  if is_rejected { "bad_encoding" } else { "" }
+}
+
+test "a named reason stops the import once it has the minimum number of rows" {
+  output = five_schools(500, row => bad_encoding_if(row % 33 == 0))
+  with_importer(still_running_after(output), () => {
+    expect run_command("--stop-on bad_encoding --results out importer") == CommandResult {
+      exit_code: 1,
+      stdout: """
+        GENERAL FAILURE: the rejections aren't confined to one school.
+        The trouble began at about row 33. Look for: bad_encoding.
+        At row 500, 15 rows had been rejected as bad_encoding, which --stop-on names.
+        The importer was told to stop.
+
+        Rows reported: 500 (485 accepted, 15 rejected)
+        Of those, read after it was told to stop: 0
+        Last reported: row 500
+        No earlier good imports were given, so no rejections count as usual.
+
+        Reason        Rejected  Out of  Rate  Usual
+        bad_encoding        15     500  3.0%   0.0%
+
+        School  Rejected  Out of  Rate  Usual
+        S0             3     100  3.0%   0.0%
+        S1             3     100  3.0%   0.0%
+        S2             3     100  3.0%   0.0%
+        S3             3     100  3.0%   0.0%
+        S4             3     100  3.0%   0.0%
+
+        """,
+    }
+
+    expect Exec.signals.has(:term)
+  })
+}
+
+test "it's found at the next check, and rows printed during the shutdown are only in the totals" {
+  output = five_schools(750, row => if row % 73 == 0 {
+    "bad_encoding"
+  } else if row % 49 == 0 {
+    "no_email"
+  } else {
+    ""
+  })
+
+  steps: List<ScriptStep> = [
+    :stdout(output),
+    :sleep(1s),
+    :stdout("rejected\t751\tS1\tbad_encoding\nok\t752\tS2\n"),
+  ]
+  with_importer(Script { steps, ignores_signals: true }, () => {
+    expect run_command("--stop-on bad_encoding --results out importer") == CommandResult {
+      exit_code: 1,
+      stdout: """
+        GENERAL FAILURE: the rejections aren't confined to one school.
+        The trouble began at about row 73. Look for: bad_encoding.
+        At row 750, 10 rows had been rejected as bad_encoding, which --stop-on names.
+        The importer was told to stop.
+
+        Rows reported: 752 (726 accepted, 26 rejected)
+        Of those, read after it was told to stop: 2
+        Last reported: row 752
+        No earlier good imports were given, so no rejections count as usual.
+
+        Reason        Rejected  Out of  Rate  Usual
+        no_email            15     752  2.0%   0.0%
+        bad_encoding        11     752  1.5%   0.0%
+
+        School  Rejected  Out of  Rate  Usual
+        S1             6     151  4.0%   0.0%
+        S0             5     150  3.3%   0.0%
+        S2             5     151  3.3%   0.0%
+        S3             5     150  3.3%   0.0%
+        S4             5     150  3.3%   0.0%
+
+        """,
+    }
+  })
+}
+
+test "named reasons are matched exactly, and nine rows of each are no trouble" {
+  output = five_schools(1000, row => if row % 101 == 0 {
+    "bad_encoding"
+  } else if row % 103 == 0 {
+    "wrong_columns"
+  } else if row % 79 == 0 {
+    "BAD_ENCODING"
+  } else {
+    ""
+  })
+
+  with_importer(printing(output), () => {
+    expect run_command("--stop-on bad_encoding --stop-on wrong_columns --results out importer")
+      == CommandResult {
+        stdout: """
+          OK: the import finished.
+
+          Rows reported: 1,000 (970 accepted, 30 rejected)
+          Last reported: row 1000
+          No earlier good imports were given, so no rejections count as usual.
+
+          Reason         Rejected  Out of  Rate  Usual
+          BAD_ENCODING         12   1,000  1.2%   0.0%
+          bad_encoding          9   1,000  0.9%   0.0%
+          wrong_columns         9   1,000  0.9%   0.0%
+
+          School  Rejected  Out of  Rate  Usual
+          S3             7     200  3.5%   0.0%
+          S4             7     200  3.5%   0.0%
+          S1             6     200  3.0%   0.0%
+          S2             6     200  3.0%   0.0%
+          S0             4     200  2.0%   0.0%
+
+          """,
+      }
+  })
+}
+
+test "a short import fails for a named reason after its last row, and isn't stopped" {
+  output = five_schools(160, row => bad_encoding_if(row % 16 == 7))
+  with_importer(still_running_after(output), () => {
+    expect run_command("--stop-on bad_encoding --results out importer") == CommandResult {
+      exit_code: 1,
+      stdout: """
+        GENERAL FAILURE: the rejections aren't confined to one school.
+        The trouble began at about row 7. Look for: bad_encoding.
+        At row 160, 10 rows had been rejected as bad_encoding, which --stop-on names.
+        The importer had already ended, so it couldn't be stopped.
+
+        Rows reported: 160 (150 accepted, 10 rejected)
+        Last reported: row 160
+        No earlier good imports were given, so no rejections count as usual.
+
+        Reason        Rejected  Out of  Rate  Usual
+        bad_encoding        10     160  6.3%   0.0%
+
+        School  Rejected  Out of  Rate  Usual
+        S0             2      32  6.3%   0.0%
+        S1             2      32  6.3%   0.0%
+        S2             2      32  6.3%   0.0%
+        S3             2      32  6.3%   0.0%
+        S4             2      32  6.3%   0.0%
+
+        """,
+    }
+
+    expect Exec.signals.is_empty()
+  })
+}
+
+test "of the named reasons with ten rows, the one that came first is reported" {
+  output = five_schools(500, row => if row == 3 {
+    "no_id"
+  } else if row % 47 == 12 {
+    "wrong_columns"
+  } else {
+    bad_encoding_if(row % 31 == 0)
+  })
+
+  named = "--stop-on bad_encoding --stop-on wrong_columns --stop-on no_id"
+  with_importer(still_running_after(output), () => {
+    expect run_command("{named} --results out importer") == CommandResult {
+      exit_code: 1,
+      stdout: """
+        GENERAL FAILURE: the rejections aren't confined to one school.
+        The trouble began at about row 12. Look for: wrong_columns.
+        At row 500, 11 rows had been rejected as wrong_columns, which --stop-on names.
+        The importer was told to stop.
+
+        Rows reported: 500 (473 accepted, 27 rejected)
+        Of those, read after it was told to stop: 0
+        Last reported: row 500
+        No earlier good imports were given, so no rejections count as usual.
+
+        Reason         Rejected  Out of  Rate  Usual
+        bad_encoding         15     500  3.0%   0.0%
+        wrong_columns        11     500  2.2%   0.0%
+        no_id                 1     500  0.2%   0.0%
+
+        School  Rejected  Out of  Rate  Usual
+        S2             6     100  6.0%   0.0%
+        S3             6     100  6.0%   0.0%
+        S0             5     100  5.0%   0.0%
+        S1             5     100  5.0%   0.0%
+        S4             5     100  5.0%   0.0%
+
+        """,
+    }
+  })
+}
+
+test "a named reason's usual rate doesn't excuse it" {
+  output = five_schools(330, row => bad_encoding_if(row % 33 == 0))
+  options = "--stop-on bad_encoding --good usual --min-rows 100 {each("--factor 2", "--factor 100 --margin 50")}"
+  with_importer(still_running_after(output), () => {
+    write_file("usual", five_schools(200, row => bad_encoding_if(row % 33 == 0)))
+    expect run_command("{options} --results out importer") == CommandResult {
+      exit_code: 1,
+      stdout: """
+        GENERAL FAILURE: the rejections aren't confined to one school.
+        The trouble began at about row 33. Look for: bad_encoding.
+        At row 330, 10 rows had been rejected as bad_encoding, which --stop-on names.
+        The importer was told to stop.
+
+        Rows reported: 330 (320 accepted, 10 rejected)
+        Of those, read after it was told to stop: 0
+        Last reported: row 330
+        Rows in earlier good imports: 200 (3.0% rejected)
+
+        Reason        Rejected  Out of  Rate  Usual
+        bad_encoding        10     330  3.0%   3.0%
+
+        School  Rejected  Out of  Rate  Usual
+        S0             2      66  3.0%   3.0%
+        S1             2      66  3.0%   3.0%
+        S2             2      66  3.0%   3.0%
+        S3             2      66  3.0%   3.0%
+        S4             2      66  3.0%   3.0%
+
+        """,
+    }
+  })
+}
+
+test "if a rate fails at the same check as a named reason, the report is on the rate" {
+  output = five_schools(800, row => match row {
+    1..=700 => ""
+    701..=750 => "bad_date"
+    else => "bad_encoding"
+  })
+
+  with_importer(still_running_after(output), () => {
+    expect run_command("--stop-on bad_encoding --results out importer") == CommandResult {
+      exit_code: 1,
+      stdout: """
+        GENERAL FAILURE: the rejections aren't confined to one school.
+        The trouble began at about row 701. Look for: bad_date, bad_encoding.
+        At row 800, 100 of the last 500 rows had been rejected.
+        That's 20.0%, where 0.0% is usual and 10.0% is the limit.
+        The importer was told to stop.
+
+        Rows reported: 800 (700 accepted, 100 rejected)
+        Of those, read after it was told to stop: 0
+        Last reported: row 800
+        No earlier good imports were given, so no rejections count as usual.
+
+        Reason        Rejected  Out of  Rate  Usual
+        bad_date            50     800  6.3%   0.0%
+        bad_encoding        50     800  6.3%   0.0%
+
+        School  Rejected  Out of   Rate  Usual
+        S0            20     160  12.5%   0.0%
+        S1            20     160  12.5%   0.0%
+        S2            20     160  12.5%   0.0%
+        S3            20     160  12.5%   0.0%
+        S4            20     160  12.5%   0.0%
+
+        """,
+    }
+  })
+}

@@ -3,6 +3,7 @@ part guarantees
 
 import ./diagnosis { Diagnosis }
 import ./limits { Limits }
+import ./named_reasons { NamedReasons }
 import ./recent { Recent, WindowSize }
 import ./results { Place, Row }
 import ./school_list { SchoolList }
@@ -18,6 +19,7 @@ pub type Monitor {
   pub readonly unlisted: Unlisted = Unlisted.new(),  // The totals have these rows under no school.
   pub readonly general_failure: Diagnosis? = none,
   pub readonly schools: Schools = Schools.new(),
+  pub readonly named: NamedReasons,
   reported: ProofOnly<List<Row>> = proof_only([]),  // With the importer's own spellings.
   recent: Recent,
   stretches: Stretches,
@@ -61,20 +63,27 @@ pub type Monitor {
   }
 
   claim @stretches.has_followed(@recent.seen, @rates)
-  claim if @general_failure is some(failure) {
-    recent.fails_generally(@recent.seen, @recent.window_size, failure.measure, @rates)
+  claim if @general_failure?.evidence is some(:rate(window)) {
+    recent.fails_generally(@recent.seen, @recent.window_size, window.measure, @rates)
   }
 
 pub fn Monitor.new(
   take rates: Limits,
   min_rows: WindowSize,
   take list: SchoolList? = none,
+  stop_on: [Text] = [],
 ) -> Monitor {
   claim result.min_rows() == min_rows and identical(result.rates, rates)
   claim identical(result.list, list)
   claim result.totals.all.rows == 0 and result.general_failure is none
 
-  Monitor { rates, list, recent: Recent.new(min_rows), stretches: Stretches.new(min_rows) }
+  Monitor {
+    rates,
+    list,
+    named: NamedReasons.new(stop_on),
+    recent: Recent.new(min_rows),
+    stretches: Stretches.new(min_rows),
+  }
 }
 
 pub spec fn Monitor.min_rows(self) -> Int { @recent.window_size }
@@ -117,8 +126,10 @@ pub fn Monitor.add(edit self, take row: Row) {
   spec stretches_before = @stretches
   @stretches.add(row, @rates)
   proof stretches.one_more_row(stretches_before, @stretches, @recent.seen, row, @rates)
+  @named.add(row)
   @recent.add(row)
-  if @totals.all.rows % @recent.window_size.ceil_div(judgments_per_window) == 0 { @judge() }
+  is_due = @totals.all.rows % @recent.window_size.ceil_div(judgments_per_window) == 0
+  if is_due and @totals.all.rows >= @recent.window_size { @judge() }
 }
 
 pub spec fn Monitor.has_missed_nothing(self) -> Bool {
@@ -127,14 +138,17 @@ pub spec fn Monitor.has_missed_nothing(self) -> Bool {
   }
 }
 
-// Call this after the last row too.
+// Call this after the last row too, however few there were.
 pub fn Monitor.judge(edit self) {
   claim @has_missed_nothing() and @continues(old self)
   claim identical(self, Monitor { ..old self, general_failure: @general_failure })
 
   if @general_failure is not none { return }
-  measure = @recent.general_failure(@rates) else return
-  @general_failure = diagnosis.diagnose(@recent, @stretches, @schools, measure, @rates)
+  if @recent.general_failure(@rates) is some(measure) {
+    @general_failure = diagnosis.of_rate(@recent, @stretches, @schools, measure, @rates)
+  } else if @named.general_failure() is some(counted) {
+    @general_failure = diagnosis.of_named_reason(@recent, counted)
+  }
 }
 
 // There were too many rejections, but too few rows to tell whether the cause is general. Such an

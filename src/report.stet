@@ -1,9 +1,10 @@
 // The report on an import, and its exit code.
 import printf
 import unicode
-import ./diagnosis { Diagnosis }
+import ./diagnosis { Diagnosis, Window }
 import ./limits { Limits, Rate }
 import ./monitor { Monitor }
+import ./results { Place }
 import ./supervisor { Outcome, Stop }
 import ./totals { Measure, Tally, Totals }
 import ./unlisted { Unlisted }
@@ -73,12 +74,26 @@ pub fn write(outcome: Outcome) -> Text {
 }
 
 fn explain(failure: Diagnosis) -> List<Text> {
-  rejected = "{failure.rejected.with_commas()} of the last {failure.rows.with_commas()} rows"
-  rate = percent(failure.rejected, failure.rows)
-  [
+  var lines: List<Text> = [
     "The trouble began at about {failure.began}. Look for: {list_reasons(failure.reasons)}.",
-    "At {failure.found_at}, {rejected} had been {rejected_as(failure.measure)}.",
-    "That's {rate}, where {rate_text(failure.usual)} is usual and {rate_text(failure.limit)} is the limit.",
+  ]
+
+  match failure.evidence {
+    :rate(window) => lines += explain_rate(failure.found_at, window)
+    :named_reason(counted) => lines.push(
+      "At {failure.found_at}, {counted.rows.with_commas()} rows had been rejected as {counted.reason}, which --stop-on names."
+    )
+  }
+
+  lines
+}
+
+fn explain_rate(found_at: Place, window: Window) -> List<Text> {
+  rejected = "{window.rejected.with_commas()} of the last {window.rows.with_commas()} rows"
+  rate = percent(window.rejected, window.rows)
+  [
+    "At {found_at}, {rejected} had been {rejected_as(window.measure)}.",
+    "That's {rate}, where {rate_text(window.usual)} is usual and {rate_text(window.limit)} is the limit.",
   ]
 }
 
