@@ -1612,3 +1612,87 @@ test "if a rate fails at the same check as a named reason, the report is on the 
     }
   })
 }
+
+test "one school's rows for a named reason don't stop the import, and don't pass as good" {
+  output = five_schools(1000, row => bad_encoding_if(row % 100 == 1))
+  with_importer(still_running_after(output), () => {
+    expect run_command("--stop-on bad_encoding --results out importer") == CommandResult {
+      exit_code: 3,
+      stdout: """
+        SCHOOL TROUBLE: the import finished, with trouble only in the schools below.
+
+        S1: from row 1 on, 10 of its rows were rejected as bad_encoding, which --stop-on names. No other school's were.
+
+        Rows reported: 1,000 (990 accepted, 10 rejected)
+        Last reported: row 1000
+        No earlier good imports were given, so no rejections count as usual.
+
+        Reason        Rejected  Out of  Rate  Usual
+        bad_encoding        10   1,000  1.0%   0.0%
+
+        School  Rejected  Out of  Rate  Usual
+        S1            10     200  5.0%   0.0%
+        S0             0     200  0.0%   0.0%
+        S2             0     200  0.0%   0.0%
+        S3             0     200  0.0%   0.0%
+        S4             0     200  0.0%   0.0%
+
+        """,
+    }
+
+    expect Exec.signals.is_empty()
+  })
+}
+
+test "a listed school's spellings are one school for a named reason, and other names are none" {
+  (odd, even, exit_code) = each(
+    ("Dale Coll.", "DALE COLLEGE", 3),
+    ("Dale College", "Ashby High", 1),
+    ("Dale College", "", 1),
+    ("Fern", "Fern", 1),
+    ("", "", 1),
+  )
+
+  output = named_rows(1000, (row, school) => if row % 75 == 0 {
+    (if row % 2 == 1 { odd } else { even }, "bad_encoding")
+  } else {
+    (school, "")
+  })
+
+  with_list(still_running_after(output), () => {
+    run = run_command("--stop-on bad_encoding --schools schools --results out importer")
+    expect run.exit_code == exit_code and Exec.signals.has(:term) == (exit_code == 1)
+    expect run.stdout.contains("\nDale College: from row 75 on, 13 of its rows") == (exit_code == 3)
+  })
+}
+
+test "one school's named reason hides no other trouble, and isn't in a general failure's report" {
+  (first_bad, code, exit_code, headline) = each(
+    (801, 7, 4, "CHECK: "),
+    (781, 0, 3, "TROUBLE: the import finished, but a burst"),
+    (601, 0, 1, "GENERAL FAILURE: "),
+  )
+
+  output = five_schools(800, row => if row >= first_bad {
+    "bad_date"
+  } else {
+    bad_encoding_if(row % 60 == 1 and row < 600)
+  })
+
+  with_importer(Script { steps: [:stdout(output)], code }, () => {
+    run = run_command("--stop-on bad_encoding --results out importer")
+    expect run.exit_code == exit_code and run.stdout.starts_with(headline)
+    expect run.stdout.contains("which --stop-on names") == (exit_code != 1)
+  })
+}
+
+test "--stop-on takes its value as it is" {
+  (named, reason, exit_code) =
+    each(("(no reason given)", "", 1), ("", "", 0), (" x", " x", 0), ("x", " x ", 1))
+
+  output =
+    List.filled_by(200, n => "{if n % 20 == 0 { "rejected" } else { "ok" }}\t{n}\t\t{reason}\n")
+  with_importer(printing(output.join("")), () => {
+    expect run_command("--stop-on '{named}' --results out importer").exit_code == exit_code
+  })
+}

@@ -37,3 +37,9 @@ pub fn NamedReasons.general_failure(self) -> Rejections? {
 
   none
 }
+
+// The reasons that have too many rows, but just one school's. They never stop an import.
+pub fn NamedReasons.in_single_schools(self) -> List<Rejections> {
+  @by_reason.values()
+    .filter(counted => counted.rows >= too_many_rows and counted.only_school is not none)
+}

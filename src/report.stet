@@ -48,6 +48,7 @@ pub fn verdict(outcome: Outcome) -> Verdict {
   if outcome.monitor.is_undecided() { return :undecided }
   if not outcome.monitor.schools.troubles.is_empty() { return :school_trouble }
   if outcome.monitor.has_had_burst() { return :burst }
+  if not outcome.monitor.named.in_single_schools().is_empty() { return :school_trouble }
   if outcome.monitor.unlisted.first_in_doubt is not none { :not_listed } else { :fine }
 }
 
@@ -63,7 +64,7 @@ pub fn write(outcome: Outcome) -> Text {
 
   sections: List<Text> = [
     paragraph(summary + faults(outcome)),
-    paragraph(school_troubles(monitor)),
+    paragraph(school_troubles(monitor) + named_in_single_schools(monitor)),
     paragraph(overall(outcome)),
     reason_table(monitor.totals.all, monitor.rates),
     format_table("School", school_entries(monitor)),
@@ -127,6 +128,15 @@ fn school_troubles(monitor: Monitor) -> List<Text> {
     }
 
     "{school}: from {trouble.first()} to {trouble.last}, {share} were rejected, where {usual} is usual.{reasons}"
+  })
+}
+
+fn named_in_single_schools(monitor: Monitor) -> List<Text> {
+  // After a general failure, the named reasons are no longer counted.
+  if monitor.general_failure is not none { return [] }
+  monitor.named.in_single_schools().map(counted => {
+    school = counted.only_school else panic("these rows are one school's")
+    "{school}: from {counted.first} on, {counted.rows.with_commas()} of its rows were rejected as {counted.reason}, which --stop-on names. No other school's were."
   })
 }
 
