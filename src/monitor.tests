@@ -255,8 +255,8 @@ fn ReasonRun.excess(self, measured: ReasonNumber) -> Int {
   @length * ((if is_counted { 100 } else { 0 }) - limit)
 }
 
-fn monitor_after(runs: [ReasonRun], min_rows: WindowSize) -> Monitor {
-  var monitor = Monitor.new(limits_after([("1", 100, 30), ("2", 100, 0)]), min_rows)
+fn monitor_after(runs: [ReasonRun], min_rows: WindowSize, stop_on: [Text] = []) -> Monitor {
+  var monitor = Monitor.new(limits_after([("1", 100, 30), ("2", 100, 0)]), min_rows, none, stop_on)
   for run in runs {
     school = if run.school == 0 { "" } else { "{run.school}" }
     for _ in 0..run.length {
@@ -340,4 +340,57 @@ test "a doubt dates from the first burst by any rate, or else from the first rej
     runs.find_where(run => run.reason != 0).map(at => runs[..at].sum(run => run.length) + 1)
   expect monitor.doubtful_since()?.line
     == (first_burst.map(((_, start)) => start) else first_rejected)
+}
+
+// The first check at which a named reason fails: its line, the reason, its first line and its
+// count.
+fn model_named_failure(
+  runs: [ReasonRun],
+  min_rows: Int,
+  stop_on: [Text],
+) -> (Int, Text, Int, Int)? {
+  rows = runs.flat_map(run => List.filled(run.length, run))
+  for line in 1..=rows.size {
+    is_check = line == rows.size or (line >= min_rows and line % min_rows.ceil_div(10) == 0)
+    if not is_check { continue }
+    failing = stop_on.filter_map(reason => {
+      first = try rows[..line].find_where(run => reason_names[run.reason] == reason)
+      schools =
+        rows[..line].filter(run => reason_names[run.reason] == reason).map(run => run.school)
+      is_one_school = schools[0] != 0 and schools.all(school => school == schools[0])
+      if schools.size < 10 or is_one_school {
+        none
+      } else {
+        (line, reason, first + 1, schools.size)
+      }
+    })
+
+    if failing.min_by(((_, _, first, _)) => first) is some(earliest) { return earliest }
+  }
+
+  none
+}
+
+type MediumWindow = Int where 1 <= it <= 300
+
+test "a named reason changes a failure only by being found at an earlier check than any rate" (
+  drawn: List<ReasonRun>,
+  min_rows: MediumWindow,
+) {
+  // Short runs of rejections keep most of the rates under their limits.
+  runs = drawn.first_items(30)
+    .map(run => if run.reason == 0 { run } else { ReasonRun { ..run, length: run.length % 6 + 1 } })
+  stop_on = reason_names[each(1, 2)..]
+  var plain = monitor_after(runs, min_rows), monitor = monitor_after(runs, min_rows, stop_on)
+  plain.judge()
+  monitor.judge()
+  if model_named_failure(runs, min_rows, stop_on) is some((line, reason, first, count))
+      and (plain.general_failure is none or line < (plain.general_failure?.found_at.line else 0)) {
+    expect monitor.general_failure is some(failure)
+      and failure.evidence is :named_reason(counted)
+      and (failure.found_at.line, counted.reason, failure.began.line, counted.rows)
+        == (line, reason, first, count)
+  } else {
+    expect monitor.general_failure == plain.general_failure
+  }
 }

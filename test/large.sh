@@ -41,6 +41,16 @@ guard 3 --good good cat import
 expect_report 'a burst of its rows was rejected'
 expect_began 999950 1000001
 
+echo "Ten rows for a named reason are found, however far apart, unless they're all one school's."
+rows 6 'row % 190000 == 0' > import
+guard 1 --good good --stop-on bad_date cat import
+expect_report 'The trouble began at about row 190000. Look for: bad_date.'
+expect_report 'At row 1900000, 10 rows had been rejected as bad_date, which --stop-on names.'
+rows 7 'school == 7 && row % 100 == 0' > import
+guard 3 --good good --stop-on bad_date cat import
+expect_report 'School 7: from row'
+expect_total import
+
 echo "A shift near the end is found, with the largest window too."
 rows 4 'row > 1900000' > import
 for window in 500 10000; do
