@@ -28,6 +28,29 @@ pub proof fn no_failure_for_one_school_under_any_spellings(monitor: Monitor, sch
   if monitor.general_failure?.evidence is some(:rate(_)) {
     no_failure_too_soon_or_for_one_school(monitor, school)
   }
+
+  no_named_failure_for_few_rows_or_one_school(monitor, school)
+}
+
+// A named reason is blamed only if it had ten rows, and one that wasn't this school's.
+pub proof fn no_named_failure_for_few_rows_or_one_school(monitor: Monitor, school: Text) {
+  claim if monitor.general_failure?.evidence is some(:named_reason(counted)) {
+    monitor.named.names.has(counted.reason)
+      and monitor.reported.count(row => row.rejection == counted.reason) >= 10
+      and monitor.reported.count(
+        row => row.rejection == counted.reason
+          and school_list.school_of(monitor.list, row.school) != school
+      ) > 0
+  }
+
+  if monitor.general_failure?.evidence is some(:named_reason(counted)) {
+    all = monitor.reported.map(row => school_list.identified(monitor.list, row))
+    judged = monitor.recent.seen
+    prove all == judged + all[judged.size..]
+    prove named_reasons.count_of(all, counted.reason) >= 10
+    prove named_reasons.count_outside(judged, counted.reason, school) > 0
+    prove named_reasons.count_outside(all, counted.reason, school) > 0
+  }
 }
 
 // Whichever school is blamed for a rate, the others' latest rows are worse than is usual for them.
@@ -45,7 +68,7 @@ pub proof fn no_failure_for_usual_mistakes(monitor: Monitor, school: Text) {
 
 // No history and no options let an import lose every row and pass a check, unless that's usual.
 pub proof fn total_loss_is_a_failure(monitor: Monitor) {
-  require monitor.has_missed_nothing()
+  require monitor.has_missed_no_rate()
   require every left_out: Text? {
     window = monitor.window_without(left_out)
     window.size == monitor.recent.window_size and is_unusual_total_loss(window, monitor.rates)
@@ -62,7 +85,7 @@ pub proof fn total_loss_is_a_failure(monitor: Monitor) {
 // An unlisted name is never excused. Losing the minimum number of such rows in a row is a failure,
 // even if they all have one name, and whatever came before them.
 pub proof fn unlisted_loss_is_a_failure(monitor: Monitor, before: [Row], lost: [Row]) {
-  require monitor.has_missed_nothing(), monitor.rates.stated_usual(none, :any_reason) < limits.one
+  require monitor.has_missed_no_rate(), monitor.rates.stated_usual(none, :any_reason) < limits.one
   require monitor.reported == before + lost, lost.size == monitor.min_rows()
   require every row in lost {
     row.is_rejected() and school_list.is_unlisted(monitor.list, row.school)

@@ -56,6 +56,7 @@ claim before supervisor.supervise(_, judge, _, _) {
       and judge.rates.factor == options.factor
       and judge.rates.margin == options.margin
       and (judge.list is none) == (options.schools is none)
+      and every reason: Text { judge.named.names.has(reason) == options.stop_on.has(reason) }
   }
 }
 
@@ -117,6 +118,11 @@ fn guard(
 
   // No row passes as imported because its line couldn't be read.
   claim if result == 0 { progress.unknown_statuses_in(supervisor.output_read()) == 0 }
+
+  // Nor does an import with ten rows rejected for one named reason.
+  claim every supervisor.supervise(_, _, _, _) returned outcome {
+    if result == 0 { not outcome.monitor.has_ten_for_a_named_reason() }
+  }
 
   // An existing file may be the only record of an earlier import, so it's never replaced.
   path = options.results.path()

@@ -38,6 +38,8 @@ pub type Monitor {
     @recent.seen == @reported.map(row => school_list.identified(@list, row))
   }
 
+  claim @recent.seen.is_prefix_of(@reported.map(row => school_list.identified(@list, row)))
+
   claim has_counted(@unlisted, @reported, @list)
 
   // The rows with no school are the unlisted ones and the blank ones.
@@ -67,6 +69,13 @@ pub type Monitor {
     recent.fails_generally(@recent.seen, @recent.window_size, window.measure, @rates)
   }
 
+  claim @named.seen == @recent.seen
+  claim if @general_failure?.evidence is some(:named_reason(counted)) {
+    @named.names.has(counted.reason)
+      and counted.describes(@recent.seen)
+      and named_reasons.fails_generally(@recent.seen, counted.reason)
+  }
+
 pub fn Monitor.new(
   take rates: Limits,
   min_rows: WindowSize,
@@ -75,6 +84,7 @@ pub fn Monitor.new(
 ) -> Monitor {
   claim result.min_rows() == min_rows and identical(result.rates, rates)
   claim identical(result.list, list)
+  claim every reason: Text { result.named.names.has(reason) == stop_on.has(reason) }
   claim result.totals.all.rows == 0 and result.general_failure is none
 
   Monitor {
@@ -93,6 +103,7 @@ pub spec fn Monitor.continues(self, earlier: Monitor) -> Bool {
   @min_rows() == earlier.min_rows()
     and identical(@rates, earlier.rates)
     and identical(@list, earlier.list)
+    and identical(@named.names, earlier.named.names)
     and (earlier.general_failure is none or @general_failure is not none)
 }
 
@@ -112,7 +123,11 @@ pub fn Monitor.add(edit self, take row: Row) {
     @general_failure is not none
   }
 
-  claim if @totals.all.rows % @recent.window_size.ceil_div(10) == 0 { @has_missed_nothing() }
+  claim if @totals.all.rows % @recent.window_size.ceil_div(10) == 0 {
+    @has_missed_no_rate() and (@totals.all.rows < @min_rows() or @has_missed_no_named_reason())
+  }
+
+  claim if (old self).has_not_failed_early() { @has_not_failed_early() }
 
   @reported = proof_only(@reported + [row])
   if school_list.identify(@list, edit row) is some(name) { @unlisted.add(name, row) }
@@ -133,15 +148,34 @@ pub fn Monitor.add(edit self, take row: Row) {
 }
 
 pub spec fn Monitor.has_missed_nothing(self) -> Bool {
+  @has_missed_no_rate() and @has_missed_no_named_reason()
+}
+
+pub spec fn Monitor.has_missed_no_rate(self) -> Bool {
   @general_failure is not none or every measure: Measure {
     not recent.fails_generally(@recent.seen, @recent.window_size, measure, @rates)
   }
+}
+
+pub spec fn Monitor.has_missed_no_named_reason(self) -> Bool {
+  @general_failure is not none or every reason: Text {
+    not (@named.names.has(reason) and named_reasons.fails_generally(@recent.seen, reason))
+  }
+}
+
+pub spec fn Monitor.has_not_failed_early(self) -> Bool {
+  @general_failure is none or @totals.all.rows >= @min_rows()
 }
 
 // Call this after the last row too, however few there were.
 pub fn Monitor.judge(edit self) {
   claim @has_missed_nothing() and @continues(old self)
   claim identical(self, Monitor { ..old self, general_failure: @general_failure })
+
+  // A named reason is blamed only if no rate can be.
+  claim if old @general_failure is none and @general_failure?.evidence is some(:named_reason(_)) {
+    (old self).has_missed_no_rate()
+  }
 
   if @general_failure is not none { return }
   if @recent.general_failure(@rates) is some(measure) {
@@ -189,6 +223,12 @@ pub spec fn Monitor.has_doubtful_name(self) -> Bool {
     school_list.is_unlisted(@list, name)
       and ((any row in @reported { row.school == name and row.rejection is none })
         or @reported.count(row => row.school == name) >= 10)
+  }
+}
+
+pub spec fn Monitor.has_ten_for_a_named_reason(self) -> Bool {
+  any reason: Text {
+    @named.names.has(reason) and @reported.count(row => row.rejection == reason) >= 10
   }
 }
 

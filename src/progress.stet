@@ -50,6 +50,7 @@ pub fn Progress.new(take monitor: Monitor) -> Progress {
 pub fn Progress.add(edit self, bytes: [u8]) {
   claim @output() == (old self).output() + bytes
   claim @monitor.continues(old @monitor)
+  claim if (old @monitor).has_not_failed_early() { @monitor.has_not_failed_early() }
 
   var rest = bytes
   while rest.cut('\n') is (end_of_line, some(after)) {
@@ -85,6 +86,7 @@ pub fn Progress.finish(edit self, was_cut_short: Bool) {
 fn Progress.end_line(edit self, was_cut_short: Bool) {
   claim @whole_lines == (old self).output() + ['\n'] and @unfinished_line.size == 0
   claim @monitor.continues(old @monitor)
+  claim if (old @monitor).has_not_failed_early() { @monitor.has_not_failed_early() }
 
   line = replace(edit @unfinished_line, [])
   @add_line(line, was_cut_short)
@@ -96,6 +98,7 @@ fn Progress.add_line(edit self, line: [u8], was_cut_short: Bool) {
   claim @whole_lines == old @whole_lines + line + ['\n']
     and @unfinished_line == old @unfinished_line
   claim @monitor.continues(old @monitor)
+  claim if (old @monitor).has_not_failed_early() { @monitor.has_not_failed_early() }
 
   proof one_more_line(@whole_lines, line)
   fields = if was_cut_short { results.whole_fields(line) } else { line }

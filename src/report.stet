@@ -42,6 +42,11 @@ pub fn verdict(outcome: Outcome) -> Verdict {
   claim if result.exit_code == 0 { not outcome.monitor.has_doubtful_name() }
   claim if result is :not_listed { outcome.monitor.has_doubtful_name() }
 
+  // Nor do ten rows for a named reason, once the last row has been judged.
+  claim if result.exit_code == 0 and outcome.monitor.has_missed_nothing() {
+    not outcome.monitor.has_ten_for_a_named_reason()
+  }
+
   proof monitor.doubt_is_exact(outcome.monitor)
   if outcome.monitor.general_failure is not none { return :general_failure }
   if not faults(outcome).is_empty() { return :incomplete }

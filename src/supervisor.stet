@@ -60,6 +60,13 @@ spec fn has_cause_to_stop() -> Bool {
     or any Importer.next(_, _) returned event { event is :interrupted(_) | :needs_terminal }
 }
 
+spec fn has_cause_after_enough_rows() -> Bool {
+  (any Progress.add(counted, _) returned _ {
+    counted.monitor.general_failure is not none
+      and counted.monitor.totals.all.rows >= counted.monitor.min_rows()
+  }) or any Importer.next(_, _) returned event { event is :interrupted(_) | :needs_terminal }
+}
+
 // Stopping the importer doesn't end the loop, so what it prints while it shuts down is handled like
 // the rest.
 pub fn supervise(
@@ -78,6 +85,9 @@ pub fn supervise(
   claim before Importer.next(_, _) {
     if has_cause_to_stop() { Importer.stop returned _ }
   }
+
+  // A failure that's found with too few rows is found only once there's nothing left to stop.
+  claim before Exec.signal(_, _, _) { has_cause_after_enough_rows() }
 
   // The outcome says so truly, and the last rows have been judged too.
   claim (result.stop is not none) == Importer.stop returned _
@@ -103,6 +113,8 @@ pub fn supervise(
     invariant (supervisor.progress.monitor.general_failure is not none)
       == has_found_general_failure()
     invariant (supervisor.stop is not none) == has_cause_to_stop()
+    invariant supervisor.progress.monitor.has_not_failed_early()
+    invariant has_cause_to_stop() == has_cause_after_enough_rows()
     invariant (supervisor.stop is not none) == Importer.stop returned _
 
     match supervisor.importer.next(signals) {
