@@ -13,7 +13,7 @@
 7. An import never exits with 0 if it printed a line with an unknown status, had a burst, or had too few rows to judge and lost over half of them, beyond its limit. None of these stops an importer, or changes the totals or what counts as a general failure.
 8. With a list of schools, an import never exits with 0 if it accepted an unlisted row, or had ten rows under one unlisted name. That doubt never stops an importer.
 9. An import with ten rows rejected for one named reason never exits with 0. Unless they're all one school's, they're a general failure at the next check that has `--min-rows` rows, or after the last row.
-10. Without `--stop-on`, or with under ten rows for each named reason, the option changes no answer.
+10. With under ten rows for each named reason, every answer is as it would be without `--stop-on`.
 
 ## Other rules
 - A result line is as README.md defines it. An importer that prints something else needs a filter after it.

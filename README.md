@@ -1,7 +1,7 @@
 # import-guard
 Runs an importer on Linux, reads the result that it prints for each row, and stops it when the rejections show that the whole file is wrong. Scattered mistakes are tolerated, and one school's trouble is reported without stopping the import.
 
-    import-guard [--good PATH]... [--schools FILE] --results FILE [options] IMPORTER [ARGUMENT...]
+    import-guard [--good PATH]... [--schools FILE] [--stop-on REASON]... --results FILE [options] IMPORTER [ARGUMENT...]
 
 `--good` names the saved results of an earlier good import, or a folder of them. `--results` is a new file for this import's output. If the import turns out well, move that file into the folder. `--help` lists the options.
 
@@ -61,6 +61,22 @@ The school table sums the unlisted rows as `(not listed)`. One more table then g
 
 The importer and all that it started then get SIGTERM, and SIGKILL 10 seconds later (`--grace`). Their output is read to its end before the report is printed. Ctrl-C stops an import in the same way.
 
+## Reasons that mean the file is wrong
+A file in the wrong encoding may lose only the few rows with accents, which no rate would notice. Name such a reason with `--stop-on REASON`, which can be repeated.
+
+- **Ten rows** rejected for one named reason are a general failure. Reasons are matched exactly, and each is counted separately, over the whole import. Its usual rate doesn't excuse it, and `--factor` and `--margin` don't apply. It still counts in every rate and table.
+- This is looked for at the usual checks, once `--min-rows` rows have been reported, and always after the last row, however short the import.
+- **If all of a reason's rows are one school's,** the import goes on, since one school's bad rows alone never stop it. The report names the school and the reason, and exit code 0 turns into 3. A single row for that reason from another school, or with a blank or unlisted one, makes it a general failure.
+
+The report gives the reason's first row, and its count at the check:
+
+    GENERAL FAILURE: the rejections aren't confined to one school.
+    The trouble began at about row 33. Look for: bad_encoding.
+    At row 500, 15 rows had been rejected as bad_encoding, which --stop-on names.
+    The importer was told to stop.
+
+If several named reasons fail at one check, it's about the one whose first row came earliest. If a rate fails at that check too, it's about the rate.
+
 ## When it's in doubt
 These never stop an import, but turn exit code 0 into 3.
 - **A school is in trouble** once a stretch of its rows has ten more rejections than a limit allows. That's announced on standard error at once.
@@ -74,15 +90,17 @@ These never stop an import, but turn exit code 0 into 3.
 - **A blank or varying school.** One school's rows can stop the import, if their damage blanks or varies its name. With a list, that takes a blank or a name that isn't among its spellings.
 - **A school that's missing from the list** is never excused, so its bad rows alone can stop an import. So can its usual mistakes, if they're over the limit for all schools.
 - **One word in every school field.** Without a list, or if the word is on it, a shift that does this looks just like one school's bad rows, even if it comes partway through, so the import is never stopped. The trouble is announced as it happens, and the exit code is 3.
+- **A file from a single school** is never stopped, even for a reason that `--stop-on` names. Ten rows for that reason still keep it from exiting with 0.
 - **A suspended worker** is waited for, unless it's seen to want the terminal. That can't be seen on an old kernel, under another user, or once a shell with job control (`set -m`) has noticed the suspension. The import then waits until it's interrupted.
 
 ## What's proved, and what's tested
 Proved, for any output, history and options:
 - **The limits.** Each row is held to its own school's usual rate if that school has 100 earlier rows, and otherwise to the rate over all schools. Its limit has exactly the value given above, to a millionth. The import is judged by the `--min-rows`, `--factor` and `--margin` that were given.
-- **The rule.** At each check, and after the last row, a general failure is declared exactly when the last rule above holds, even though old rows are forgotten.
-- **No false alarm.** None is declared until, whichever school is left out, the others have had the minimum number of rows, more rejections than the margin allows in that many, and a rate above their usual one.
+- **The rule.** At each check, and after the last row, a general failure is declared exactly when a rate is over its limit whichever school is left out, even though old rows are forgotten, or a named reason fails.
+- **No false alarm.** None is declared for a rate until, whichever school is left out, the others have had the minimum number of rows, more rejections than the margin allows in that many, and a rate above their usual one.
 - **No missed disaster.** If the others have had the minimum number of rows and lost all of the latest, whichever school is left out, that's a general failure, unless losing every row is usual for one of their schools.
 - **The list.** Adding a line's spellings is refused exactly when one matches an earlier line's. Otherwise the names that match them become that school's, and no other name changes. Each row of the import is counted and judged as its listed school's, or as nobody's if it's unlisted. There's no general failure if all the rejected rows are one listed school's, under any mix of its spellings. There is one at a check if the latest `--min-rows` rows were all unlisted and rejected, unless losing every row is usual over all schools.
+- **Named reasons.** One is blamed only if `--stop-on` names it, it has ten rows that aren't all one school's, and no rate fails at that check. Such rows are a general failure at any check from `--min-rows` rows on, and after the last row. The importer is never signaled for them before `--min-rows` rows. The exit code is never 0 if a named reason has ten rows, whichever schools they're from.
 - **The stop.** The importer is told to stop only for a general failure, a signal or its use of the terminal, and then always, before any more is read. That means asking the system to send SIGTERM, unless the importer has ended. No signal is sent without such a cause.
 - **The totals.** Whatever a read of the output brings is handed on, and reading goes on until the importer has ended and nothing is left. Each result line in it is counted once, as accepted or rejected, wherever the output was split and whether it came before or after the stop. Each row is counted under the school and the reason that were read for it, with any list applied, and those counts add up to the totals. So do the numbers that the school table is written from.
 - **The exit code.** It's 1 exactly for a general failure, even if the report is lost. It's never 0 if the importer was stopped, failed or printed no results, if its output didn't end, if the report wasn't written, or if a failure to save, a school's trouble or trouble in too few rows was noted. If a signal stopped the import, the system is asked to end the program by that signal instead.
@@ -91,7 +109,8 @@ Proved, for any output, history and options:
 
 The proofs stop at the calls to the system, and at the outcome that the report is written from. They don't say that the program ends. These are only tested:
 - reading a line's row number, school and reason, the command line, the lines of the list of schools, and the files of earlier imports, with the list applied to them
-- finding trouble in single schools, that an import is never put in doubt without cause (other than for an unlisted name), and where trouble, the unknown statuses or an unlisted name began
+- finding trouble in single schools, that an import is never put in doubt without cause (other than for an unlisted name), and where trouble, the unknown statuses, an unlisted name or a named reason began
+- which of several named reasons is reported, and that one with under ten rows changes no report
 - the report's text, the announcements, the choice among codes 0, 3 and 4 beyond what's said above, and saving the results
 - all that the system does: noticing a signal or a use of the terminal, reaching every process that the importer started, and the kill after `--grace`. The scripts in test/ try these on real processes, and one needs util-linux's `script`.
 
