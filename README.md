@@ -94,26 +94,35 @@ These never stop an import, but turn exit code 0 into 3.
 - **A suspended worker** is waited for, unless it's seen to want the terminal. That can't be seen on an old kernel, under another user, or once a shell with job control (`set -m`) has noticed the suspension. The import then waits until it's interrupted.
 
 ## What's proved, and what's tested
-Proved, for any output, history and options:
+These are proved for any output, history and options. They're about each row's school and reason as they were read, and reading those is only tested.
 - **The limits.** Each row is held to its own school's usual rate if that school has 100 earlier rows, and otherwise to the rate over all schools. Its limit has exactly the value given above, to a millionth. The import is judged by the `--min-rows`, `--factor` and `--margin` that were given.
-- **The rule.** At each check, and after the last row, a general failure is declared exactly when a rate is over its limit whichever school is left out, even though old rows are forgotten, or a named reason fails.
-- **No false alarm.** None is declared for a rate until, whichever school is left out, the others have had the minimum number of rows, more rejections than the margin allows in that many, and a rate above their usual one.
-- **No missed disaster.** If the others have had the minimum number of rows and lost all of the latest, whichever school is left out, that's a general failure, unless losing every row is usual for one of their schools.
-- **The list.** Adding a line's spellings is refused exactly when one matches an earlier line's. Otherwise the names that match them become that school's, and no other name changes. Each row of the import is counted and judged as its listed school's, or as nobody's if it's unlisted. There's no general failure if all the rejected rows are one listed school's, under any mix of its spellings. There is one at a check if the latest `--min-rows` rows were all unlisted and rejected, unless losing every row is usual over all schools.
-- **Named reasons.** One is blamed only if `--stop-on` names it, it has ten rows that aren't all one school's, and no rate fails at that check. Such rows are a general failure at any check from `--min-rows` rows on, and after the last row. The importer is never signaled for them before `--min-rows` rows. The exit code is never 0 if a named reason has ten rows, whichever schools they're from.
-- **The stop.** The importer is told to stop only for a general failure, a signal or its use of the terminal, and then always, before any more is read. That means asking the system to send SIGTERM, unless the importer has ended. No signal is sent without such a cause.
-- **The totals.** Whatever a read of the output brings is handed on, and reading goes on until the importer has ended and nothing is left. Each result line in it is counted once, as accepted or rejected, wherever the output was split and whether it came before or after the stop. Each row is counted under the school and the reason that were read for it, with any list applied, and those counts add up to the totals. So do the numbers that the school table is written from.
-- **The exit code.** It's 1 exactly for a general failure, even if the report is lost. It's never 0 if the importer was stopped, failed or printed no results, if its output didn't end, if the report wasn't written, or if a failure to save, a school's trouble or trouble in too few rows was noted. If a signal stopped the import, the system is asked to end the program by that signal instead.
-- **No OK for lost rows.** The exit code is never 0 if any line of the output has an unknown status, if any consecutive rows have ten more rejections than a limit allows, or if there are too few rows to judge and over half were rejected, beyond their limit. Each line with an unknown status is counted once.
-- **No OK for unlisted schools.** The exit code is never 0 if an unlisted row was accepted, or one unlisted name had ten rows. The verdict on schools that aren't listed is given only then.
+- **The rule for rates.** At each check, and after the last row, a rate that's over its limit whichever school is left out is a general failure. Nothing else is one, apart from a named reason.
+- **No rate fails too soon, or for one school.** Whichever school is left out, the others must have had `--min-rows` rows, more rejections than the margin allows in that many, and a rate above their usual one.
+- **Losing every row is caught.** There's a general failure at a check if, whichever school is left out, the others' latest `--min-rows` rows were all rejected. The exception is where losing every row is usual for one of their schools.
+- **Named reasons.** Ten rows for a named reason, if they aren't all one school's, are a general failure at any check from `--min-rows` rows on, and after the last row. A reason is blamed for nothing less, and only if no rate fails at that check. The importer is never signaled for it before `--min-rows` rows.
+- **The list.** A line is refused exactly when one of its spellings matches an earlier line's. Each row of the import is counted and judged as the school whose spelling it matches, or as nobody's if it's unlisted. There's no general failure if all the rejected rows are one listed school's, under any mix of its spellings. There is one at a check if the latest `--min-rows` rows were all unlisted and rejected, unless losing every row is usual over all schools.
+- **The stop.** The importer is signaled only for a general failure, an interruption or its use of the terminal. Once one of those is noticed, the system is asked to send it SIGTERM before any more is read, unless it has ended.
+- **The totals.** The output is read until the importer has ended and nothing is left. Each result line is counted once, as accepted or rejected, even if it came in pieces or after the stop. The counts by school and by reason add up to the totals, and so do the numbers behind the school table. Each line with an unknown status is counted once too.
+- **Exit code 1** is given exactly for a general failure, even if the report is lost. But if an interruption was noted as the cause of the stop, the system is asked to end the program by that signal instead.
+- **Exit code 0** can still mean that scattered rows were lost. It's never given if:
+  - the importer was stopped or printed no results, or the report wasn't written
+  - any line has an unknown status
+  - any consecutive rows have ten more rejections than a limit allows
+  - there are too few rows to judge, and over half were rejected, beyond their limit
+  - a named reason has ten rows, whichever schools they're from
+  - an unlisted row was accepted, or one unlisted name had ten rows. The headline about unlisted schools appears only then.
+  - it was noted that the importer failed, its output didn't end, its results weren't saved or a school was in trouble. Noting these is only tested. Only the first process's exit code is seen, so a worker's failure counts only if that process passes it on.
 
-The proofs stop at the calls to the system, and at the outcome that the report is written from. They don't say that the program ends. These are only tested:
-- reading a line's row number, school and reason, the command line, the lines of the list of schools, and the files of earlier imports, with the list applied to them
-- finding trouble in single schools, that an import is never put in doubt without cause (other than for an unlisted name), and where trouble, the unknown statuses, an unlisted name or a named reason began
+The proofs don't cover what the system does or how the report is written, and they don't say that the program ends. These are only tested:
+- reading a line's row number, school and reason. If a stopped or failed importer's last line has no line ending, its last field is ignored, so that row may lose its school or its reason.
+- reading the command line, the lines of the list of schools, and the files of earlier imports, with the list applied to them
+- noting how the importer ended, and which cause it was stopped for
+- finding trouble in single schools, and that an import is never put in doubt without cause (other than for an unlisted name)
+- where trouble, the unknown statuses, an unlisted name or a named reason began
 - which of several named reasons is reported, and that one with under ten rows changes no report
 - the report's text, the announcements, the choice among codes 0, 3 and 4 beyond what's said above, and saving the results
 - all that the system does: noticing a signal or a use of the terminal, reaching every process that the importer started, and the kill after `--grace`. The scripts in test/ try these on real processes, and one needs util-linux's `script`.
 
-Indexes and overflow are checked at run time. So are the assumptions, in working out where trouble began, that a failure's rows are over the limit and that an import in doubt has a rejected row.
+Indexes and overflow are checked at run time. So are a few assumptions behind the report, such as that an import in doubt has a rejected row. If such a check failed, the program would end with no report.
 
 It handled five million rows in 1 to 11 seconds, in 4 MB. Memory grows by up to half a kilobyte for each different school, unlisted name or reason, and for each spelling in the list.
