@@ -58,3 +58,71 @@ I saw each of these. Most are named in README.md or NOTES.md, and look deliberat
 - A stopped Python importer that held back its output had imported 1,435 rows, and the report gave 1,432 with no warning. `--line-buffered` is the cure, but the report doesn't suggest it.
 - An importer's closing summary, `ok<TAB>3000` and `rejected<TAB>0`, counts as two more rows, one of them rejected.
 - A worker that suspends itself is waited for in silence, until the import is interrupted.
+
+## 2027-01-07, second review, of 6c358eb
+Three more bugs. The first loses rows from the totals. The code hasn't changed since the review above, so its two bugs are still open.
+
+### What was tried
+- Importers with parallel workers, through a pipe and with `--line-buffered`, against the workers' own counts (bug 1).
+- 3,000 drawn imports, for the counts in each school's line and in the tables. Where there was no general failure, also for which schools are named and announced. All matched. Then trouble that returns, by hand (bug 3).
+- What the importer inherits: its variables, limits, signals, descriptors, and arguments that look like options.
+- A shutdown of 80 s under `--grace 2m`, a worker that a thread starts in a new session, and suspending the program during the grace.
+- `--good` with odd file names, links, a file cut short, a line of 300 MB, and the import's own results. Lists from a pipe, in UTF-16 and with CR endings.
+- A results file that's removed, replaced, renamed or emptied while in use, and two runs that ask for the same one.
+- Reasons that come in runs (bug 2), and memory with many schools and reasons.
+
+### Bugs
+**1. With `--line-buffered`, rows from parallel workers go missing from the totals, with no warning.** Each of these eight workers prints whole lines, flushes each one, and finishes its row on SIGTERM. The loop prints the runs whose total isn't what the workers counted.
+
+    cat > tmp/workers.py <<'END'
+    import os, signal, time
+    stop = []
+    signal.signal(signal.SIGTERM, lambda *_: stop.append(1))
+    worker = sum(bit for bit in (1, 2, 4) if os.fork())
+    time.sleep(0.1)  # until all eight have started
+    n = 0
+    while not stop:
+        n += 1
+        status = "rejected" if n > 2000 else "ok"
+        print(f"{status}\t{8 * n + worker}\tSchool {n % 7}\tbad_date\n", end="", flush=True)
+    os.write(3, b"%d\n" % n)
+    END
+    for run in $(seq 200); do
+      rm -f tmp/workers.out
+      tmp/main --line-buffered --results tmp/workers.out python3 tmp/workers.py > tmp/report 2> /dev/null 3> tmp/counts
+      printed=$(awk '{ n += $1 } END { print n }' tmp/counts)
+      tr -d , < tmp/report | grep '^Rows reported' | grep -v ": $printed " | sed "s/$/, of $printed/"
+    done
+
+- Right: no output. SPEC.md says that the totals match every row that the importer reported, including those printed during shutdown. Without `--line-buffered`, they matched in all of 600 runs.
+- Seen: 26 of 600 runs were a row or two short, as in `Rows reported: 11035 (10504 accepted 531 rejected), of 11036`. The saved results have one line inside another, such as `rejected<TAB>21347<TAB>Scok<TAB>13184<TAB>School 6<TAB>bad_date`. That report had no row 13184, which was imported, and listed a school `Scok` and a reason `13184`.
+- It can happen with no stop, and exit 0. Four workers that handle a timer's signal every 10 ms printed 200,000 rows. In 23 of 50 runs the total was up to three short, and 19 of those said OK.
+- I saw it only with workers that print at full speed, or in batches of 1,000 rows. It didn't happen with one process, or with a pause after each row.
+
+**2. It takes minutes if one school's rows have many different reasons, each in a run.** A shift has put `UK` in every school field. The reason includes a value that the file is sorted by, and 30 rows share each value. README.md advises against such reasons, but doesn't refuse them.
+
+    awk 'BEGIN { for (i = 1; i <= 3000000; i++) print "rejected\t" i "\tUK\tbad_date " int(i / 30) }' > tmp/runs.tsv
+    time tmp/main --results tmp/runs.out cat tmp/runs.tsv
+
+- Right: seconds. With a different reason on every row, the same file takes 8 s.
+- Seen: 365 s, and 74 s for half as many rows. The importer is held up meanwhile.
+
+**3. A school's line can leave out the last of its trouble.** S0 loses its first 100 rows, has 150 good ones, and then loses 15 in a row, up to row 1060.
+
+    awk 'BEGIN { for (i = 1; i <= 8000; i++) {
+      bad = i % 4 == 0 && (i <= 400 || i > 1000 && i <= 1060)
+      print (bad ? "rejected" : "ok") "\t" i "\tS" i % 4 "\tbad_date" } }' > tmp/again.tsv
+    tmp/main --results tmp/again.out cat tmp/again.tsv
+
+- Right: `S0: from row 4 to row 1060, 115 of its 265 rows were rejected`. By README.md, those 15 rows are trouble by themselves. They're included if 100 or 200 good rows come before them, but not if 150 or 180 do.
+- Seen: `S0: from row 4 to row 400, 100 of its 100 rows were rejected`. An office that mends that range misses 15 applicants. The exit code and the tables are right.
+
+### For the owner to decide
+I saw each of these, and the review above doesn't list them.
+- **A good import can fail against its own results,** if it's sorted by school and its usual rows with no school come together. With 600 of 60,000 at the top, it's stopped at row 500. With just 60 at the bottom, it exits with 1. That follows from README.md's rule for blank schools, but sits badly with NOTES.md's rule 4, that mistakes at the usual rate don't stop an import.
+- **CR line endings,** as old Mac programs write them, make a file one line. From an importer, 6,000 results with 5,000 rejected were one accepted row, and OK. In a list whose lines end with a tab and a CR, four schools became one, so a shift in all of them was never stopped (exit 3).
+- **`--line-buffered` doesn't reach an importer that has a filter after it.** With README.md's command, a stopped Python importer had imported 665 rows, and the report gave 659 with no warning. README.md tells only the filter to flush.
+- **`Look for:` can leave out the reason that caused the stop.** With `--margin 2` and three usual reasons at 5% each, a stop for `bad_date` said `Look for: no_phone, duplicate, no_email and others.` The next line does name it.
+- **A results file that's emptied while in use** isn't noticed. It kept 2,000 of 4,000 rows, and the import was OK. Removing or replacing it is reported.
+- **A list in UTF-16,** as a spreadsheet may save it, isn't refused. Its schools are then unlisted, which is announced, so none would be excused.
+- **Memory** grows with each pair of a school and a reason, which README.md doesn't say. Five million rows with 3,000 schools and 100 reasons took 52 MB.
