@@ -1696,3 +1696,115 @@ test "--stop-on takes its value as it is" {
     expect run_command("--stop-on '{named}' --results out importer").exit_code == exit_code
   })
 }
+
+// The simulated machine has no terminals, so the next one that's opened is a pipe.
+fn offer_terminal() {
+  :ok(near_end, far_end) = Exec.pipe() else panic("a pipe can be made")
+  Exec.open_terminal.answer_next(:ok(near_end, far_end))
+  Exec.terminal = exec.TerminalModes {}
+}
+
+test "results that ran together don't pass as a good import" {
+  lines = List.filled_by(1000, n => match n + 1 {
+    600 => "ok\t600\tSc"
+    602 => "ok\t602\tSchool 2\nhool 0\n"
+    else => "ok\t{n + 1}\tSchool {(n + 1) % 4}\n"
+  })
+
+  with_importer(still_running_after(lines.join("")), () => {
+    offer_terminal()
+    expect run_command("--line-buffered --results out importer") == CommandResult {
+      exit_code: 4,
+      stdout: """
+        CHECK: the import didn't go as it should.
+        Results ran together at line 600 of the results, so the totals may be short.
+
+        Rows reported: 999 (999 accepted, 0 rejected)
+        Last reported: row 1000
+        Lines that weren't results: 1
+        No earlier good imports were given, so no rejections count as usual.
+
+        School    Rejected  Out of  Rate  Usual
+        School 0         0     249  0.0%   0.0%
+        School 1         0     249  0.0%   0.0%
+        School 2         0     250  0.0%   0.0%
+        School 3         0     250  0.0%   0.0%
+        Scok             0       1  0.0%   0.0%
+
+        """,
+    }
+
+    expect Exec.signals.is_empty() and read_file("out") == lines.join("")
+    expect run_command("--results piped importer").exit_code == 0
+  })
+}
+
+test "a school that ends in ok isn't taken for a result, if only results follow" {
+  lines = List.filled_by(1000, n => {
+    school = if (n + 1) % 4 == 0 { "Holbrook" } else { "S{(n + 1) % 4}" }
+    "ok\t{n + 1}\t{school}\t{88_001 + n}\tnew\n"
+  })
+
+  with_importer(printing("Importing applications\n" + lines.join("")), () => {
+    offer_terminal()
+    expect run_command("--line-buffered --results out importer") == CommandResult {
+      stdout: """
+        OK: the import finished.
+
+        Rows reported: 1,000 (1,000 accepted, 0 rejected)
+        Last reported: row 1000
+        Lines that weren't results: 1
+        No earlier good imports were given, so no rejections count as usual.
+
+        School    Rejected  Out of  Rate  Usual
+        Holbrook         0     250  0.0%   0.0%
+        S1               0     250  0.0%   0.0%
+        S2               0     250  0.0%   0.0%
+        S3               0     250  0.0%   0.0%
+
+        """,
+    }
+  })
+}
+
+test "results that ran together during a shutdown are reported with the general failure" {
+  output =
+    named_rows(1100, (row, _) => ("School {row % 4}", if row > 1000 { "bad_date" } else { "" }))
+  steps: List<ScriptStep> = [
+    :stdout(output),
+    :sleep(1s),
+    :stdout("rejected\t1101\tSchool 1\tbad_daterejected\t1102\tSchool 2\tbad_date\n\n"),
+  ]
+
+  with_importer(Script { steps, ignores_signals: true }, () => {
+    offer_terminal()
+    expect run_command("--line-buffered --results out importer") == CommandResult {
+      exit_code: 1,
+      stdout: """
+        GENERAL FAILURE: the rejections aren't confined to one school.
+        The trouble began at about row 1001. Look for: bad_date.
+        At row 1100, 100 of the last 500 rows had been rejected.
+        That's 20.0%, where 0.0% is usual and 10.0% is the limit.
+        The importer was told to stop.
+        Results ran together at line 1101 of the results, so the totals may be short.
+
+        Rows reported: 1,101 (1,000 accepted, 101 rejected)
+        Of those, read after it was told to stop: 1
+        Last reported: row 1101
+        Lines that weren't results: 1
+        No earlier good imports were given, so no rejections count as usual.
+
+        Reason            Rejected  Out of  Rate  Usual
+        bad_date               100   1,101  9.1%   0.0%
+        bad_daterejected         1   1,101  0.1%   0.0%
+
+        School    Rejected  Out of  Rate  Usual
+        School 1        26     276  9.4%   0.0%
+        School 0        25     275  9.1%   0.0%
+        School 2        25     275  9.1%   0.0%
+        School 3        25     275  9.1%   0.0%
+
+        """,
+    }
+  })
+}
