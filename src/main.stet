@@ -10,6 +10,7 @@ import ./monitor { Monitor }
 import ./progress
 import ./recent { WindowSize }
 import ./report
+import ./run_together
 import ./school_list { SchoolList }
 import ./supervisor { ResultsFile }
 import ./totals { Totals }
@@ -119,7 +120,14 @@ fn guard(
   // No row passes as imported because its line couldn't be read.
   claim if result == 0 { progress.unknown_statuses_in(supervisor.output_read()) == 0 }
 
-  // Nor does an import with ten rows rejected for one named reason.
+  // Nor is a row missed because its line was inside another.
+  claim if result == 0 and options.line_buffered {
+    every number: Int {
+      not run_together.ran_together_at(progress.lines_in(supervisor.output_read()), number)
+    }
+  }
+
+  // Nor does an import pass with ten rows rejected for one named reason.
   claim every supervisor.supervise(_, _, _, _) returned outcome {
     if result == 0 { not outcome.monitor.has_ten_for_a_named_reason() }
   }

@@ -1808,3 +1808,21 @@ test "results that ran together during a shutdown are reported with the general 
     }
   })
 }
+
+test "wherever one worker's line lands in another's, the missing row doesn't pass unseen" {
+  broken = each("ok\t2\tNorth\n", "rejected\t2\tB\tx\n")
+  at = each(1..broken.size)
+  between = each("ok\t3\tSouth\n", "rejected\t3\t\tx\nok\t4\tWest\n")
+  output = "ok\t1\tWest\n{broken[..at]}{between}{broken[at..]}ok\t5\tWest\n"
+  with_importer(printing(output), () => {
+    offer_terminal()
+    run = run_command("--line-buffered --results out importer")
+    warning = if broken[..at].has('\t') {
+      "Results ran together at line 2 of the results, so the totals may be short.\n\n"
+    } else {
+      " from line 2 of the results.\n\n"  // Its status was broken, so it's an unknown one.
+    }
+
+    expect run.exit_code == 4 and run.stdout.contains(warning)
+  })
+}

@@ -20,6 +20,12 @@ pub spec fn unknown_statuses_in(output: [u8]) -> Int {
   output.parts('\n').count(line => results.is_unknown_status(line))
 }
 
+// The last line may have no line ending.
+pub spec fn lines_in(output: [u8]) -> [[u8]] {
+  parts = output.parts('\n')
+  if output.size == 0 or output.last() == '\n' { parts[..parts.size - 1] } else { parts }
+}
+
 pub data UnknownStatuses { count: Int, first_line: Size } where count > 0
 
 pub spec fn count_of(unknown: UnknownStatuses?) -> Int { unknown?.count else 0 }

@@ -43,6 +43,14 @@ pub spec fn is_unknown_status(line: [u8]) -> Bool {
   not is_result(line) and fields.size >= 3 and is_digits(fields[1].trim())
 }
 
+// After its own status, the result has `ok` or `rejected`, a tab, digits and a tab.
+pub spec fn holds_another_result(line: [u8]) -> Bool {
+  fields = line.parts('\t')
+  is_result(line) and any at in 1..fields.size - 2 {
+    (fields[at].ends_with("ok") or fields[at].ends_with("rejected")) and is_digits(fields[at + 1])
+  }
+}
+
 spec fn is_digits(field: [u8]) -> Bool {
   field.size > 0 and every byte in field { '0' <= byte <= '9' }
 }
