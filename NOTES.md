@@ -1,6 +1,8 @@
 # Notes
 
 ## Open questions about the spec
+**Should a result with another inside it be enough, with no later line that isn't a result?** The rule for results that ran together needs both, so that a school like Holbrook raises no alarm. But Python with `-u` or PYTHONUNBUFFERED drops the rest of an interrupted line. With `--line-buffered`, such workers can still be a few rows short and exit with 0, against SPEC.md's rule on totals. For now the rule is as its ticket gives it.
+
 **Should `--stop-on` stop an import if a reason's rows are all one school's?** Its ticket makes ten rows for a named reason a general failure, with no word on schools. But SPEC.md says that one school's bad rows alone never count as one (rule 2). For now rule 2 wins, on just those imports: they run to their end, the report names the school and the reason, and the exit code isn't 0. So a file from a single school is never stopped for a named reason. One row for that reason from anywhere else makes it a general failure, as the ticket says.
 
 ## What must always hold
@@ -8,7 +10,7 @@
 2. One school's bad rows alone never stop an import, even if `--stop-on` names their reason. Without `--schools`, a row's school is the name in its result line. With it, that's the listed school that the name is a spelling of, so this holds under any mix of its spellings, and an unlisted name is never excused.
 3. A general failure does stop it, however many good rows came first.
 4. Mistakes at the usual rate don't stop it, unless `--stop-on` names their reason.
-5. The totals match every row that the importer reported, including those that it printed while shutting down. Every row is counted once in the totals and once in the school table, whatever the list of schools says.
+5. The totals match every row that the importer reported, including those that it printed while shutting down. Every row is counted once in the totals and once in the school table, whatever the list of schools says. The exception is a row that's inside another's line. An import whose results ran together, by README.md's rule, says so and never exits with 0.
 6. Once the report is printed, nothing that the importer started is still importing, unless the report says so.
 7. An import never exits with 0 if it printed a line with an unknown status, had a burst, or had too few rows to judge and lost over half of them, beyond its limit. None of these stops an importer, or changes the totals or what counts as a general failure.
 8. With a list of schools, an import never exits with 0 if it accepted an unlisted row, or had ten rows under one unlisted name. That doubt never stops an importer.

@@ -25,7 +25,7 @@ The first import runs to its end, and the report names the school. The second is
 | 1 | There was a general failure. Rows that were already imported aren't undone. |
 | 2 | Nothing was imported: an option, the list of schools, the history or the importer's name is wrong. |
 | 3 | The import finished, with trouble in some schools, with a burst of rejections, with too few rows to tell if it was general, or with schools that aren't listed. |
-| 4 | There was no general failure, but the importer failed, printed no results or printed a line with an unknown status, or its results or the report couldn't be written. |
+| 4 | There was no general failure, but the importer failed, printed no results or printed a line with an unknown status, or its results ran together, or they or the report couldn't be written. |
 
 ## What the importer prints
 One line for each row, on standard output, with tabs between the fields. Further fields and other lines are saved, but not judged.
@@ -36,6 +36,8 @@ One line for each row, on standard output, with tabs between the fields. Further
 A line has an unknown status if it isn't a result, but has at least three fields and only digits in its second, apart from spaces around them. A colored `rejected` is one, and so is `REJECTED`. It isn't judged and doesn't stop the import, but the exit code is 4 unless there's a general failure. The first is announced on standard error at once, and the report counts them.
 
 A reason should be a fixed word, with any details in a further field. If the importer doesn't flush each line, pass `--line-buffered`. Otherwise it's stopped later, and the results that it was holding back may be lost.
+
+With `--line-buffered`, the lines of parallel workers can run together, if a signal interrupts one in mid-line. A row is then missing from the totals. Results are taken to have **run together** if a result line has, after its own status, `ok` or `rejected`, a tab, digits and a tab, and some later line isn't a result. The report names the first such result line, and the exit code is 4 unless there's a general failure. It doesn't stop the import, and the lines aren't mended. Workers that flush each line don't need the option, and without it their lines of up to 4 KB stay whole.
 
 If the importer prints something else, put a filter after it. The filter has to flush each line and ignore SIGTERM, or the results printed during a shutdown are lost. Without `pipefail`, a failure of the importer would pass unseen.
 
@@ -86,6 +88,8 @@ These never stop an import, but turn exit code 0 into 3.
 
 ## Limits
 - **Lines in another form.** A row is only noticed if its line is a result or has an unknown status. So an importer that prints its rejections with spaces for tabs, or with both an unknown word and no plain row number, can still exit with 0.
+- **Lines that ran together can be missed,** and the import can then exit with 0. That happens if the rest of the broken line never comes, as with `python -u`, which drops it, or if the inner line is broken too or has no plain row number. A line that's broken in its status shows as an unknown status instead. Nothing is looked for without `--line-buffered`, or in earlier good imports.
+- **Whole lines can seem to have run together.** `ok`, `7`, `Holbrook`, `88007`, `new` is such a line, since its school ends in `ok` and a number follows. Any later line that isn't a result, even a blank one or a closing summary, then gives exit code 4. If lines really ran together further on, the report still names this one.
 - **Two bad schools** are a general failure if the rate is over its limit without either one, as when they're neighbors in a sorted file. But if good schools of over `--min-rows` rows lie between the bad ones, half of a file can be lost with no stop. The exit code is then 3.
 - **A blank or varying school.** One school's rows can stop the import, if their damage blanks or varies its name. With a list, that takes a blank or a name that isn't among its spellings.
 - **A school that's missing from the list** is never excused, so its bad rows alone can stop an import. So can its usual mistakes, if they're over the limit for all schools.
@@ -103,10 +107,11 @@ These are proved for any output, history and options. They're about each row's s
 - **The list.** A line is refused exactly when one of its spellings matches an earlier line's. Each row of the import is counted and judged as the school whose spelling it matches, or as nobody's if it's unlisted. There's no general failure if all the rejected rows are one listed school's, under any mix of its spellings. There is one at a check if the latest `--min-rows` rows were all unlisted and rejected, unless losing every row is usual over all schools.
 - **The stop.** The importer is signaled only for a general failure, an interruption or its use of the terminal. Once one of those is noticed, the system is asked to send it SIGTERM before any more is read, unless it has ended.
 - **The totals.** The output is read until the importer has ended and nothing is left. Each result line is counted once, as accepted or rejected, even if it came in pieces or after the stop. The counts by school and by reason add up to the totals, and so do the numbers behind the school table. Each line with an unknown status is counted once too.
+- **Results that ran together.** With `--line-buffered`, they're found exactly by the rule above, at the first such line.
 - **Exit code 1** is given exactly for a general failure, even if the report is lost. But if an interruption was noted as the cause of the stop, the system is asked to end the program by that signal instead.
 - **Exit code 0** can still mean that scattered rows were lost. It's never given if:
   - the importer was stopped or printed no results, or the report wasn't written
-  - any line has an unknown status
+  - any line has an unknown status, or results ran together by that rule
   - any consecutive rows have ten more rejections than a limit allows
   - there are too few rows to judge, and over half were rejected, beyond their limit
   - a named reason has ten rows, whichever schools they're from

@@ -33,6 +33,7 @@ type Output = open | closed | broken
 pub type Importer {
   child: exec.Child,
   stream: net.Conn,
+  pub readonly prints_to_terminal: Bool,
   grace: Duration,
   phase: Phase = :running,
   output: Output = :open,
@@ -52,7 +53,9 @@ pub data Options {
 
 pub fn Importer.start(program: Setting, arguments: [Text], options: Options) -> Importer {
   claim if succeeds {
-    not result.was_told_to_stop() and result.grace == options.grace
+    not result.was_told_to_stop()
+      and result.grace == options.grace
+      and result.prints_to_terminal == options.prints_to_terminal
   }
 
   (stream, far_end) = if options.prints_to_terminal { open_terminal() } else { open_pipe() }
@@ -76,7 +79,7 @@ pub fn Importer.start(program: Setting, arguments: [Text], options: Options) -> 
   }
 
   // This drops our copy of `far_end`, so the stream closes with the importer's.
-  Importer { child, stream, grace: options.grace }
+  Importer { child, stream, prints_to_terminal: options.prints_to_terminal, grace: options.grace }
 }
 
 // Returns the end to read, and the end for the importer.

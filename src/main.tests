@@ -1826,3 +1826,17 @@ test "wherever one worker's line lands in another's, the missing row doesn't pas
     expect run.exit_code == 4 and run.stdout.contains(warning)
   })
 }
+
+test "the first line to run together ends the first paragraph, whatever else went wrong" {
+  output = "starting\nok\t1\tAok\t2\tB\nok\t3\tAok\t4\tB\nskipped\t5\tA{each("\n", "")}"
+  with_importer(Script { steps: [:stdout(output)], code: each(0, 7) }, () => {
+    offer_terminal()
+    run = run_command("--line-buffered --results out importer")
+    expect run.exit_code == 4 and run.stdout.contains("""
+      Lines with an unknown status: 1, from line 4 of the results.
+      Results ran together at line 2 of the results, so the totals may be short.
+
+      Rows reported: 2 (2 accepted, 0 rejected)
+      """)
+  })
+}

@@ -1,6 +1,7 @@
 // Turns the importer's output, which arrives in pieces, into rows for the monitor.
 import ./monitor { Monitor }
 import ./results { Place }
+import ./run_together { Watch }
 import ./totals { Tally }
 
 // The tally has each of the result lines in `output` once, as accepted or as rejected.
@@ -35,27 +36,30 @@ pub type Progress {
   pub readonly last_row: Place? = none,
   pub readonly other_lines: Size = 0,
   pub readonly unknown_statuses: UnknownStatuses? = none,  // These are among the other lines.
+  pub readonly watch: Watch?,  // None unless the output comes through a terminal.
   whole_lines: ProofOnly<List<u8>> = proof_only([]),
   unfinished_line: List<u8> = [],
 }
   claim is_tally_of(@monitor.totals.all, @whole_lines)
   claim count_of(@unknown_statuses) == unknown_statuses_in(@whole_lines)
+  claim if @watch is some(watch) { watch.seen == lines_in(@whole_lines) }
   claim @whole_lines.size == 0 or @whole_lines.last() == '\n'
   claim not @unfinished_line.has('\n')
 
 // All that has been added.
 pub spec fn Progress.output(self) -> [u8] { @whole_lines + @unfinished_line }
 
-pub fn Progress.new(take monitor: Monitor) -> Progress {
+pub fn Progress.new(take monitor: Monitor, is_from_terminal: Bool = false) -> Progress {
   proved require monitor.totals.all.rows == 0
   claim result.output().size == 0 and identical(result.monitor, monitor)
+  claim (result.watch is not none) == is_from_terminal
 
-  Progress { monitor }
+  Progress { monitor, watch: if is_from_terminal { Watch.new() } else { none } }
 }
 
 pub fn Progress.add(edit self, bytes: [u8]) {
   claim @output() == (old self).output() + bytes
-  claim @monitor.continues(old @monitor)
+  claim @monitor.continues(old @monitor) and (@watch is none) == (old @watch is none)
   claim if (old @monitor).has_not_failed_early() { @monitor.has_not_failed_early() }
 
   var rest = bytes
@@ -82,6 +86,8 @@ pub fn Progress.is_in_mid_line(self) -> Bool { not @unfinished_line.is_empty() }
 pub fn Progress.finish(edit self, was_cut_short: Bool) {
   claim is_tally_of(@monitor.totals.all, (old self).output())
   claim count_of(@unknown_statuses) == unknown_statuses_in((old self).output())
+  claim (@watch is none) == (old @watch is none)
+  claim if @watch is some(watch) { watch.seen == lines_in((old self).output()) }
   claim @monitor.has_missed_nothing() and @monitor.continues(old @monitor)
 
   proof one_more_line(@whole_lines, @unfinished_line)
@@ -91,7 +97,7 @@ pub fn Progress.finish(edit self, was_cut_short: Bool) {
 
 fn Progress.end_line(edit self, was_cut_short: Bool) {
   claim @whole_lines == (old self).output() + ['\n'] and @unfinished_line.size == 0
-  claim @monitor.continues(old @monitor)
+  claim @monitor.continues(old @monitor) and (@watch is none) == (old @watch is none)
   claim if (old @monitor).has_not_failed_early() { @monitor.has_not_failed_early() }
 
   line = replace(edit @unfinished_line, [])
@@ -103,13 +109,15 @@ fn Progress.add_line(edit self, line: [u8], was_cut_short: Bool) {
   claim before Monitor.add(_, row) { last results.parse returned some(parsed) and parsed == row }
   claim @whole_lines == old @whole_lines + line + ['\n']
     and @unfinished_line == old @unfinished_line
-  claim @monitor.continues(old @monitor)
+  claim @monitor.continues(old @monitor) and (@watch is none) == (old @watch is none)
   claim if (old @monitor).has_not_failed_early() { @monitor.has_not_failed_early() }
 
   proof one_more_line(@whole_lines, line)
   fields = if was_cut_short { results.whole_fields(line) } else { line }
   line_number = @monitor.totals.all.rows + @other_lines + 1
-  match results.parse(fields, line_number) {
+  parsed_row = results.parse(fields, line_number)
+  if edit @watch is some(watch) { watch.add(line, is_result: parsed_row is not none) }
+  match take parsed_row {
     some(row) => {
       @last_row = row.place
       @monitor.add(row)
@@ -139,6 +147,10 @@ proof fn one_more_line(whole_lines: [u8], line: [u8]) {
   claim unknown_statuses_in(whole_lines + line + ['\n'])
     == unknown_statuses_in(whole_lines + line)
     == unknown_statuses_in(whole_lines) + if results.is_unknown_status(line) { 1 } else { 0 }
+  claim lines_in(whole_lines + line + ['\n']) == lines_in(whole_lines) + [line]
+  claim if line.size > 0 {
+    lines_in(whole_lines + line) == lines_in(whole_lines) + [line]
+  }
 
   parts_one(line, '\n')
   parts_join(whole_lines + line, '\n', [])

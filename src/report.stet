@@ -29,6 +29,7 @@ pub fn verdict(outcome: Outcome) -> Verdict {
       and outcome.ending.was_read_to_end
       and outcome.save_failure is none
       and outcome.unknown_statuses is none
+      and outcome.ran_together_at is none
       and outcome.monitor.totals.all.rows > 0
       and outcome.monitor.schools.troubles.is_empty()
       and not outcome.monitor.is_undecided()
@@ -184,6 +185,10 @@ fn faults(outcome: Outcome) -> List<Text> {
     lines.push(
       "Lines with an unknown status: {unknown.count.with_commas()}, from line {unknown.first_line} of the results."
     )
+  }
+
+  if outcome.ran_together_at is some(line) {
+    lines.push("Results ran together at line {line} of the results, so the totals may be short.")
   }
 
   lines

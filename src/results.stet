@@ -82,9 +82,23 @@ pub fn has_unknown_status(line: [u8]) -> Bool {
   proof parts_three(line, '\t')
   (_, some(fields)) = line.cut('\t') else return false
   (second, some(_)) = fields.cut('\t') else return false
-  number = second.trim()
-  not number.is_empty() and number.all(byte => byte.is_digit())
+  is_number(second.trim())
 }
+
+pub fn has_another_result(line: [u8]) -> Bool {
+  proved require is_result(line)
+  claim result == holds_another_result(line)
+
+  fields = line.split('\t').list()
+  for at in 1..fields.size - 2 {
+    ends_in_status = fields[at].ends_with("ok") or fields[at].ends_with("rejected")
+    if ends_in_status and is_number(fields[at + 1]) { return true }
+  }
+
+  false
+}
+
+fn is_number(field: [u8]) -> Bool { not field.is_empty() and field.all(byte => byte.is_digit()) }
 
 // Drops the last field of a line that was cut short, where "row 1234" might read as "row 12".
 pub fn whole_fields(line: [u8]) -> [u8] {

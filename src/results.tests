@@ -39,3 +39,11 @@ test "other lines have no status" {
   expect not has_unknown_status("progress\t{number}\t7")
   expect not has_unknown_status(each("", "7", "total\t7", "7\tNorth\t7", "skipped 7 North"))
 }
+
+test "another result inside a line needs its status, a tab, digits and a tab" {
+  start = each("ok\t", "rejected\t7\tNor", "\u{feff}ok\t7\tNorth\tx\ty\t")
+  expect has_another_result(start + each("ok\t8\t", "rejected\t008\tSouth\tx"))
+  expect not has_another_result(
+    start + each("8\tSouth", "ok\t8", "ok\t\tx", "ok\t 8\tx", "OK\t8\tx")
+  )
+}

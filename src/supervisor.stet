@@ -7,6 +7,7 @@ import ./importer { Ending, Importer }
 import ./monitor { Monitor }
 import ./progress { Progress, UnknownStatuses }
 import ./results { Place }
+import ./run_together
 import ./workers
 
 pub type StopCause = general_failure | interrupted(unix.SignalKind) | needs_terminal
@@ -20,7 +21,8 @@ pub data Outcome {
   last_row: Place?,
   other_lines: Size,
   unknown_statuses: UnknownStatuses?,
-  was_cut_short: Bool,  // The output broke off partway through a line.
+  ran_together_at: Size?,  // The first line where results did.
+  was_cut_short: Bool,     // The output broke off partway through a line.
   stop: Stop?,
   ending: Ending,
   save_failure: io.Error?,
@@ -106,10 +108,19 @@ pub fn supervise(
   claim progress.is_tally_of(result.monitor.totals.all, output_read())
   claim progress.count_of(result.unknown_statuses) == progress.unknown_statuses_in(output_read())
 
-  var supervisor = Supervisor { importer: running, progress: Progress.new(judge) }
+  // Results that ran together are looked for just if they came through a terminal.
+  claim if running.prints_to_terminal {
+    run_together.is_first_to_run_together(progress.lines_in(output_read()), result.ran_together_at)
+  } else {
+    result.ran_together_at is none
+  }
+
+  counted = Progress.new(judge, is_from_terminal: running.prints_to_terminal)
+  var supervisor = Supervisor { importer: running, progress: counted }
   loop {
     invariant supervisor.progress.output() == output_read()
     invariant supervisor.progress.monitor.continues(old judge)
+    invariant (supervisor.progress.watch is not none) == (old running).prints_to_terminal
     invariant (supervisor.progress.monitor.general_failure is not none)
       == has_found_general_failure()
     invariant (supervisor.stop is not none) == has_cause_to_stop()
@@ -146,6 +157,15 @@ fn Supervisor.finish(take self, ending: Ending) -> Outcome {
     result.monitor.general_failure is not none
   }
 
+  claim if @progress.watch is not none {
+    run_together.is_first_to_run_together(
+      progress.lines_in(@progress.output()),
+      result.ran_together_at,
+    )
+  } else {
+    result.ran_together_at is none
+  }
+
   // A last line with no line ending is harmless if the importer finished.
   was_stopped = @stop is some(stop) and not stop.had_already_ended
   was_cut_short = @progress.is_in_mid_line() and (was_stopped or ending.exit != :exited(0))
@@ -156,6 +176,7 @@ fn Supervisor.finish(take self, ending: Ending) -> Outcome {
     last_row: @progress.last_row,
     other_lines: @progress.other_lines,
     unknown_statuses: @progress.unknown_statuses,
+    ran_together_at: @progress.watch?.found,
     was_cut_short,
     stop: @stop,
     ending,
