@@ -1840,3 +1840,77 @@ test "the first line to run together ends the first paragraph, whatever else wen
       """)
   })
 }
+
+test "a shift in a sorted file isn't dated from an earlier school's trouble" {
+  output = named_rows(4100, (row, _) => match row {
+    1..=400 => ("A", "unknown_course")
+    401..=500 => ("B", "")
+    501..=4000 => ("B", "bad_date")
+    else => ("C", "bad_date")
+  })
+
+  with_importer(still_running_after(output), () => {
+    run = run_command("--results out importer")
+    expect run.exit_code == 1 and run.stdout == """
+        GENERAL FAILURE: the rejections aren't confined to one school.
+        The trouble began at about row 501. Look for: bad_date.
+        At row 4100, 500 of the last 500 rows had been rejected.
+        That's 100.0%, where 0.0% is usual and 10.0% is the limit.
+        The importer was told to stop.
+
+        A: from row 1 to row 400, 400 of its 400 rows were rejected, where 0.0% is usual. Look for: unknown_course.
+
+        Rows reported: 4,100 (100 accepted, 4,000 rejected)
+        Of those, read after it was told to stop: 0
+        Last reported: row 4100
+        No earlier good imports were given, so no rejections count as usual.
+
+        Reason          Rejected  Out of   Rate  Usual
+        bad_date           3,600   4,100  87.8%   0.0%
+        unknown_course       400   4,100   9.8%   0.0%
+
+        School  Rejected  Out of    Rate  Usual
+        B          3,500   3,600   97.2%   0.0%
+        A            400     400  100.0%   0.0%
+        C            100     100  100.0%   0.0%
+
+        """
+  })
+}
+
+test "nor is one in a mixed file, once the window has passed that trouble" {
+  output = named_rows(4170, (row, _) => match row {
+    1001..=4000 => ("A", "unknown_course")
+    else => ("S{row % 4}", if row > 4150 { "bad_date" } else { "" })
+  })
+
+  with_importer(still_running_after(output), () => {
+    run = run_command("--min-rows 100 --results out importer")
+    expect run.exit_code == 1 and run.stdout == """
+        GENERAL FAILURE: the rejections aren't confined to one school.
+        The trouble began at about row 4151. Look for: bad_date.
+        At row 4170, 20 of the last 100 rows had been rejected.
+        That's 20.0%, where 0.0% is usual and 10.0% is the limit.
+        The importer was told to stop.
+
+        A: from row 1001 to row 4000, 3,000 of its 3,000 rows were rejected, where 0.0% is usual. Look for: unknown_course.
+
+        Rows reported: 4,170 (1,150 accepted, 3,020 rejected)
+        Of those, read after it was told to stop: 0
+        Last reported: row 4170
+        No earlier good imports were given, so no rejections count as usual.
+
+        Reason          Rejected  Out of   Rate  Usual
+        unknown_course     3,000   4,170  71.9%   0.0%
+        bad_date              20   4,170   0.5%   0.0%
+
+        School  Rejected  Out of    Rate  Usual
+        A          3,000   3,000  100.0%   0.0%
+        S0             5     292    1.7%   0.0%
+        S1             5     293    1.7%   0.0%
+        S2             5     293    1.7%   0.0%
+        S3             5     292    1.7%   0.0%
+
+        """
+  })
+}
