@@ -244,6 +244,55 @@ test "however the schools are laid out, a shift is traced to its first row" (
   expect monitor.general_failure?.began.line == first_bad
 }
 
+// One school loses `length` rows. After each, the other schools have `mixed_in` good ones.
+data EarlierTrouble { length: TroubleLength, mixed_in: MixedIn }
+type TroubleLength = Int where 12 <= it <= 300
+type MixedIn = Int where 0 <= it <= 2
+type Gap = Int where 20 <= it <= 250
+type SmallMargin = Int where 1 <= it <= 10
+
+fn Monitor.add_next(edit self, school: Str, reason: Str = "") {
+  @add(row(@totals.all.rows + 1, school, reason))
+}
+
+test "however schools were in trouble before, 20 good rows from others set a shift apart" (
+  troubles: List<EarlierTrouble>,
+  gap: Gap,
+  batches: Batches,
+  spacing: Spacing,
+  margin: SmallMargin,
+) {
+  var monitor = Monitor.new(Limits { ..limits_after([]), margin }, 50)
+
+  // The last school in trouble is a, which the batches may have too. A window of good rows comes
+  // before each, so that no two are a general failure.
+  for at, trouble in reverse troubles.first_items(3) {
+    for _ in 0..50 { monitor.add_next("d") }
+    for _ in 0..trouble.length {
+      monitor.add_next(["a", "x", "y"][at], "unknown_course")
+      for _ in 0..trouble.mixed_in { monitor.add_next("d") }
+    }
+  }
+
+  schools = schools_in_file(batches)
+  var good_rows = 0, first_bad: Int? = none, shifted_rows = Map<Text, Int>()
+  for school in schools + schools.last_items(200) + schools.last_items(200) {
+    if good_rows < gap {
+      if school != "a" { good_rows += 1 }
+      monitor.add_next(school)
+    } else {
+      first_bad = first_bad else (monitor.totals.all.rows + 1)
+      edit earlier = shifted_rows.get_or_insert(school, 0)
+      monitor.add_next(school, if earlier % spacing == 0 { "bad_date" } else { "" })
+      earlier += 1
+    }
+  }
+
+  expect monitor.general_failure is some(failure)
+    and failure.began.line == first_bad
+    and failure.reasons == ["bad_date"]
+}
+
 data ReasonRun { school: SchoolNumber, reason: ReasonNumber, length: RunLength }
 type ReasonNumber = Int where 0 <= it <= 2  // 0 is an accepted row.
 const reason_names: List<Text> = ["", "no_email", "bad_date"]
