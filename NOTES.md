@@ -27,7 +27,7 @@
 - A school with fewer than 100 rows in the earlier imports is held to the usual rate over all schools. With no earlier imports, the usual rate is 0.
 - A stretch begins at a rejection, and ends once its rejections are no more than its limit allows. Each rate has its own stretches. The first burst is the first of them to have ten too many, or on a tie the one that began earlier.
 - The report on a general failure lists only the schools whose trouble was noticed before it began.
-- Where trouble began is an estimate. An ordinary mistake just before it can make it a few rows early, and a rate that's barely over its limit can make it late. One school's earlier trouble is told apart from it if the others had 20 rows in between (or half of `--min-rows`, if that's fewer).
+- Where trouble began is an estimate. An ordinary mistake just before it can make it a few rows early, and a rate that's barely over its limit can make it late. One school's earlier trouble is told apart from it if the others had 20 rows in between (or half of `--min-rows`, if that's fewer), and were within their limit at the end of those. That holds however long ago it was, and for several schools' troubles in turn. So in a sorted file, a shift that spoils only some rows can be dated from its second school, if that one's first rows happen to be good.
 - Names are compared exactly, apart from spaces around them. Only a match with the list of schools ignores the case of A to Z, so `Fern` and `FERN` are two unlisted names, and `É` doesn't match `é`.
 - The list's line numbers count its blank lines. If it has several clashes, only the first is reported.
 - An unlisted name in an earlier good import raises no doubt, and isn't reported.

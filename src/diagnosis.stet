@@ -4,7 +4,6 @@ import ./named_reasons { Rejections }
 import ./onset
 import ./recent { Recent }
 import ./results { Place }
-import ./schools { Schools }
 import ./stretches { Stretches }
 import ./totals { Measure, Totals }
 
@@ -21,16 +20,10 @@ pub type Evidence = rate(Window) | named_reason(Rejections)
 // The latest rows, whose rate is over its limit.
 pub data Window { measure: Measure, rows: Size, rejected: Size, usual: Rate, limit: Rate }
 
-pub fn of_rate(
-  latest: Recent,
-  overall: Stretches,
-  by_school: Schools,
-  measure: Measure,
-  rates: Limits,
-) -> Diagnosis {
+pub fn of_rate(latest: Recent, overall: Stretches, measure: Measure, rates: Limits) -> Diagnosis {
   window = latest.window()
   last = window.last() else panic("a general failure has a full window")
-  began = onset.find(latest, overall, by_school, measure, rates)
+  began = onset.find(latest, overall, measure, rates)
   since_began = Totals.of(latest.rows.filter(row => row.place.line >= began.line))
   Diagnosis {
     began,

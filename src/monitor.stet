@@ -142,7 +142,9 @@ pub fn Monitor.add(edit self, take row: Row) {
   @stretches.add(row, @rates)
   proof stretches.one_more_row(stretches_before, @stretches, @recent.seen, row, @rates)
   @named.add(row)
+  is_suspect = row.is_rejected() and row.school is some(school) and @schools.troubles.has(school)
   @recent.add(row)
+  if is_suspect { @stretches.suspect_last_row(@recent, @rates) }
   is_due = @totals.all.rows % @recent.window_size.ceil_div(judgments_per_window) == 0
   if is_due and @totals.all.rows >= @recent.window_size { @judge() }
 }
@@ -179,7 +181,7 @@ pub fn Monitor.judge(edit self) {
 
   if @general_failure is not none { return }
   if @recent.general_failure(@rates) is some(measure) {
-    @general_failure = diagnosis.of_rate(@recent, @stretches, @schools, measure, @rates)
+    @general_failure = diagnosis.of_rate(@recent, @stretches, measure, @rates)
   } else if @named.general_failure() is some(counted) {
     @general_failure = diagnosis.of_named_reason(@recent, counted)
   }

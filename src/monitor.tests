@@ -148,6 +148,25 @@ test "it takes 20 rows from other schools to tell one school's earlier trouble a
   expect where_it_began([(600, "a"), (400, "B"), (gap, "c"), (81, "C")], min_rows) == began
 }
 
+test "it takes as many if those rows are forgotten, whichever school the shift is found in" {
+  (gap, began) = each((19, 1), (20, 421), (190, 591))
+  expect where_it_began([(400, "A"), (gap, "b"), (3500, "B"), (200, each("A", "C"))]) == began
+}
+
+test "good rows don't set apart earlier trouble that several schools had" {
+  expect where_it_began([(30, "A"), (30, "B"), (100, "c"), (3000, "C"), (500, "D")]) == 1
+}
+
+test "two schools' troubles that are a general failure by themselves date from the second" {
+  runs = [(100, "A"), (25, "c"), (100, "B"), (50, "c"), (1, "C"), (500, "d e f g h i")]
+  expect where_it_began(runs) == 126
+}
+
+test "a school's own good rows set its trouble apart from the next school's, if they fill a window" {
+  (gap, began) = each((80, 1), (100, 501))
+  expect where_it_began([(400, "A"), (gap, "a"), (300, "B"), (100, "C")], min_rows: 100) == began
+}
+
 test "no single school's earlier trouble is the beginning, even after another's" {
   runs = [(600, "a b c d"), (100, "A b c d"), (600, "a B c d"), (100, "A B C D")]
   expect where_it_began(runs) == 1301

@@ -47,23 +47,13 @@ fn Stretch.reject(edit self, here: Start, limit: limits.Rate) -> Bool {
 pub type Schools {
   stretches: Map<(Text, Measure), Stretch> = Map(),
   pub readonly troubles: Map<Text, Trouble> = Map(),  // In the order that they were found.
-  // A run is one school's rows with no other school's between them. This has the first rejection
-  // in the latest run that had one.
-  run_starts: Map<Text, Place> = Map(),
-  run_school: Text? = none,  // None until the current run has a rejection.
 }
 
 pub fn Schools.new() -> Schools { Schools {} }
 
 // `tally` is the school's, and already includes the row.
 pub fn Schools.add(edit self, school: Str, row: Row, tally: Tally, rates: Limits) {
-  if @run_school != school { @run_school = none }
   reason = row.rejection else return
-  if @run_school is none {
-    @run_school = school
-    @run_starts[school] = row.place
-  }
-
   here = Start {
     place: row.place,
     rows_before: tally.rows - 1,
@@ -97,11 +87,4 @@ fn Trouble.extend(edit self, start: Start, last: Place, tally: Tally) {
   @last = last
   @rows = tally.rows - @start.rows_before
   @rejected = tally.rejected - @start.rejected_before
-}
-
-// Where the school's latest stretch began, looking no further back than its latest run.
-pub fn Schools.failing_since(self, school: Str, measure: Measure) -> Place? {
-  stretch_start = (try @stretches.get((school, measure))).start.place
-  run_start = try @run_starts.get(school)
-  if run_start.line > stretch_start.line { run_start } else { stretch_start }
 }

@@ -4,8 +4,9 @@
 // As in the schools module, a stretch begins at a rejection, and ends when accepted rows have used
 // up its excess.
 import ./limits { Limits, clear_excess, max_excess }
-import ./recent { WindowSize }
+import ./recent { Recent, WindowSize }
 import ./results { Place, Row }
+import ./suspects { Suspects }
 import ./totals { Measure }
 
 data Stretch {
@@ -14,6 +15,7 @@ data Stretch {
   last_rise: Size,  // How many rows there had been when its excess last rose.
   excess: Int = 0,
   peak: Int = 0,
+  suspects: Suspects,
 }
 
 pub type Stretches {
@@ -39,6 +41,23 @@ pub fn Stretches.add(edit self, row: Row, rates: Limits) {
   @advance(row, rates)
 }
 
+// The row that was just added, here and to `latest`, is from a school that's in trouble.
+pub fn Stretches.suspect_last_row(edit self, latest: Recent, rates: Limits) {
+  claim @first_burst == old @first_burst and every measure: Measure {
+    every excess: Int {
+      @covers(measure, excess) == (old self).covers(measure, excess)
+    }
+  }
+
+  row = latest.rows.last() else panic("a row was just added")
+  school = row.school else panic("the row is a school's")
+  for edit stretch in @open {
+    if stretch.measure.counts(row) {
+      stretch.suspects.include(school, latest, stretch.measure, rates)
+    }
+  }
+}
+
 // Like `add`, but follows only one measure.
 pub fn Stretches.add_for(edit self, measure: Measure, row: Row, rates: Limits) {
   if measure.counts(row) { @begin(measure, row.place) }
@@ -46,7 +65,9 @@ pub fn Stretches.add_for(edit self, measure: Measure, row: Row, rates: Limits) {
 }
 
 fn Stretches.begin(edit self, take measure: Measure, start: Place) {
-  if @open_since(measure) is none { @open.push(Stretch { measure, start, last_rise: @rows }) }
+  if @open_since(measure) is none {
+    @open.push(Stretch { measure, start, last_rise: @rows, suspects: Suspects.new(start) })
+  }
 }
 
 fn Stretches.advance(edit self, row: Row, rates: Limits) {
@@ -63,6 +84,7 @@ fn Stretches.advance(edit self, row: Row, rates: Limits) {
     if excess > 0 { stretch.last_rise = @rows }
     stretch.excess = min(stretch.excess + excess, max_excess)
     stretch.peak = max(stretch.peak, stretch.excess)
+    stretch.suspects.add(row, excess, @window_size)
   }
 
   if @first_burst is none {
@@ -82,18 +104,23 @@ fn Stretches.is_in_window(self, stretch: Stretch) -> Bool {
 }
 
 // Where the stretch began that's still going on, if there is one.
-pub fn Stretches.open_since(self, measure: Measure) -> Place? {
+fn Stretches.open_since(self, measure: Measure) -> Place? {
   @open.first_where(stretch => stretch.measure == measure)?.start
 }
 
-// The window has to be over the limit. Of the stretches that reach into it, this gives the start of
-// the latest that's clearly trouble, or else of the worst.
-pub fn Stretches.trouble_since(self, measure: Measure) -> Place {
+pub fn Stretches.trouble_since(self, measure: Measure) -> Place { @trouble(measure).start }
+
+pub fn Stretches.suspects_in_trouble(self, measure: Measure) -> Suspects {
+  @trouble(measure).suspects
+}
+
+// The window has to be over the limit. Of the stretches that reach into it, this gives the latest
+// that's clearly trouble, or else the worst.
+fn Stretches.trouble(self, measure: Measure) -> Stretch {
   kept = @ended.map(stretch => stretch) + @open
   in_window = kept.filter(stretch => stretch.measure == measure and @is_in_window(stretch))
-  chosen = in_window.max_by(stretch => (min(stretch.peak, clear_excess), stretch.start.line))
+  in_window.max_by(stretch => (min(stretch.peak, clear_excess), stretch.start.line))
     else panic("a window that's over the limit has a row that's over it")
-  chosen.start
 }
 
 // Some open stretch has at least this much excess, if it's any at all.
