@@ -1914,3 +1914,32 @@ test "nor is one in a mixed file, once the window has passed that trouble" {
         """
   })
 }
+
+test "a school's line includes the last of its trouble, but not a lone mistake after it" {
+  output = rows_in_turn(8000, 4, row => {
+    if row % 4 == 0 and row is 1..=400 | 1001..=1060 | 1400 { "rejected" } else { "ok" }
+  })
+
+  with_importer(printing(output), () => {
+    run = run_command("--results out importer")
+    expect run.exit_code == 3 and run.stdout == """
+      SCHOOL TROUBLE: the import finished, with trouble only in the schools below.
+
+      S0: from row 4 to row 1060, 115 of its 265 rows were rejected, where 0.0% is usual. Look for: bad_date.
+
+      Rows reported: 8,000 (7,884 accepted, 116 rejected)
+      Last reported: row 8000
+      No earlier good imports were given, so no rejections count as usual.
+
+      Reason    Rejected  Out of  Rate  Usual
+      bad_date       116   8,000  1.4%   0.0%
+
+      School  Rejected  Out of  Rate  Usual
+      S0           116   2,000  5.8%   0.0%
+      S1             0   2,000  0.0%   0.0%
+      S2             0   2,000  0.0%   0.0%
+      S3             0   2,000  0.0%   0.0%
+
+      """
+  })
+}
