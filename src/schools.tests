@@ -50,3 +50,50 @@ test "trouble that returns is reported from its first row to its last" {
   expect span(trouble_after(runs)) == (1, 1100)
   expect trouble_after(runs) is some(trouble) and trouble.rows == 1100 and trouble.rejected == 100
 }
+
+// Some good rows, and then some rejected ones.
+data Bout { good: GoodRows, bad: BadRows, is_new_reason: Bool }
+type GoodRows = Int where 0 <= it <= 220
+type BadRows = Int where 1 <= it <= 25
+
+// The last row to end some rows that have ten rejections too many, where those don't end in rows
+// that are under the limit. `excesses` has each row's, in hundredths.
+fn model_last_row(excesses: [Int]) -> Int? {
+  for last in reverse 1..=excesses.size {
+    var sum = 0
+    for excess in reverse excesses[..last] {
+      sum += excess
+      if sum < 0 { break }
+      if sum >= 1000 { return last }
+    }
+  }
+
+  none
+}
+
+fn expect_as_in_model(runs: [(Int, Str)]) {
+  rows = runs.flat_map(((length, reason)) => List.filled(length, reason))
+  last_rows = [
+    model_last_row(rows.map(reason => if reason.is_empty() { -50 } else { 50 })),
+    model_last_row(rows.map(reason => if reason == "bad_date" { 90 } else { -10 })),
+  ]
+
+  trouble = trouble_after(runs)
+  expect trouble?.last.line == last_rows.filter_map(last => last).max()
+  if trouble is some(found) {
+    included = rows[found.first().line - 1..found.last.line]
+    expect found.rows == included.size
+    expect found.rejected == included.count(reason => not reason.is_empty())
+  }
+}
+
+test "trouble ends with the last rows that are trouble by themselves, whatever came before" (
+  bouts: [Bout; 8],
+) {
+  var runs: List<(Int, Str)> = [(30, "bad_date")]
+  for bout in bouts {
+    runs.push((bout.good, ""))
+    runs.push((bout.bad, if bout.is_new_reason { "bad_date" } else { "no_email" }))
+    expect_as_in_model(runs)
+  }
+}
