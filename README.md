@@ -81,7 +81,7 @@ If several named reasons fail at one check, it's about the one whose first row c
 
 ## When it's in doubt
 These never stop an import, but turn exit code 0 into 3.
-- **A school is in trouble** once a stretch of its rows has ten more rejections than a limit allows. That's announced on standard error at once.
+- **A school is in trouble** once a stretch of its rows has ten more rejections than a limit allows. That's announced on standard error at once. Its line in the report runs to the end of the last rows that would be trouble by themselves, so a lone mistake after a recovery isn't in it.
 - **A burst** is such a stretch of the whole import, whichever schools its rows are from and wherever it lies. With the default options and no history, 12 rejections in a row are one. A TROUBLE report gives the first row of the first burst. But where any school is in trouble, a burst changes nothing in the report, even if it's in other schools' rows.
 - **An import with too few rows to judge** has fewer than `--min-rows` outside its largest school. It's also in doubt if more than half of all its rows were rejected, and that's over the limit for all rejections. With no burst and no school in trouble, the report gives its first rejected row.
 - **An unlisted name** is in doubt once a row of it is accepted, or it has ten rows. These names are compared exactly, apart from spaces around them. The first is announced on standard error at once. The headline says so only if nothing else was wrong.

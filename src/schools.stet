@@ -21,8 +21,9 @@ pub type Trouble {
 
 pub fn Trouble.first(self) -> Place { @start.place }
 
-// `excess` was worked out at the latest rejection, when the school had `rows` rows.
-data Stretch { start: Start, rows: Size, excess: Int = 0, peak: Int = 0 }
+// `excess` was worked out at the latest rejection, when the school had `rows` rows. `trough` is the
+// lowest that it has been since its latest `peak`.
+data Stretch { start: Start, rows: Size, excess: Int = 0, peak: Int = 0, trough: Int = 0 }
 
 // What's left of the excess once the school has `rows` rows, if no more were rejected.
 fn Stretch.excess_at(self, rows: Size, limit: limits.Rate) -> Int {
@@ -30,7 +31,8 @@ fn Stretch.excess_at(self, rows: Size, limit: limits.Rate) -> Int {
 }
 
 // Returns whether this rejection is part of a school's trouble. An ordinary mistake during the
-// recovery doesn't bring the excess back to its peak, so it isn't.
+// recovery doesn't bring the excess back to its peak, so it isn't. Rows that are trouble by
+// themselves make a new peak, even if it's lower than the last.
 fn Stretch.reject(edit self, here: Start, limit: limits.Rate) -> Bool {
   var left = @excess_at(here.rows_before, limit)
   if left <= 0 {
@@ -40,8 +42,12 @@ fn Stretch.reject(edit self, here: Start, limit: limits.Rate) -> Bool {
 
   @rows = here.rows_before + 1
   @excess = min(left + limits.one - limit, max_excess)
-  @peak = max(@peak, @excess)
-  @excess >= clear_excess and @excess == @peak
+  @trough = min(@trough, left)
+  if @excess < @peak and @excess - @trough < clear_excess { return false }
+
+  @peak = @excess
+  @trough = @excess
+  @excess >= clear_excess
 }
 
 pub type Schools {
