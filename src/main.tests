@@ -1943,3 +1943,14 @@ test "a school's line includes the last of its trouble, but not a lone mistake a
       """
   })
 }
+
+test "a second list of schools is refused" {
+  output = rows_in_turn(2000, 4, row => if row % 4 == 0 and row > 1000 { "rejected" } else { "ok" })
+  with_importer(printing(output), () => {
+    write_file("north.txt", "S0\nS1\n")
+    write_file("south.txt", "S2\nS3\n")
+    run = run_command("--schools north.txt --schools south.txt --results out importer")
+    expect run.exit_code == 2 and run.stdout == "" and run.stderr.contains("--schools")
+    expect read_file("out") is none and Exec.calls.is_empty()
+  })
+}
