@@ -1954,3 +1954,20 @@ test "a second list of schools is refused" {
     expect read_file("out") is none and Exec.calls.is_empty()
   })
 }
+
+test "however the options are written, an import goes ahead just if it has at most one list" {
+  options = List.filled_by(3, _ => {
+    each("--schools schools", "--schools=other", "--margin 5", "")
+  })
+
+  with_list(printing("ok\t1\tAshby High\n"), () => {
+    write_file("other", "Ashby High\n")
+
+    // What follows the importer's name is the importer's.
+    run = run_command("{options.join(" ")} --results out importer --schools a --schools b")
+    is_refused = options.count(option => option.starts_with("--schools")) > 1
+    expect run.exit_code == if is_refused { 2 } else { 0 }
+    expect run.stderr.contains("--schools") == is_refused
+    expect (read_file("out") is none) == is_refused and Exec.calls.is_empty() == is_refused
+  })
+}
