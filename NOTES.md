@@ -29,6 +29,7 @@
 - The report on a general failure lists only the schools whose trouble was noticed before it began.
 - Where trouble began is an estimate. An ordinary mistake just before it can make it a few rows early, and a rate that's barely over its limit can make it late. One school's earlier trouble is told apart from it if the others had 20 rows in between (or half of `--min-rows`, if that's fewer), and were within their limit at the end of those. That holds however long ago it was, and for several schools' troubles in turn. So in a sorted file, a shift that spoils only some rows can be dated from its second school, if that one's first rows happen to be good.
 - Names are compared exactly, apart from spaces around them. Only a match with the list of schools ignores the case of A to Z, so `Fern` and `FERN` are two unlisted names, and `É` doesn't match `é`.
+- Of the options that take one value, only `--schools` is refused if it's given twice. For the rest, the last value counts.
 - The list's line numbers count its blank lines. If it has several clashes, only the first is reported.
 - An unlisted name in an earlier good import raises no doubt, and isn't reported.
 - The first name in doubt is announced even during a shutdown, or after a general failure.

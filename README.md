@@ -49,7 +49,7 @@ Without `--schools`, every name in a result line is a school. With it, the schoo
     Ashby High
     Dale College	Dale Coll.	Dale Sixth Form
 
-Spellings match if they differ at most in the case of A to Z. Spaces around them, empty fields, blank lines, a byte-order mark and CRLF endings are ignored. The list is refused if it can't be read, has no school, or has matching spellings on two lines.
+Spellings match if they differ at most in the case of A to Z. Spaces around them, empty fields, blank lines, a byte-order mark and CRLF endings are ignored. The list is refused if it can't be read, has no school, or has matching spellings on two lines. A second `--schools` is refused too, so put all the schools in one file.
 
 - **A listed row** matches a spelling, and is that school's in every rule, report and announcement, under the line's first name. That goes for earlier good imports too. The saved results keep the importer's own spellings, so a later list applies to them.
 - **An unlisted row** has a name that matches none. Like a row with a blank school, it's held to the usual rate over all schools, is never left out, and is never a school in trouble. In earlier good imports it counts only toward the rates over all schools.

@@ -83,6 +83,14 @@ claim never uses Exec.signal_adopted
 claim never uses unix.ProcessControl except [workers.wake_suspended]
 claim never uses workers.wake_suspended except [supervisor.supervise]
 
+// `Options` keeps only the last list. Making it keep them all would have --help say that the option
+// can be repeated. A value that begins with two dashes is joined to its option, so none is counted.
+fn has_several_lists(options: Options) -> Bool {
+  words = Env.args()
+  before_importer = words[..words.size - options.arguments.texts().size - 1]
+  before_importer.count(word => word.cut('=').0 == "--schools") > 1
+}
+
 fn read_list(options: Options) -> SchoolList? {
   file = try options.schools
   school_list.read(file.path())
@@ -163,6 +171,10 @@ fn main() -> u8 {
   claim every guard(_, _, _, _) returned code { result == code }
 
   options = cli.read<Options>("import-guard") catch e { return cli.report(e) }
+  if has_several_lists(options) {
+    return cli.report(cli.invalid("import-guard", "--schools was given twice"))
+  }
+
   list = read_list(options) catch e {
     return io.report(not_started, match e {
       io.Error(cause) => "import-guard: {cause}"

@@ -1957,7 +1957,7 @@ test "a second list of schools is refused" {
 
 test "however the options are written, an import goes ahead just if it has at most one list" {
   options = List.filled_by(3, _ => {
-    each("--schools schools", "--schools=other", "--margin 5", "")
+    each("--schools schools", "--schools=other", "--margin 5", "--stop-on=--schools", "")
   })
 
   with_list(printing("ok\t1\tAshby High\n"), () => {
