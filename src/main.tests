@@ -1971,3 +1971,36 @@ test "however the options are written, an import goes ahead just if it has at mo
     expect (read_file("out") is none) == is_refused and Exec.calls.is_empty() == is_refused
   })
 }
+
+test "a last row that lost its school isn't taken for a second school's" {
+  lines = List.filled_by(1000, n => if (n + 1) % 100 == 0 {
+    "rejected\t{n + 1}\tDale"
+  } else {
+    "ok\t{n + 1}\tS{(n + 1) % 4}"
+  })
+
+  with_importer(Script { steps: [:stdout(lines.join("\n"))], code: 1 }, () => {
+    run = run_command("--stop-on '(no reason given)' --results out importer")
+    expect run.exit_code == 4 and run.stdout == """
+      CHECK: the import didn't go as it should.
+      The importer failed with exit code 1.
+      Its output broke off in mid-line, so it may not have reported its last rows.
+
+      Rows reported: 1,000 (990 accepted, 10 rejected)
+      Last reported: row 1000
+      No earlier good imports were given, so no rejections count as usual.
+
+      Reason             Rejected  Out of  Rate  Usual
+      (no reason given)        10   1,000  1.0%   0.0%
+
+      School       Rejected  Out of    Rate  Usual
+      Dale                9       9  100.0%   0.0%
+      S0                  0     240    0.0%   0.0%
+      S1                  0     250    0.0%   0.0%
+      S2                  0     250    0.0%   0.0%
+      S3                  0     250    0.0%   0.0%
+      (no school)         1       1  100.0%
+
+      """
+  })
+}
