@@ -1,3 +1,4 @@
+import ./recent
 import ./samples { limits_after }
 
 // The claims cover the numbers of rows. These tests cover their places and their fields.
@@ -21,4 +22,45 @@ test "a last line that was cut short in its status isn't a result" {
   progress.add("ok\t1\tNorth\n{each("reje", "rejected")}")
   progress.finish(was_cut_short: true)
   expect progress.monitor.totals.all.rows == 1 and progress.other_lines == 1
+}
+
+fn broken_off(printed: Str, min_rows: recent.WindowSize) -> Monitor {
+  var progress = Progress.new(Monitor.new(limits_after([]), min_rows, none, ["(no reason given)"]))
+  progress.add(printed)
+  progress.finish(was_cut_short: true)
+  progress.monitor
+}
+
+// Only Dale's rows are ever rejected.
+table Line   | text: Str {
+  other_good | "ok\t1\tAshby\n"
+  dale_good  | "ok\t2\tDale\n"
+  no_reason  | "rejected\t3\tDale\n"
+  bad_date   | "rejected\t4\tDale\tbad_date\t31/31/2009\r\n"
+}
+
+type SmallWindow = Int where 1 <= it <= 20
+
+test "one school's bad rows alone are never a general failure, wherever the output breaks off" (
+  lines: [Line; 12],
+  min_rows: SmallWindow,
+) {
+  earlier = Line.no_reason.text.repeat(each(0, 9))
+  later = lines.map(line => line.text).join("")
+  for end in 0..=later.size {
+    expect broken_off(earlier + later[..end], min_rows).general_failure is none
+  }
+}
+
+test "a last row that broke off is always counted, and is judged if its school's field had ended" {
+  (last_line, is_judged) = each(
+    ("rejected\t", false),
+    ("rejected\t10\t", false),
+    ("rejected\t10\tAshby", false),
+    ("rejected\t10\tAshby\t", true),
+    ("rejected\t10\t\t", true),
+  )
+
+  monitor = broken_off(Line.no_reason.text.repeat(9) + last_line, 500)
+  expect monitor.totals.all.rejected == 10 and (monitor.general_failure is not none) == is_judged
 }
