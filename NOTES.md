@@ -3,18 +3,18 @@
 ## Open questions about the spec
 **Should a result with another inside it be enough, with no later line that isn't a result?** The rule for results that ran together needs both, so that a school like Holbrook raises no alarm. But Python with `-u` or PYTHONUNBUFFERED drops the rest of an interrupted line. With `--line-buffered`, such workers can still be a few rows short and exit with 0, against SPEC.md's rule on totals. For now the rule is as its ticket gives it.
 
-**Should `--stop-on` stop an import if a reason's rows are all one school's?** Its ticket makes ten rows for a named reason a general failure, with no word on schools. But SPEC.md says that one school's bad rows alone never count as one (rule 2). For now rule 2 wins, on just those imports: they run to their end, the report names the school and the reason, and the exit code isn't 0. So a file from a single school is never stopped for a named reason. One row for that reason from anywhere else makes it a general failure, as the ticket says.
+**Should a last row be judged if it lost only its reason?** If a rejected row's line breaks off after its school, it's judged as that school's, with no reason given. So under `--stop-on '(no reason given)'` it can be the one row from a second school that makes a general failure. The ticket excuses only a row that lost its school, so for now this one counts.
 
 ## What must always hold
 1. No rate stops an import before its minimum number of rows has been seen, and nor does a reason that `--stop-on` names.
-2. One school's bad rows alone never stop an import, even if `--stop-on` names their reason. Without `--schools`, a row's school is the name in its result line. With it, that's the listed school that the name is a spelling of, so this holds under any mix of its spellings, and an unlisted name is never excused.
+2. One school's bad rows alone never stop an import and are never a general failure, even if `--stop-on` names their reason, and wherever the output breaks off. Without `--schools`, a row's school is the name in its result line. With it, that's the listed school that the name is a spelling of, so this holds under any mix of its spellings, and an unlisted name is never excused.
 3. A general failure does stop it, however many good rows came first.
 4. Mistakes at the usual rate don't stop it, unless `--stop-on` names their reason.
 5. The totals match every row that the importer reported, including those that it printed while shutting down. Every row is counted once in the totals and once in the school table, whatever the list of schools says. The exception is a row that's inside another's line. An import whose results ran together, by README.md's rule, says so and never exits with 0.
 6. Once the report is printed, nothing that the importer started is still importing, unless the report says so.
 7. An import never exits with 0 if it printed a line with an unknown status, had a burst, or had too few rows to judge and lost over half of them, beyond its limit. None of these stops an importer, or changes the totals or what counts as a general failure.
 8. With a list of schools, an import never exits with 0 if it accepted an unlisted row, or had ten rows under one unlisted name. That doubt never stops an importer.
-9. An import with ten rows rejected for one named reason never exits with 0. Unless they're all one school's, they're a general failure at the next check that has `--min-rows` rows, or after the last row.
+9. An import with ten rows rejected for one named reason never exits with 0. Unless they're all one school's, they're a general failure at the next check that has `--min-rows` rows, or after the last row. A last row whose school was cut off isn't one of the ten.
 10. With under ten rows for each named reason, every answer is as it would be without `--stop-on`.
 
 ## Other rules
@@ -35,7 +35,7 @@
 - The first name in doubt is announced even during a shutdown, or after a general failure.
 - A line that begins with `ok` or `rejected` and a tab counts as a row, even if the rest is damaged or its row number is a repeat. A byte-order mark may come first.
 - Lines with an unknown status in earlier good imports are skipped, like any others that aren't results.
-- If a stopped or failed importer's last line has no line ending, its last field is ignored.
+- An importer that exits with 0, and wasn't stopped, isn't taken to have broken off. Its last line is read and judged as it is, even with no line ending.
 - The report's tables have at most 20 lines of names, and the last of those sums up the rest. The school table's `(not listed)` and `(no school)` come after those, in that order.
 - `--min-rows` is at most 10,000, because confirming a failure can take that number squared in steps.
 - Hidden files in a `--good` folder are skipped. A `--good` file or folder with no results is refused, and so is a `--results` that exists or is inside one. So is a folder that holds a subfolder or a link that leads out of it, and a shell's `<(command)`. A file that's named twice counts twice.

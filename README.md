@@ -35,6 +35,8 @@ One line for each row, on standard output, with tabs between the fields. Further
 
 A line has an unknown status if it isn't a result, but has at least three fields and only digits in its second, apart from spaces around them. A colored `rejected` is one, and so is `REJECTED`. It isn't judged and doesn't stop the import, but the exit code is 4 unless there's a general failure. The first is announced on standard error at once, and the report counts them.
 
+If a stopped or failed importer's last line has no line ending, its last field is ignored. A row that's left with no school by that is in the totals and the tables, but isn't judged.
+
 A reason should be a fixed word, with any details in a further field. If the importer doesn't flush each line, pass `--line-buffered`. Otherwise it's stopped later, and the results that it was holding back may be lost.
 
 With `--line-buffered`, the lines of parallel workers can run together, if a signal interrupts one in mid-line. A row is then missing from the totals. Results are taken to have **run together** if a result line has, after its own status, `ok` or `rejected`, a tab, digits and a tab, and some later line isn't a result. The report names the first such result line, and the exit code is 4 unless there's a general failure. It doesn't stop the import, and the lines aren't mended. Workers that flush each line don't need the option, and without it their lines of up to 4 KB stay whole.
@@ -98,7 +100,7 @@ These never stop an import, but turn exit code 0 into 3.
 - **A suspended worker** is waited for, unless it's seen to want the terminal. That can't be seen on an old kernel, under another user, or once a shell with job control (`set -m`) has noticed the suspension. The import then waits until it's interrupted.
 
 ## What's proved, and what's tested
-These are proved for any output, history and options. They're about each row's school and reason as they were read, and reading those is only tested.
+These are proved for any output, history and options. They're about each row's school and reason as they were read, and reading those is only tested. The rules for rates, named reasons and the list leave out a last row that isn't judged, and there's none unless the output broke off.
 - **The limits.** Each row is held to its own school's usual rate if that school has 100 earlier rows, and otherwise to the rate over all schools. Its limit has exactly the value given above, to a millionth. The import is judged by the `--min-rows`, `--factor` and `--margin` that were given.
 - **The rule for rates.** At each check, and after the last row, a rate that's over its limit whichever school is left out is a general failure. Nothing else is one, apart from a named reason.
 - **No rate fails too soon, or for one school.** Whichever school is left out, the others must have had `--min-rows` rows, more rejections than the margin allows in that many, and a rate above their usual one.
@@ -119,7 +121,7 @@ These are proved for any output, history and options. They're about each row's s
   - it was noted that the importer failed, its output didn't end, its results weren't saved or a school was in trouble. Noting these is only tested. Only the first process's exit code is seen, so a worker's failure counts only if that process passes it on.
 
 The proofs don't cover what the system does or how the report is written, and they don't say that the program ends. These are only tested:
-- reading a line's row number, school and reason. If a stopped or failed importer's last line has no line ending, its last field is ignored, so that row may lose its school or its reason.
+- reading a line's row number, school and reason, and telling whether a line that broke off has lost its school
 - reading the command line, the lines of the list of schools, and the files of earlier imports, with the list applied to them
 - noting how the importer ended, and which cause it was stopped for
 - finding trouble in single schools, and that an import is never put in doubt without cause (other than for an unlisted name)

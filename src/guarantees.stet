@@ -3,13 +3,13 @@
 part of monitor
 
 // Whichever school is blamed for a rate, the others have had the minimum number of rows, and more
-// rejections than the margin allows in that many.
+// rejections than the margin allows in that many. An unjudged row doesn't count toward either.
 pub proof fn no_failure_too_soon_or_for_one_school(monitor: Monitor, school: Text) {
   require monitor.general_failure?.evidence is some(:rate(_))
-  claim monitor.totals.all.rows - monitor.totals.of_school(school).rows
-    >= monitor.recent.window_size
-  claim (monitor.totals.all.rejected - monitor.totals.of_school(school).rejected) * 100
-    > monitor.rates.margin * monitor.recent.window_size
+  claim monitor.reported.size - monitor.totals.of_school(school).rows >= monitor.recent.window_size
+  claim (
+    monitor.reported.count(row => row.is_rejected()) - monitor.totals.of_school(school).rejected
+  ) * 100 > monitor.rates.margin * monitor.recent.window_size
 
   window = monitor.window_without(school)
   if monitor.general_failure?.evidence is some(:rate(failure)) {

@@ -21,13 +21,15 @@ pub type Monitor {
   pub readonly schools: Schools = Schools.new(),
   pub readonly named: NamedReasons,
   reported: ProofOnly<List<Row>> = proof_only([]),  // With the importer's own spellings.
+  pub readonly unjudged: ProofOnly<List<Row>> = proof_only([]),  // These aren't among `reported`.
   recent: Recent,
   stretches: Stretches,
   first_rejection: Place? = none,
 }
   // Every row is counted and judged as the list says.
-  claim @totals.all.rows == @reported.size
-  claim @totals.all.rejected == @reported.count(row => row.is_rejected())
+  claim @totals.all.rows == @reported.size + @unjudged.size
+  claim @totals.all.rejected
+    == @reported.count(row => row.is_rejected()) + @unjudged.count(row => row.is_rejected())
   claim every school: Text {
     @totals.of_school(school).rejected == @reported.count(
       row => row.is_rejected() and school_list.school_of(@list, row.school) == school
@@ -42,23 +44,24 @@ pub type Monitor {
 
   claim has_counted(@unlisted, @reported, @list)
 
-  // The rows with no school are the unlisted ones and the blank ones.
-  claim @totals.without_school.rows == @unlisted.rows + @reported.count(row => row.school is none)
+  // The rows with no school are the unlisted ones, the blank ones and the unjudged ones.
+  claim @totals.without_school.rows
+    == @unlisted.rows + @reported.count(row => row.school is none) + @unjudged.size
   claim 0
     <= @totals.without_school.rejected - @unlisted.rejected
     <= @totals.without_school.rows - @unlisted.rows
 
-  // The rows that are judged are those that are counted, up to a general failure.
-  claim if @general_failure is none { @recent.seen.size == @totals.all.rows }
-  claim @recent.seen.size <= @totals.all.rows
+  // Apart from the unjudged rows, those that are counted are judged, up to a general failure.
+  claim if @general_failure is none { @recent.seen.size == @reported.size }
+  claim @recent.seen.size <= @reported.size
   claim every school: Text {
     others = recent.remaining(@recent.seen, school)
-    others.size <= @totals.all.rows - @totals.of_school(school).rows
-      and others.count(row => row.is_rejected())
+    others.size + @unjudged.size <= @totals.all.rows - @totals.of_school(school).rows
+      and others.count(row => row.is_rejected()) + @unjudged.count(row => row.is_rejected())
         <= @totals.all.rejected - @totals.of_school(school).rejected
   }
 
-  claim if @general_failure is none {
+  claim if @general_failure is none and @unjudged.size == 0 {
     @rates.stated_allowance(@totals)
         == @recent.seen.sum(row => @rates.limit(row.school, :any_reason))
       and @totals.all.rejected == @recent.seen.count(row => row.is_rejected())
@@ -114,7 +117,7 @@ const judgments_per_window = 10
 pub fn Monitor.add(edit self, take row: Row) {
   spec identified = school_list.identified(old @list, old row)
   claim @continues(old self) and @totals.follows(old @totals, identified)
-  claim @reported == old @reported + [old row]
+  claim @reported == old @reported + [old row] and @unjudged == old @unjudged
   claim @totals.all.rows == old @totals.all.rows + 1
   claim @totals.all.rejected == old @totals.all.rejected + if row.rejection is none { 0 } else { 1 }
   claim if old @general_failure is none {
@@ -124,7 +127,7 @@ pub fn Monitor.add(edit self, take row: Row) {
   }
 
   claim if @totals.all.rows % @recent.window_size.ceil_div(10) == 0 {
-    @has_missed_no_rate() and (@totals.all.rows < @min_rows() or @has_missed_no_named_reason())
+    if @totals.all.rows < @min_rows() { @has_missed_no_rate() } else { @has_missed_nothing() }
   }
 
   claim if (old self).has_not_failed_early() { @has_not_failed_early() }
@@ -133,8 +136,6 @@ pub fn Monitor.add(edit self, take row: Row) {
   if school_list.identify(@list, edit row) is some(name) { @unlisted.add(name, row) }
   proof one_more_name(old @unlisted, @unlisted, old @reported, old row, @list)
   @totals.add(row)
-  prove @rates.stated_allowance(@totals)
-    == @rates.stated_allowance(old @totals) + @rates.limit(row.school, :any_reason)
   if @general_failure is not none { return }
   if @first_rejection is none and row.is_rejected() { @first_rejection = row.place }
   if row.school is some(school) { @schools.add(school, row, @totals.by_school[school], @rates) }
@@ -147,6 +148,16 @@ pub fn Monitor.add(edit self, take row: Row) {
   if is_suspect { @stretches.suspect_last_row(@recent, @rates) }
   is_due = @totals.all.rows % @recent.window_size.ceil_div(judgments_per_window) == 0
   if is_due and @totals.all.rows >= @recent.window_size { @judge() }
+}
+
+// For a row whose school was cut off. It could be any school's, so it's no evidence of a second.
+pub fn Monitor.add_unjudged(edit self, row: Row) {
+  require row.school is none
+  claim identical(self, Monitor { ..old self, totals: @totals, unjudged: @unjudged })
+  claim @totals.follows(old @totals, row)
+
+  @unjudged = proof_only(@unjudged + [row])
+  @totals.add(row)
 }
 
 pub spec fn Monitor.has_missed_nothing(self) -> Bool {
@@ -230,7 +241,7 @@ pub spec fn Monitor.has_doubtful_name(self) -> Bool {
 
 pub spec fn Monitor.has_ten_for_a_named_reason(self) -> Bool {
   any reason: Text {
-    @named.names.has(reason) and @reported.count(row => row.rejection == reason) >= 10
+    @named.names.has(reason) and (@reported + @unjudged).count(row => row.rejection == reason) >= 10
   }
 }
 

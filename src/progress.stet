@@ -61,6 +61,7 @@ pub fn Progress.add(edit self, bytes: [u8]) {
   claim @output() == (old self).output() + bytes
   claim @monitor.continues(old @monitor) and (@watch is none) == (old @watch is none)
   claim if (old @monitor).has_not_failed_early() { @monitor.has_not_failed_early() }
+  claim @monitor.unjudged == old @monitor.unjudged
 
   var rest = bytes
   while rest.cut('\n') is (end_of_line, some(after)) {
@@ -89,6 +90,7 @@ pub fn Progress.finish(edit self, was_cut_short: Bool) {
   claim (@watch is none) == (old @watch is none)
   claim if @watch is some(watch) { watch.seen == lines_in((old self).output()) }
   claim @monitor.has_missed_nothing() and @monitor.continues(old @monitor)
+  claim was_cut_short or @monitor.unjudged == old @monitor.unjudged
 
   proof one_more_line(@whole_lines, @unfinished_line)
   if @is_in_mid_line() { @end_line(was_cut_short) }
@@ -99,6 +101,7 @@ fn Progress.end_line(edit self, was_cut_short: Bool) {
   claim @whole_lines == (old self).output() + ['\n'] and @unfinished_line.size == 0
   claim @monitor.continues(old @monitor) and (@watch is none) == (old @watch is none)
   claim if (old @monitor).has_not_failed_early() { @monitor.has_not_failed_early() }
+  claim was_cut_short or @monitor.unjudged == old @monitor.unjudged
 
   line = replace(edit @unfinished_line, [])
   @add_line(line, was_cut_short)
@@ -111,6 +114,7 @@ fn Progress.add_line(edit self, line: [u8], was_cut_short: Bool) {
     and @unfinished_line == old @unfinished_line
   claim @monitor.continues(old @monitor) and (@watch is none) == (old @watch is none)
   claim if (old @monitor).has_not_failed_early() { @monitor.has_not_failed_early() }
+  claim was_cut_short or @monitor.unjudged == old @monitor.unjudged
 
   proof one_more_line(@whole_lines, line)
   fields = if was_cut_short { results.whole_fields(line) } else { line }
@@ -120,7 +124,11 @@ fn Progress.add_line(edit self, line: [u8], was_cut_short: Bool) {
   match take parsed_row {
     some(row) => {
       @last_row = row.place
-      @monitor.add(row)
+      if was_cut_short and not results.has_whole_school(line) {
+        @monitor.add_unjudged(row)
+      } else {
+        @monitor.add(row)
+      }
     }
     none => {
       @other_lines += 1

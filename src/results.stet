@@ -107,6 +107,9 @@ pub fn whole_fields(line: [u8]) -> [u8] {
   if line.find_last('\t') is some(at) { line[..at + 1] } else { line }
 }
 
+// Whether a result that was cut short still has its school, even a blank one.
+pub fn has_whole_school(line: [u8]) -> Bool { line.count(byte => byte == '\t') >= 3 }
+
 fn next_field(fields: [u8]) -> ([u8], [u8]) {
   (field, rest) = fields.cut('\t')
   (field.trim(), rest else [])

@@ -100,6 +100,7 @@ pub fn supervise(
   }
 
   claim result.monitor.has_missed_nothing() and result.monitor.continues(judge)
+  claim result.was_cut_short or result.monitor.unjudged.size == 0
 
   // Returning sooner would lose rows, and kill the importer.
   claim last Importer.next returned :ended(_)
@@ -120,6 +121,7 @@ pub fn supervise(
   loop {
     invariant supervisor.progress.output() == output_read()
     invariant supervisor.progress.monitor.continues(old judge)
+    invariant supervisor.progress.monitor.unjudged.size == 0
     invariant (supervisor.progress.watch is not none) == (old running).prints_to_terminal
     invariant (supervisor.progress.monitor.general_failure is not none)
       == has_found_general_failure()
@@ -150,6 +152,7 @@ fn Supervisor.finish(take self, ending: Ending) -> Outcome {
   claim progress.count_of(result.unknown_statuses)
     == progress.unknown_statuses_in(@progress.output())
   claim result.monitor.has_missed_nothing() and result.monitor.continues(@progress.monitor)
+  claim result.was_cut_short or result.monitor.unjudged == @progress.monitor.unjudged
   claim (result.monitor.general_failure is not none) == has_found_general_failure()
   claim (result.stop is not none) == (@stop is not none or has_found_general_failure())
   claim (Importer.stop returned _) == (@stop is none and has_found_general_failure())

@@ -1,4 +1,5 @@
 // Counts of rows, by school and by reason.
+import ./limits { Limits }
 import ./results { Row }
 
 // What a rate counts: all rejections, or those with one reason.
@@ -93,6 +94,10 @@ pub spec fn Totals.follows(self, earlier: Totals, row: Row) -> Bool {
 
 pub fn Totals.add(edit self, row: Row) {
   claim @follows(old self, row)
+  claim every rates: Limits {
+    rates.stated_allowance(self)
+      == rates.stated_allowance(old self) + rates.limit(row.school, :any_reason)
+  }
 
   @all.add(row)
   match row.school {
