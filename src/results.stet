@@ -79,7 +79,6 @@ pub fn has_unknown_status(line: [u8]) -> Bool {
   proved require not is_result(line)
   claim result == is_unknown_status(line)
 
-  proof parts_three(line, '\t')
   (_, some(fields)) = line.cut('\t') else return false
   (second, some(_)) = fields.cut('\t') else return false
   is_number(second.trim())
