@@ -65,7 +65,7 @@ pub fn Stretches.add_for(edit self, measure: Measure, row: Row, rates: Limits) {
 }
 
 fn Stretches.begin(edit self, take measure: Measure, start: Place) {
-  if @open_since(measure) is none {
+  if not @open.any(stretch => stretch.measure == measure) {
     @open.push(Stretch { measure, start, last_rise: @rows, suspects: Suspects.new(start) })
   }
 }
@@ -101,11 +101,6 @@ fn Stretches.advance(edit self, row: Row, rates: Limits) {
 
 fn Stretches.is_in_window(self, stretch: Stretch) -> Bool {
   @rows - stretch.last_rise < @window_size
-}
-
-// Where the stretch began that's still going on, if there is one.
-fn Stretches.open_since(self, measure: Measure) -> Place? {
-  @open.first_where(stretch => stretch.measure == measure)?.start
 }
 
 pub fn Stretches.trouble_since(self, measure: Measure) -> Place { @trouble(measure).start }
