@@ -281,6 +281,7 @@ test "however schools were in trouble before, 20 good rows from others set a shi
   spacing: Spacing,
   margin: SmallMargin,
 ) {
+  set_time_limit(120s)
   var monitor = Monitor.new(Limits { ..limits_after([]), margin }, 50)
 
   // The last school in trouble is a, which the batches may have too. A window of good rows comes

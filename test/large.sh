@@ -60,6 +60,15 @@ for window in 500 10000; do
   expect_total reported
 done
 
+echo "It's told apart from one school's long trouble, which ends shortly before it."
+rows 8 'row > 500000 && row <= 1899900 || row > 1900000' |
+  awk 'BEGIN { FS = OFS = "\t" } NR > 500000 && NR <= 1899900 { $3 = "School 7" } 1' > import
+for window in 500 10000; do
+  guard 1 --good good --min-rows $window cat import
+  expect_began 1899950 1900001
+  expect_report 'School 7: from row'
+done
+
 echo "Rows that are too few to judge are judged quickly, even if each has a school of its own."
 # 9,900 such rows are mixed with a large school's good ones, or come before or after them.
 for is_small in 'row % 3 && row <= 14850' 'row % 10 == 0' 'row <= 9900' 'row > 89100'; do
