@@ -60,8 +60,8 @@ The school table sums the unlisted rows as `(not listed)`. One more table then g
 
 ## When it stops
 - There's a rate for all rejections, and one for each reason. Each is taken over the latest 500 rows (`--min-rows`), and never over fewer.
-- Its limit is twice the usual rate (`--factor`) plus 10 percentage points (`--margin`), but at most halfway from the usual rate to 100%. Each row is held to what's usual for its own school.
-- The failure is general if one rate is over its limit **whichever school is left out**, taking the latest 500 rows of the other schools. This is checked every tenth of that many rows, and after the last.
+- Its limit is twice the usual rate (`--factor`) plus 10 percentage points (`--margin`), but at most halfway from the usual rate to 100%. Each row is held to what's usual for its own school. A school with under 100 rows in the earlier imports is held to the usual rate over all schools, and with no earlier imports that's 0.
+- The failure is general if one rate is over its limit **whichever school is left out**, taking the latest 500 rows of the other schools. A row with a blank school is never left out. This is checked every tenth of that many rows, and after the last.
 
 The importer and all that it started then get SIGTERM, and SIGKILL 10 seconds later (`--grace`). Their output is read to its end before the report is printed. Ctrl-C stops an import in the same way.
 
@@ -82,7 +82,7 @@ The report gives the reason's first row, and its count at the check:
 If several named reasons fail at one check, it's about the one whose first row came earliest. If a rate fails at that check too, it's about the rate.
 
 ## When it's in doubt
-These never stop an import, but turn exit code 0 into 3.
+These never stop an import, but turn exit code 0 into 3. A stretch of rows begins at a rejection, and ends once its rejections are no more than the limit allows. Each rate has its own stretches.
 - **A school is in trouble** once a stretch of its rows has ten more rejections than a limit allows. That's announced on standard error at once. Its line in the report runs to the end of the last rows that would be trouble by themselves, so a lone mistake after a recovery isn't in it.
 - **A burst** is such a stretch of the whole import, whichever schools its rows are from and wherever it lies. With the default options and no history, 12 rejections in a row are one. A TROUBLE report gives the first row of the first burst. But where any school is in trouble, a burst changes nothing in the report, even if it's in other schools' rows.
 - **An import with too few rows to judge** has fewer than `--min-rows` outside its largest school. It's also in doubt if more than half of all its rows were rejected, and that's over the limit for all rejections. With no burst and no school in trouble, the report gives its first rejected row.
@@ -90,14 +90,15 @@ These never stop an import, but turn exit code 0 into 3.
 
 ## Limits
 - **Lines in another form.** A row is only noticed if its line is a result or has an unknown status. So an importer that prints its rejections with spaces for tabs, or with both an unknown word and no plain row number, can still exit with 0.
-- **Lines that ran together can be missed,** and the import can then exit with 0. That happens if the rest of the broken line never comes, as with `python -u`, which drops it, or if the inner line is broken too or has no plain row number. A line that's broken in its status shows as an unknown status instead. Nothing is looked for without `--line-buffered`, or in earlier good imports.
+- **Lines that ran together can be missed,** and the import can then exit with 0. A result with another inside it isn't enough without a later line that isn't a result, and Python drops the rest of a broken line under `-u` or PYTHONUNBUFFERED. They're also missed if the inner line is broken too or has no plain row number. A line that's broken in its status shows as an unknown status instead. Nothing is looked for without `--line-buffered`, or in earlier good imports.
 - **Whole lines can seem to have run together.** `ok`, `7`, `Holbrook`, `88007`, `new` is such a line, since its school ends in `ok` and a number follows. Any later line that isn't a result, even a blank one or a closing summary, then gives exit code 4. If lines really ran together further on, the report still names this one.
-- **Two bad schools** are a general failure if the rate is over its limit without either one, as when they're neighbors in a sorted file. But if good schools of over `--min-rows` rows lie between the bad ones, half of a file can be lost with no stop. The exit code is then 3.
+- **Two bad schools** are a general failure if the rate is over its limit without either one, as when they're neighbors in a sorted file, or even if the second had many good rows before its trouble began. But if good schools of over `--min-rows` rows lie between the bad ones, half of a file can be lost with no stop. The exit code is then 3.
 - **A blank or varying school.** One school's rows can stop the import, if their damage blanks or varies its name. With a list, that takes a blank or a name that isn't among its spellings.
 - **A school that's missing from the list** is never excused, so its bad rows alone can stop an import. So can its usual mistakes, if they're over the limit for all schools.
 - **One word in every school field.** Without a list, or if the word is on it, a shift that does this looks just like one school's bad rows, even if it comes partway through, so the import is never stopped. The trouble is announced as it happens, and the exit code is 3.
 - **A file from a single school** is never stopped, even for a reason that `--stop-on` names. Ten rows for that reason still keep it from exiting with 0.
-- **A suspended worker** is waited for, unless it's seen to want the terminal. That can't be seen on an old kernel, under another user, or once a shell with job control (`set -m`) has noticed the suspension. The import then waits until it's interrupted.
+- **A last row that lost only its reason** is judged as its school's, with no reason given. So under `--stop-on '(no reason given)'`, it can be the one row from a second school that makes a general failure.
+- **A suspended worker** is waited for, since the operator may have paused it, unless it's seen to want the terminal. That can't be seen on an old kernel, under another user, or once a shell with job control (`set -m`) has noticed the suspension. The import then waits until it's interrupted.
 
 ## What's proved, and what's tested
 These are proved for any output, history and options. They're about each row's school and reason as they were read, and reading those is only tested. The rules for rates, named reasons and the list leave out a last row that isn't judged, and there's none unless the output broke off.
