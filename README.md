@@ -98,6 +98,13 @@ These never stop an import, but turn exit code 0 into 3. A stretch of rows begin
 - **One word in every school field.** Without a list, or if the word is on it, a shift that does this looks just like one school's bad rows, even if it comes partway through, so the import is never stopped. The trouble is announced as it happens, and the exit code is 3.
 - **A file from a single school** is never stopped, even for a reason that `--stop-on` names. Ten rows for that reason still keep it from exiting with 0.
 - **A last row that lost only its reason** is judged as its school's, with no reason given. So under `--stop-on '(no reason given)'`, it can be the one row from a second school that makes a general failure.
+- **A good, sorted file can be stopped** if its usual rows with no school come together, since those are held to the rate over all schools.
+- **Some files are misread, and not refused.** Output or a list with CR line endings is taken as one line. In a list that's in UTF-16, no name matches. A byte-order mark partway through a list, as when two lists are joined, becomes part of a name.
+- **`--line-buffered` doesn't reach an importer that has a filter after it.** Such an importer has to flush each line itself, or the results that it holds back are lost when it's stopped.
+- **The options are believed.** A misspelled `--stop-on` matches no row and gives no warning. A bad import that's given as `--good` makes its losses count as usual.
+- **The report can point to the wrong place.** One early row for a named reason dates the failure, and can hide the line of a school whose trouble came later. `Look for:` names only the three commonest reasons, so it can omit the one that caused the stop.
+- **A results file that's emptied while in use** isn't noticed.
+- **Many different reasons in one school,** each in a run of rows, can take minutes, and the importer is held up meanwhile.
 - **A suspended worker** is waited for, since the operator may have paused it, unless it's seen to want the terminal. That can't be seen on an old kernel, under another user, or once a shell with job control (`set -m`) has noticed the suspension. The import then waits until it's interrupted.
 
 ## What's proved, and what's tested
@@ -133,4 +140,4 @@ The proofs don't cover what the system does or how the report is written, and th
 
 Indexes and overflow are checked at run time. So are a few assumptions behind the report, such as that an import in doubt has a rejected row. If such a check failed, the program would end with no report.
 
-It handled five million rows in 1 to 11 seconds, in 4 MB. Memory grows by up to half a kilobyte for each different school, unlisted name or reason, and for each spelling in the list.
+It handled five million rows in 1 to 11 seconds, in 4 MB. Memory grows by up to half a kilobyte for each different school, unlisted name or reason, and for each spelling in the list. It also grows with each pair of a school and a reason, so 3,000 schools with 100 reasons took 52 MB.
