@@ -1,6 +1,13 @@
 import random
 import ./samples { limits_after, row }
 
+// Adds `count` rows, numbered on from the monitor's last. An empty reason means they were accepted.
+pub fn feed(edit monitor: Monitor, school: Str, reason: Str = "", count: Int = 1) {
+  for _ in 0..count {
+    monitor.add(row(monitor.totals.all.rows + 1, school, reason))
+  }
+}
+
 // Five schools usually lose 2% of their rows, and five more lose 30%.
 const school_count = 10
 
@@ -36,7 +43,7 @@ fn import_file(order: Order, seed: Int, is_broken: fn(Int, Int) -> Bool) -> Moni
       ""
     }
 
-    monitor.add(row(number, "{school}", reason))
+    feed(edit monitor, "{school}", reason)
   }
 
   monitor.judge()
@@ -69,7 +76,7 @@ test "a shift near the end of a school's rows isn't general until it reaches a t
 
 test "a shift that makes up a school for every row is general" {
   var monitor = new_monitor()
-  for number in 1..=600 { monitor.add(row(number, "applicant {number}", "bad_date")) }
+  for number in 1..=600 { feed(edit monitor, "applicant {number}", "bad_date") }
   expect monitor.general_failure is some(failure) and failure.found_at.line == 550
 }
 
@@ -87,15 +94,15 @@ test "bad schools with large good ones between them are only each in trouble" {
 test "a shift that blanks the school is general, and one that puts one word there is not" {
   school = each("", "yes")
   var monitor = new_monitor()
-  for number in 1..=1000 { monitor.add(row(number, "{number % school_count}")) }
-  for number in 1001..=5000 { monitor.add(row(number, school, "bad_date")) }
+  for number in 1..=1000 { feed(edit monitor, "{number % school_count}") }
+  feed(edit monitor, school, "bad_date", count: 4000)
   expect (monitor.general_failure is not none) == school.is_empty()
   expect monitor.schools.troubles.keys() == if school.is_empty() { [] } else { ["yes"] }
 }
 
 test "the last rows are judged too" {
   var monitor = new_monitor()
-  for number in 1..=501 { monitor.add(row(number, "applicant {number}", "bad_date")) }
+  for number in 1..=501 { feed(edit monitor, "applicant {number}", "bad_date") }
   expect monitor.general_failure is none
   monitor.judge()
   expect monitor.general_failure is some(failure) and failure.found_at.line == 501
@@ -109,7 +116,7 @@ fn where_it_began(runs: [(Int, Str)], min_rows: WindowSize = 500) -> Int? {
     for turn in 0..length {
       name = names.words().list()[turn % names.words().count()]
       reason = if name == name.lower_ascii() { "" } else { "bad_date" }
-      monitor.add(row(monitor.totals.all.rows + 1, name.lower_ascii(), reason))
+      feed(edit monitor, name.lower_ascii(), reason)
     }
   }
 
@@ -195,29 +202,16 @@ test "among ordinary mistakes, the beginning is found to within a few rows" {
     and first_bad - 20 <= failure.began.line <= first_bad
 }
 
-data Run { school: SchoolNumber, is_bad: Bool, length: RunLength }
-type SchoolNumber = Int where 0 <= it <= 3  // 0 is a blank school.
-type RunLength = Int where 1 <= it <= 60
 type SmallWindow = Int where 1 <= it <= 30
 
 test "any general failure begins at a rejected row, no later than it's found" (
-  runs: List<Run>,
+  drawn: List<Run>,
   min_rows: SmallWindow,
 ) {
-  var monitor = Monitor.new(limits_after([("1", 100, 30), ("2", 100, 0)]), min_rows)
-  var bad_lines = Set<Int>()
-  for run in runs {
-    school = if run.school == 0 { "" } else { "{run.school}" }
-    for _ in 0..run.length {
-      line = monitor.totals.all.rows + 1
-      if run.is_bad { bad_lines.add(line) }
-      monitor.add(row(line, school, if run.is_bad { "no_email" } else { "" }))
-    }
-  }
-
-  failure = monitor.general_failure else return
-  expect bad_lines.has(failure.began.line) and failure.began.line <= failure.found_at.line
-  expect failure.reasons == ["no_email"]
+  runs = drawn.map(run => Run { ..run, reason: run.reason % 2 })
+  failure = monitor_after(runs, min_rows).general_failure else return
+  expect single_rows(runs)[failure.began.line - 1].reason != 0
+  expect failure.began.line <= failure.found_at.line and failure.reasons == ["no_email"]
 }
 
 // A school's rows that come together. Some are several times as long as the window.
@@ -230,13 +224,12 @@ type Spacing = Int where 1 <= it <= 3
 // The batches repeat for 3,000 rows. Then each school has a row in turn, so that a failure is
 // found.
 fn schools_in_file(batches: Batches) -> List<Text> {
-  names: List<Text> = ["", "a", "b", "c"]
   var schools = List<Text>()
   while schools.size < 3000 {
-    for batch in batches { schools.grow_by(batch.length, names[batch.school]) }
+    for batch in batches { schools.grow_by(batch.length, school_names[batch.school]) }
   }
 
-  schools + List.filled_by(200, n => names[n % 4])
+  schools + List.filled_by(200, n => school_names[n % 4])
 }
 
 test "however the schools are laid out, a shift is traced to its first row" (
@@ -257,7 +250,7 @@ test "however the schools are laid out, a shift is traced to its first row" (
       reason = "no_email"  // A mistake that's any closer could be taken for the beginning.
     }
 
-    monitor.add(row(number, school, reason))
+    feed(edit monitor, school, reason)
   }
 
   expect monitor.general_failure?.began.line == first_bad
@@ -269,10 +262,6 @@ type TroubleLength = Int where 12 <= it <= 300
 type MixedIn = Int where 0 <= it <= 2
 type Gap = Int where 20 <= it <= 250
 type SmallMargin = Int where 1 <= it <= 10
-
-fn Monitor.add_next(edit self, school: Str, reason: Str = "") {
-  @add(row(@totals.all.rows + 1, school, reason))
-}
 
 test "however schools were in trouble before, 20 good rows from others set a shift apart" (
   troubles: List<EarlierTrouble>,
@@ -287,10 +276,10 @@ test "however schools were in trouble before, 20 good rows from others set a shi
   // The last school in trouble is a, which the batches may have too. A window of good rows comes
   // before each, so that no two are a general failure.
   for at, trouble in reverse troubles.first_items(3) {
-    for _ in 0..50 { monitor.add_next("d") }
+    feed(edit monitor, "d", count: 50)
     for _ in 0..trouble.length {
-      monitor.add_next(["a", "x", "y"][at], "unknown_course")
-      for _ in 0..trouble.mixed_in { monitor.add_next("d") }
+      feed(edit monitor, ["a", "x", "y"][at], "unknown_course")
+      feed(edit monitor, "d", count: trouble.mixed_in)
     }
   }
 
@@ -299,11 +288,11 @@ test "however schools were in trouble before, 20 good rows from others set a shi
   for school in schools + schools.last_items(200) + schools.last_items(200) {
     if good_rows < gap {
       if school != "a" { good_rows += 1 }
-      monitor.add_next(school)
+      feed(edit monitor, school)
     } else {
       first_bad = first_bad else (monitor.totals.all.rows + 1)
       edit earlier = shifted_rows.get_or_insert(school, 0)
-      monitor.add_next(school, if earlier % spacing == 0 { "bad_date" } else { "" })
+      feed(edit monitor, school, if earlier % spacing == 0 { "bad_date" } else { "" })
       earlier += 1
     }
   }
@@ -313,31 +302,38 @@ test "however schools were in trouble before, 20 good rows from others set a shi
     and failure.reasons == ["bad_date"]
 }
 
-data ReasonRun { school: SchoolNumber, reason: ReasonNumber, length: RunLength }
+// Some like rows that come together.
+data Run { school: SchoolNumber, reason: ReasonNumber, length: RunLength }
+type SchoolNumber = Int where 0 <= it <= 3  // 0 is a blank school.
 type ReasonNumber = Int where 0 <= it <= 2  // 0 is an accepted row.
+type RunLength = Int where 1 <= it <= 60
+const school_names: List<Text> = ["", "a", "b", "c"]
 const reason_names: List<Text> = ["", "no_email", "bad_date"]
 
+// One entry for each row.
+fn single_rows(runs: [Run]) -> List<Run> {
+  runs.flat_map(run => List.filled(run.length, Run { ..run, length: 1 }))
+}
+
 // In hundredths of a row, with the limits worked out by hand. A `measured` of 0 is any reason.
-fn ReasonRun.excess(self, measured: ReasonNumber) -> Int {
+fn Run.excess(self, measured: ReasonNumber) -> Int {
   limit = if measured == 2 { 10 } else { [40, 65, 10, 40][@school] }
   is_counted = @reason != 0 and (measured == 0 or @reason == measured)
   @length * ((if is_counted { 100 } else { 0 }) - limit)
 }
 
-fn monitor_after(runs: [ReasonRun], min_rows: WindowSize, stop_on: [Text] = []) -> Monitor {
-  var monitor = Monitor.new(limits_after([("1", 100, 30), ("2", 100, 0)]), min_rows, none, stop_on)
+// School a usually loses 30% of its rows to no_email, and b none.
+fn monitor_after(runs: [Run], min_rows: WindowSize, stop_on: [Text] = []) -> Monitor {
+  var monitor = Monitor.new(limits_after([("a", 100, 30), ("b", 100, 0)]), min_rows, none, stop_on)
   for run in runs {
-    school = if run.school == 0 { "" } else { "{run.school}" }
-    for _ in 0..run.length {
-      monitor.add(row(monitor.totals.all.rows + 1, school, reason_names[run.reason]))
-    }
+    feed(edit monitor, school_names[run.school], reason_names[run.reason], run.length)
   }
 
   monitor
 }
 
 test "an import that's too short to judge is in doubt just if it's clearly or mostly bad" (
-  drawn: List<ReasonRun>,
+  drawn: List<Run>,
 ) {
   runs = drawn.first_items(20)
   monitor = monitor_after(runs, 10_000)
@@ -354,17 +350,17 @@ test "an import that's too short to judge is in doubt just if it's clearly or mo
     == (worst >= 1000 or not monitor.schools.troubles.is_empty() or is_mostly_lost(runs))
 }
 
-fn is_mostly_lost(runs: [ReasonRun]) -> Bool {
+fn is_mostly_lost(runs: [Run]) -> Bool {
   lead = runs.sum(run => if run.reason == 0 { -run.length } else { run.length })
   lead > 0 and runs.sum(run => run.excess(0)) > 0
 }
 
 test "a tiny file is in doubt just if it lost over half of its rows, and more than its limits allow" {
-  // There are too few rejections for a burst. School 1's limit is 65%, so 13 of 20 is just at it.
+  // There are too few rejections for a burst. School a's limit is 65%, so 13 of 20 is just at it.
   runs = [
-    ReasonRun { school: each(0..=2), reason: 0, length: each(1..=8) },
-    ReasonRun { school: each(0..=2), reason: 1, length: each(1..=8) },
-    ReasonRun { school: 1, reason: 1, length: each(1, 5) },
+    Run { school: each(0..=2), reason: 0, length: each(1..=8) },
+    Run { school: each(0..=2), reason: 1, length: each(1..=8) },
+    Run { school: 1, reason: 1, length: each(1, 5) },
   ]
 
   monitor = monitor_after(runs, 500)
@@ -372,10 +368,7 @@ test "a tiny file is in doubt just if it lost over half of its rows, and more th
 }
 
 test "losing most rows is no cause for doubt by itself, if there were enough to judge" {
-  runs = [
-    ReasonRun { school: 2, reason: 1, length: 5 },
-    ReasonRun { school: 3, reason: 0, length: 4 },
-  ]
+  runs = [Run { school: 2, reason: 1, length: 5 }, Run { school: 3, reason: 0, length: 4 }]
 
   min_rows = each(4, 5)
   monitor = monitor_after(runs, min_rows)
@@ -383,10 +376,9 @@ test "losing most rows is no cause for doubt by itself, if there were enough to 
 }
 
 // The line at which a stretch first has ten rejections too many, and the line where it began.
-fn model_burst(runs: [ReasonRun], measured: ReasonNumber) -> (Int, Int)? {
-  rows = runs.flat_map(run => List.filled(run.length, ReasonRun { ..run, length: 1 }))
+fn model_burst(runs: [Run], measured: ReasonNumber) -> (Int, Int)? {
   var start = 1, excess = 0
-  for at, single in rows {
+  for at, single in single_rows(runs) {
     excess += single.excess(measured)
     if excess >= 1000 { return (at + 1, start) }
     if excess <= 0 {
@@ -399,7 +391,7 @@ fn model_burst(runs: [ReasonRun], measured: ReasonNumber) -> (Int, Int)? {
 }
 
 test "a doubt dates from the first burst by any rate, or else from the first rejection" (
-  drawn: List<ReasonRun>,
+  drawn: List<Run>,
 ) {
   runs = drawn.first_items(20)
   first_burst = [0, 1, 2].filter_map(measured => model_burst(runs, measured)).min()
@@ -413,12 +405,8 @@ test "a doubt dates from the first burst by any rate, or else from the first rej
 
 // The first check at which a named reason fails: its line, the reason, its first line and its
 // count.
-fn model_named_failure(
-  runs: [ReasonRun],
-  min_rows: Int,
-  stop_on: [Text],
-) -> (Int, Text, Int, Int)? {
-  rows = runs.flat_map(run => List.filled(run.length, run))
+fn model_named_failure(runs: [Run], min_rows: Int, stop_on: [Text]) -> (Int, Text, Int, Int)? {
+  rows = single_rows(runs)
   for line in 1..=rows.size {
     is_check = line == rows.size or (line >= min_rows and line % min_rows.ceil_div(10) == 0)
     if not is_check { continue }
@@ -443,12 +431,12 @@ fn model_named_failure(
 type MediumWindow = Int where 1 <= it <= 300
 
 test "a named reason changes a failure only by being found at an earlier check than any rate" (
-  drawn: List<ReasonRun>,
+  drawn: List<Run>,
   min_rows: MediumWindow,
 ) {
   // Short runs of rejections keep most of the rates under their limits.
   runs = drawn.first_items(30)
-    .map(run => if run.reason == 0 { run } else { ReasonRun { ..run, length: run.length % 6 + 1 } })
+    .map(run => if run.reason == 0 { run } else { Run { ..run, length: run.length % 6 + 1 } })
   stop_on = reason_names[each(1, 2)..]
   var plain = monitor_after(runs, min_rows), monitor = monitor_after(runs, min_rows, stop_on)
   plain.judge()
