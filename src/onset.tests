@@ -75,6 +75,24 @@ test "no single school's earlier trouble is the beginning, even after another's"
   expect where_it_began(runs) == 1301
 }
 
+test "a shift is dated from its own first row, after two schools' troubles in turn" {
+  expect where_it_began([(600, "A"), (50, "b"), (100, "a B c d"), (400, "E F G H")]) == 751
+}
+
+test "if one school's trouble ends as another's begins, the failure dates from the second" {
+  expect where_it_began([(600, "a B c d"), (250, "a b c D")]) == 604
+}
+
+test "after one school's trouble, the others' worst stretch is the beginning, and not their last" {
+  runs = [(100, "A"), (100, "b c d e"), (9, "B C D E"), (83, "c d e b"), (8, "B C D E")]
+  expect where_it_began(runs, min_rows: 100) == 201
+}
+
+test "a mistake just before one school's trouble isn't one of the 20 rows that tell it apart" {
+  (gap, began) = each((19, 601), (20, 1022))
+  expect where_it_began([(600, "a"), (1, "A"), (400, "B"), (gap, "c"), (181, "C")]) == began
+}
+
 test "the beginning is found if the trouble is over before there are enough rows to judge it" {
   expect where_it_began([(300, "a b c"), (100, "A B C"), (600, "a b c")]) == 301
 }
