@@ -89,13 +89,6 @@ pub fn Limits.allowance(self, counted: Totals) -> Int {
   by_school + counted.without_school.rows * @limit(none, :any_reason)
 }
 
-// Ten rejections more than the limit allows are too many to be chance.
-pub const clear_excess = 10 * one
-
-// A running excess is capped, so that it's soon used up after a recovery, however long the trouble
-// was.
-pub const max_excess = 2 * clear_excess
-
 // How far one row puts a rate over its limit, in millionths of a row. Some rows are over the limit
 // if these add up to more than 0, so each is judged by what's usual for its own school.
 pub fn Limits.excess(self, row: Row, measure: Measure) -> Int {

@@ -1,8 +1,6 @@
 // Trouble in single schools. It's reported, but never stops an import.
-//
-// Each school keeps a running count of its rejections beyond the limit, for each measure. A stretch
-// begins at a rejection, and ends when accepted rows have brought that count back to nothing.
-import ./limits { Limits, clear_excess, max_excess }
+import ./excess { Excess }
+import ./limits { Limits }
 import ./results { Place, Row }
 import ./totals { Measure, Tally }
 
@@ -21,37 +19,38 @@ pub type Trouble {
 
 pub fn Trouble.first(self) -> Place { @start.place }
 
-// `excess` was worked out at the latest rejection, when the school had `rows` rows. `trough` is the
-// lowest that it has been since its latest `peak`.
-data Stretch { start: Start, rows: Size, excess: Int = 0, peak: Int = 0, trough: Int = 0 }
-
-// What's left of the excess once the school has `rows` rows, if no more were rejected.
-fn Stretch.excess_at(self, rows: Size, limit: limits.Rate) -> Int {
-  @excess - (rows - @rows) * limit
+// The latest stretch of one school's rows, by one measure. There's one for each pair of a school
+// and a reason, which is too many to visit for every row as the stretches module does. So the
+// accepted rows are taken off all at once, at the next rejection. They're one school's, so they
+// share a limit.
+data SchoolStretch {
+  start: Start,
+  rows: Size,  // How many the school had at its latest rejection, when `excess` was worked out.
+  excess: Excess = Excess.new(),
+  peak: excess.Amount = 0,
+  trough: excess.Amount = 0,  // The lowest that the excess has been since `peak`.
 }
 
 // Returns whether this rejection is part of a school's trouble. An ordinary mistake during the
 // recovery doesn't bring the excess back to its peak, so it isn't. Rows that are trouble by
 // themselves make a new peak, even if it's lower than the last.
-fn Stretch.reject(edit self, here: Start, limit: limits.Rate) -> Bool {
-  var left = @excess_at(here.rows_before, limit)
-  if left <= 0 {
-    self = Stretch { start: here, rows: here.rows_before }
-    left = 0
-  }
+fn SchoolStretch.reject(edit self, here: Start, limit: limits.Rate) -> Bool {
+  @excess.add(-(here.rows_before - @rows) * limit)
+  if @excess.is_used_up() { self = SchoolStretch { start: here, rows: here.rows_before } }
+  @trough = min(@trough, @excess.amount)
 
   @rows = here.rows_before + 1
-  @excess = min(left + limits.one - limit, max_excess)
-  @trough = min(@trough, left)
-  if @excess < @peak and @excess - @trough < clear_excess { return false }
+  @excess.add(limits.one - limit)
+  raised = @excess.amount
+  if raised < @peak and raised - @trough < excess.clear { return false }
 
-  @peak = @excess
-  @trough = @excess
-  @excess >= clear_excess
+  @peak = raised
+  @trough = raised
+  @excess.is_clear()
 }
 
 pub type Schools {
-  stretches: Map<(Text, Measure), Stretch> = Map(),
+  stretches: Map<(Text, Measure), SchoolStretch> = Map(),
   pub readonly troubles: Map<Text, Trouble> = Map(),  // In the order that they were found.
 }
 
@@ -68,8 +67,11 @@ pub fn Schools.add(edit self, school: Str, row: Row, tally: Tally, rates: Limits
 
   measures: [Measure; 2] = [:any_reason, :reason(reason)]
   for measure in measures {
-    edit stretch =
-      @stretches.get_or_insert((school, measure), Stretch { start: here, rows: here.rows_before })
+    edit stretch = @stretches.get_or_insert((school, measure), SchoolStretch {
+      start: here,
+      rows: here.rows_before,
+    })
+
     if not stretch.reject(here, rates.limit(school, measure)) { continue }
 
     edit trouble = @troubles.get_or_insert_by(school, () => {

@@ -1,9 +1,7 @@
 // Stretches of rows that stay over the limit, followed as the rows arrive. So a stretch's start is
 // known even after its rows have been forgotten.
-//
-// As in the schools module, a stretch begins at a rejection, and ends when accepted rows have used
-// up its excess.
-import ./limits { Limits, clear_excess, max_excess }
+import ./excess { Excess }
+import ./limits { Limits }
 import ./recent { Recent, WindowSize }
 import ./results { Place, Row }
 import ./suspects { Suspects }
@@ -13,8 +11,8 @@ data Stretch {
   measure: Measure,
   start: Place,
   last_rise: Size,  // How many rows there had been when its excess last rose.
-  excess: Int = 0,
-  peak: Int = 0,
+  excess: Excess = Excess.new(),
+  peak: excess.Amount = 0,
   suspects: Suspects,
 }
 
@@ -26,7 +24,6 @@ pub type Stretches {
   // Where the first stretch to become too bad to be chance began. On a tie, it's the earlier start.
   pub readonly first_burst: Place? = none,
 }
-  claim every stretch in @open { stretch.excess >= 0 }
 
 pub fn Stretches.new(window_size: WindowSize) -> Stretches { Stretches { window_size } }
 
@@ -44,8 +41,8 @@ pub fn Stretches.add(edit self, row: Row, rates: Limits) {
 // The row that was just added, here and to `latest`, is from a school that's in trouble.
 pub fn Stretches.suspect_last_row(edit self, latest: Recent, rates: Limits) {
   claim @first_burst == old @first_burst and every measure: Measure {
-    every excess: Int {
-      @covers(measure, excess) == (old self).covers(measure, excess)
+    every amount: Int {
+      @covers(measure, amount) == (old self).covers(measure, amount)
     }
   }
 
@@ -73,26 +70,26 @@ fn Stretches.begin(edit self, take measure: Measure, start: Place) {
 fn Stretches.advance(edit self, row: Row, rates: Limits) {
   claim if @first_burst is none {
     old @first_burst is none and every stretch in old @open {
-      raised = stretch.excess + rates.excess(row, stretch.measure)
-      raised < clear_excess and @covers(stretch.measure, raised)
+      raised = stretch.excess.amount + rates.excess(row, stretch.measure)
+      raised < excess.clear and @covers(stretch.measure, raised)
     }
   }
 
   @rows += 1
   for edit stretch in @open {
-    excess = rates.excess(row, stretch.measure)
-    if excess > 0 { stretch.last_rise = @rows }
-    stretch.excess = min(stretch.excess + excess, max_excess)
-    stretch.peak = max(stretch.peak, stretch.excess)
-    stretch.suspects.add(row, excess, @window_size)
+    change = rates.excess(row, stretch.measure)
+    if change > 0 { stretch.last_rise = @rows }
+    stretch.excess.add(change)
+    stretch.peak = max(stretch.peak, stretch.excess.amount)
+    stretch.suspects.add(row, change, @window_size)
   }
 
   if @first_burst is none {
-    bursts = @open.filter(stretch => stretch.excess >= clear_excess)
+    bursts = @open.filter(stretch => stretch.excess.is_clear())
     @first_burst = bursts.min_by(stretch => stretch.start.line)?.start
   }
 
-  while @open.find_where(stretch => stretch.excess <= 0) is some(at) {
+  while @open.find_where(stretch => stretch.excess.is_used_up()) is some(at) {
     @ended.push_back(@open.swap_remove(at))
   }
 
@@ -114,13 +111,15 @@ pub fn Stretches.suspects_in_trouble(self, measure: Measure) -> Suspects {
 fn Stretches.trouble(self, measure: Measure) -> Stretch {
   kept = @ended.map(stretch => stretch) + @open
   in_window = kept.filter(stretch => stretch.measure == measure and @is_in_window(stretch))
-  in_window.max_by(stretch => (min(stretch.peak, clear_excess), stretch.start.line))
+  in_window.max_by(stretch => (min(stretch.peak, excess.clear), stretch.start.line))
     else panic("a window that's over the limit has a row that's over it")
 }
 
 // Some open stretch has at least this much excess, if it's any at all.
-spec fn Stretches.covers(self, measure: Measure, excess: Int) -> Bool {
-  excess <= 0 or any stretch in @open { stretch.measure == measure and stretch.excess >= excess }
+spec fn Stretches.covers(self, measure: Measure, amount: Int) -> Bool {
+  amount <= 0 or any stretch in @open {
+    stretch.measure == measure and stretch.excess.amount >= amount
+  }
 }
 
 // No consecutive rows have ten more rejections than a limit allows.
@@ -148,10 +147,10 @@ pub spec fn Stretches.has_followed(self, rows: [Row], rates: Limits) -> Bool {
 pub spec fn Stretches.follows(self, before: Stretches, row: Row, rates: Limits) -> Bool {
   @first_burst is not none
     or (before.first_burst is none and every measure: Measure {
-      every excess: Int {
-        if before.covers(measure, excess) {
-          raised = excess + rates.excess(row, measure)
-          raised < clear_excess and @covers(measure, raised)
+      every amount: Int {
+        if before.covers(measure, amount) {
+          raised = amount + rates.excess(row, measure)
+          raised < excess.clear and @covers(measure, raised)
         }
       }
     })

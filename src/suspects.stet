@@ -1,13 +1,14 @@
 // The schools in trouble within one stretch of bad rows. The stretch may begin with one school's
 // trouble and run on into a general failure. The two are told apart as the rows arrive, since the
 // good rows between them may be forgotten before the failure is found.
-import ./limits { Limits, clear_excess, max_excess }
+import ./excess { Excess }
+import ./limits { Limits }
 import ./recent { Recent, WindowSize }
 import ./results { Place, Row }
 import ./totals { Measure }
 
 // A school's latest rows, with no other school's between them, while they're over the limit.
-data Run { start: Place, excess: Int }
+data Run { start: Place, excess: Excess = Excess.new() }
 
 // A school in trouble, and how the other schools have fared after `since`.
 data Suspect {
@@ -15,7 +16,7 @@ data Suspect {
   since: Place,
   run: Run? = none,
   other_rows: Size = 0,
-  other_excess: Int = 0,
+  other_excess: Excess = Excess.new(),
   // Where each of the others' stretches began, once they had been fine.
   later_starts: Deque<Place> = Deque(),
 }
@@ -24,22 +25,23 @@ data Suspect {
 const min_fine_rows = 20
 
 fn Suspect.are_others_fine(self, window_size: WindowSize) -> Bool {
-  @other_excess == 0 and @other_rows >= min(min_fine_rows, window_size.ceil_div(2))
+  @other_excess.is_used_up() and @other_rows >= min(min_fine_rows, window_size.ceil_div(2))
 }
 
-fn Suspect.count(edit self, row: Row, excess: Int) {
+fn Suspect.count(edit self, row: Row, change: Int) {
   if row.is_from(@school) {
-    left = min((@run?.excess else 0) + excess, max_excess)
-    @run = if left > 0 { Run { start: @run?.start else row.place, excess: left } } else { none }
+    var run = @run else Run { start: row.place }
+    run.excess.add(change)
+    @run = if run.excess.is_used_up() { none } else { run }
   } else {
     @run = none
-    @other_excess = (@other_excess + excess).clamp(0, max_excess)
+    @other_excess.add(change)
     if row.place.line > @since.line { @other_rows += 1 }
   }
 }
 
-fn Suspect.add(edit self, row: Row, excess: Int, window_size: WindowSize) {
-  if excess > 0 and not row.is_from(@school) and @are_others_fine(window_size) {
+fn Suspect.add(edit self, row: Row, change: Int, window_size: WindowSize) {
+  if change > 0 and not row.is_from(@school) and @are_others_fine(window_size) {
     // The school's rows count if they lead straight up to the others' trouble, as they do in a
     // sorted file.
     @later_starts.push_back(@run?.start else row.place)
@@ -48,7 +50,7 @@ fn Suspect.add(edit self, row: Row, excess: Int, window_size: WindowSize) {
     if @later_starts.size > window_size { _ = @later_starts.pop_front() }
   }
 
-  @count(row, excess)
+  @count(row, change)
 }
 
 pub type Suspects {
@@ -82,7 +84,7 @@ fn rows_since(since: Place, school: Str, latest: Recent) -> [Row] {
   latest.rows
 }
 
-pub fn Suspects.add(edit self, row: Row, excess: Int, window_size: WindowSize) {
+pub fn Suspects.add(edit self, row: Row, change: Int, window_size: WindowSize) {
   // If the other schools are fine, the trouble is this one's, and the rest are no longer suspected.
   if @schools.find_where(suspect => suspect.are_others_fine(window_size)) is some(at) {
     @schools.swap(0, at)
@@ -91,8 +93,8 @@ pub fn Suspects.add(edit self, row: Row, excess: Int, window_size: WindowSize) {
   }
 
   for edit suspect in @schools {
-    suspect.add(row, excess, window_size)
-    if suspect.other_excess >= clear_excess and suspect.later_starts.last() is some(start) {
+    suspect.add(row, change, window_size)
+    if suspect.other_excess.is_clear() and suspect.later_starts.last() is some(start) {
       @began = start
     }
   }
