@@ -1,6 +1,7 @@
 // Counts an import's rows, and judges them as they arrive.
 part guarantees
 
+import ./bursts
 import ./diagnosis { Diagnosis }
 import ./limits { Limits }
 import ./named_reasons { NamedReasons }
@@ -25,6 +26,7 @@ pub type Monitor {
   recent: Recent,
   stretches: Stretches,
   first_rejection: Place? = none,
+  first_burst: Place? = none,
 }
   // Every row is counted and judged as the list says.
   claim @totals.all.rows == @reported.size + @unjudged.size
@@ -67,7 +69,7 @@ pub type Monitor {
       and @totals.all.rejected == @recent.seen.count(row => row.is_rejected())
   }
 
-  claim @stretches.has_followed(@recent.seen, @rates)
+  claim @first_burst is not none or bursts.has_missed_none(@stretches, @recent.seen, @rates)
   claim if @general_failure?.evidence is some(:rate(window)) {
     recent.fails_generally(@recent.seen, @recent.window_size, window.measure, @rates)
   }
@@ -141,7 +143,14 @@ pub fn Monitor.add(edit self, take row: Row) {
   if row.school is some(school) { @schools.add(school, row, @totals.by_school[school], @rates) }
   spec stretches_before = @stretches
   @stretches.add(row, @rates)
-  proof stretches.one_more_row(stretches_before, @stretches, @recent.seen, row, @rates)
+  if @first_burst is none { @first_burst = bursts.current(@stretches) }
+  prove @first_burst is not none
+      or bursts.has_missed_none(@stretches, @recent.seen + [row], @rates) by {
+    if @first_burst is none {
+      bursts.one_more_row(stretches_before, @stretches, @recent.seen, row, @rates)
+    }
+  }
+
   @named.add(row)
   is_suspect = row.is_rejected() and row.school is some(school) and @schools.troubles.has(school)
   @recent.add(row)
@@ -213,12 +222,12 @@ fn Monitor.has_lost_most_rows(self) -> Bool {
 }
 
 // Some stretch of rows had too many rejections to be chance, whichever schools they were from.
-pub fn Monitor.has_had_burst(self) -> Bool { @stretches.first_burst is not none }
+pub fn Monitor.has_had_burst(self) -> Bool { @first_burst is not none }
 
 // Where the trouble began, if it's neither a general failure nor any one school's.
-pub fn Monitor.doubtful_since(self) -> Place? { @stretches.first_burst else @first_rejection }
+pub fn Monitor.doubtful_since(self) -> Place? { @first_burst else @first_rejection }
 
-pub spec fn Monitor.has_seen_no_burst(self) -> Bool { stretches.has_no_burst(@recent.seen, @rates) }
+pub spec fn Monitor.has_seen_no_burst(self) -> Bool { bursts.has_no_burst(@recent.seen, @rates) }
 
 // Without some school there are too few rows to judge, and more than half of all the rows were
 // rejected, which is more than their own limits allow.

@@ -7,7 +7,7 @@ import ./results { Place, Row }
 import ./suspects { Suspects }
 import ./totals { Measure }
 
-data Stretch {
+pub data Stretch {
   measure: Measure,
   start: Place,
   last_rise: Size,  // How many rows there had been when its excess last rose.
@@ -19,10 +19,8 @@ data Stretch {
 pub type Stretches {
   window_size: WindowSize,
   rows: Size = 0,
-  open: List<Stretch> = [],         // At most one for each measure.
-  ended: Deque<Stretch> = Deque(),  // They're dropped once the window has passed them.
-  // Where the first stretch to become too bad to be chance began. On a tie, it's the earlier start.
-  pub readonly first_burst: Place? = none,
+  pub readonly open: List<Stretch> = [],  // At most one for each measure.
+  ended: Deque<Stretch> = Deque(),        // They're dropped once the window has passed them.
 }
 
 pub fn Stretches.new(window_size: WindowSize) -> Stretches { Stretches { window_size } }
@@ -40,7 +38,7 @@ pub fn Stretches.add(edit self, row: Row, rates: Limits) {
 
 // The row that was just added, here and to `latest`, is from a school that's in trouble.
 pub fn Stretches.suspect_last_row(edit self, latest: Recent, rates: Limits) {
-  claim @first_burst == old @first_burst and every measure: Measure {
+  claim every measure: Measure {
     every amount: Int {
       @covers(measure, amount) == (old self).covers(measure, amount)
     }
@@ -68,11 +66,9 @@ fn Stretches.begin(edit self, take measure: Measure, start: Place) {
 }
 
 fn Stretches.advance(edit self, row: Row, rates: Limits) {
-  claim if @first_burst is none {
-    old @first_burst is none and every stretch in old @open {
-      raised = stretch.excess.amount + rates.excess(row, stretch.measure)
-      raised < excess.clear and @covers(stretch.measure, raised)
-    }
+  claim every stretch in old @open {
+    raised = stretch.excess.amount + rates.excess(row, stretch.measure)
+    @covers(stretch.measure, min(raised, excess.clear))
   }
 
   @rows += 1
@@ -82,11 +78,6 @@ fn Stretches.advance(edit self, row: Row, rates: Limits) {
     stretch.excess.add(change)
     stretch.peak = max(stretch.peak, stretch.excess.amount)
     stretch.suspects.add(row, change, @window_size)
-  }
-
-  if @first_burst is none {
-    bursts = @open.filter(stretch => stretch.excess.is_clear())
-    @first_burst = bursts.min_by(stretch => stretch.start.line)?.start
   }
 
   while @open.find_where(stretch => stretch.excess.is_used_up()) is some(at) {
@@ -116,53 +107,19 @@ fn Stretches.trouble(self, measure: Measure) -> Stretch {
 }
 
 // Some open stretch has at least this much excess, if it's any at all.
-spec fn Stretches.covers(self, measure: Measure, amount: Int) -> Bool {
+pub spec fn Stretches.covers(self, measure: Measure, amount: Int) -> Bool {
   amount <= 0 or any stretch in @open {
     stretch.measure == measure and stretch.excess.amount >= amount
   }
 }
 
-// No consecutive rows have ten more rejections than a limit allows.
-pub spec fn has_no_burst(rows: [Row], rates: Limits) -> Bool {
+// This is `before` with the row added.
+pub spec fn Stretches.follows(self, before: Stretches, row: Row, rates: Limits) -> Bool {
   every measure: Measure {
-    every end in 0..=rows.size {
-      every start in 0..=end {
-        recent.excess_of(rows[start..end], measure, rates) < 10_000_000
+    every amount: Int {
+      if before.covers(measure, amount) {
+        @covers(measure, min(amount + rates.excess(row, measure), excess.clear))
       }
     }
   }
-}
-
-// It has found any burst in these rows, and has kept track of all that could still become one.
-pub spec fn Stretches.has_followed(self, rows: [Row], rates: Limits) -> Bool {
-  @first_burst is not none
-    or (has_no_burst(rows, rates) and every measure: Measure {
-      every start in 0..=rows.size {
-        @covers(measure, recent.excess_of(rows[start..], measure, rates))
-      }
-    })
-}
-
-// This is `before` with the row added.
-pub spec fn Stretches.follows(self, before: Stretches, row: Row, rates: Limits) -> Bool {
-  @first_burst is not none
-    or (before.first_burst is none and every measure: Measure {
-      every amount: Int {
-        if before.covers(measure, amount) {
-          raised = amount + rates.excess(row, measure)
-          raised < excess.clear and @covers(measure, raised)
-        }
-      }
-    })
-}
-
-pub proof fn one_more_row(
-  before: Stretches,
-  after: Stretches,
-  rows: [Row],
-  row: Row,
-  rates: Limits,
-) {
-  require before.has_followed(rows, rates), after.follows(before, row, rates)
-  claim after.has_followed(rows + [row], rates)
 }
