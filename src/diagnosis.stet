@@ -20,15 +20,14 @@ pub type Evidence = rate(Window) | named_reason(Rejections)
 // The latest rows, whose rate is over its limit.
 pub data Window { measure: Measure, rows: Size, rejected: Size, usual: Rate, limit: Rate }
 
-pub fn of_rate(latest: Recent, overall: Stretches, measure: Measure, rates: Limits) -> Diagnosis {
+pub fn of_rate(latest: Recent, followed: Stretches, measure: Measure, rates: Limits) -> Diagnosis {
   window = latest.window()
-  last = window.last() else panic("a general failure has a full window")
-  began = onset.find(latest, overall, measure, rates)
+  began = onset.find(latest, followed, measure, rates)
   since_began = Totals.of(latest.rows.filter(row => row.place.line >= began.line))
   Diagnosis {
     began,
     reasons: since_began.all.reasons_commonest_first(),
-    found_at: last.place,
+    found_at: latest.newest().place,
     evidence: :rate(Window {
       measure,
       rows: window.size,
@@ -40,11 +39,10 @@ pub fn of_rate(latest: Recent, overall: Stretches, measure: Measure, rates: Limi
 }
 
 pub fn of_named_reason(latest: Recent, counted: Rejections) -> Diagnosis {
-  last = latest.window().last() else panic("a general failure has rows")
   Diagnosis {
     began: counted.first,
     reasons: [counted.reason],
-    found_at: last.place,
+    found_at: latest.newest().place,
     evidence: :named_reason(counted),
   }
 }

@@ -135,26 +135,32 @@ pub fn Monitor.add(edit self, take row: Row) {
   claim if (old self).has_not_failed_early() { @has_not_failed_early() }
 
   @reported = proof_only(@reported + [row])
+
+  // This comes first, so that all the rest have the row under its school's name in the list.
   if school_list.identify(@list, edit row) is some(name) { @unlisted.add(name, row) }
   proof one_more_name(old @unlisted, @unlisted, old @reported, old row, @list)
   @totals.add(row)
   if @general_failure is not none { return }
+
   if @first_rejection is none and row.is_rejected() { @first_rejection = row.place }
+  @named.add(row)
+
+  // This needs the school's totals to include the row.
   if row.school is some(school) { @schools.add(school, row, @totals.by_school[school], @rates) }
+
+  // This takes the row, so what follows reads it from there, which saves a copy.
+  @recent.add(row)
+
+  // This needs to know if the row has just put its school in trouble.
   spec stretches_before = @stretches
-  @stretches.add(row, @rates)
+  @stretches.add(@recent, @schools, @rates)
   if @first_burst is none { @first_burst = bursts.current(@stretches) }
-  prove @first_burst is not none
-      or bursts.has_missed_none(@stretches, @recent.seen + [row], @rates) by {
+  prove @first_burst is not none or bursts.has_missed_none(@stretches, @recent.seen, @rates) by {
     if @first_burst is none {
-      bursts.one_more_row(stretches_before, @stretches, @recent.seen, row, @rates)
+      bursts.one_more_row(stretches_before, @stretches, old @recent.seen, identified, @rates)
     }
   }
 
-  @named.add(row)
-  is_suspect = row.is_rejected() and row.school is some(school) and @schools.troubles.has(school)
-  @recent.add(row)
-  if is_suspect { @stretches.suspect_last_row(@recent, @rates) }
   is_due = @totals.all.rows % @recent.window_size.ceil_div(judgments_per_window) == 0
   if is_due and @totals.all.rows >= @recent.window_size { @judge() }
 }

@@ -3,6 +3,19 @@ import ./monitor {
 }
 import ./recent { WindowSize }
 import ./samples { limits_after }
+import ./stretches { stretches_after }
+
+test "the latest stretch is blamed if it's clearly trouble, and otherwise the worst" {
+  (length, start) = each((12, 331), (11, 1))
+  found = stretches_after(400, [(30, "bad_date"), (300, ""), (length, "bad_date")])
+  expect to_blame(found.in_window(:any_reason)).start.line == start
+}
+
+test "a stretch that the window has passed isn't blamed, whichever ended first" {
+  found =
+    stretches_after(100, [(30, "bad_date"), (170, ""), (1, "no_email"), (49, ""), (11, "bad_date")])
+  expect to_blame(found.in_window(:reason("bad_date"))).start.line == 251
+}
 
 // Imports runs of rows with no ordinary mistakes and no history. A run's rows are dealt in turn to
 // its schools, and a school's are bad if it's written in capitals.

@@ -118,6 +118,13 @@ fn still_needed(rows: [Row], window_size: WindowSize) -> List<Row> {
   kept
 }
 
+pub fn Recent.newest(self) -> read Row {
+  claim @seen.last() == result
+
+  prove window_of(@rows, none, @window_size) == window_of(@seen, none, @window_size)
+  @rows.last() else panic("a row has been added")
+}
+
 // The window that leaves no school out.
 pub fn Recent.window(self) -> [Row] { @rows.last_items(@window_size) }
 

@@ -1,19 +1,31 @@
-// Stretches of rows that stay over the limit, followed as the rows arrive. So a stretch's start is
-// known even after its rows have been forgotten.
+// The stretches of the whole import, followed as the rows arrive. So a stretch's start is known
+// even after its rows have been forgotten. bursts.stet and onset.stet draw the conclusions, and
+// share this one pass because looking up a row's limits is the costly part.
 import ./excess { Excess }
 import ./limits { Limits }
 import ./recent { Recent, WindowSize }
 import ./results { Place, Row }
+import ./schools { Schools }
 import ./suspects { Suspects }
 import ./totals { Measure }
 
-pub data Stretch {
-  measure: Measure,
-  start: Place,
-  last_rise: Size,  // How many rows there had been when its excess last rose.
-  excess: Excess = Excess.new(),
-  peak: excess.Amount = 0,
-  suspects: Suspects,
+pub type Stretch {
+  pub readonly measure: Measure,
+  pub readonly start: Place,
+  pub readonly excess: Excess = Excess.new(),
+  pub readonly peak: excess.Amount = 0,
+  pub readonly suspects: Suspects,
+  last_rise: Size = 0,  // How many rows there had been when its excess last rose.
+}
+
+pub fn Stretch.new(take measure: Measure, start: Place) -> Stretch {
+  Stretch { measure, start, suspects: Suspects.new(start) }
+}
+
+// `change` is how far the next row is over its limit.
+pub fn Stretch.add(edit self, change: Int) {
+  @excess.add(change)
+  @peak = max(@peak, @excess.amount)
 }
 
 pub type Stretches {
@@ -25,43 +37,27 @@ pub type Stretches {
 
 pub fn Stretches.new(window_size: WindowSize) -> Stretches { Stretches { window_size } }
 
-pub fn Stretches.add(edit self, row: Row, rates: Limits) {
-  claim @follows(old self, row, rates)
+// Adds the newest of the `latest` rows. `schools` has to have had that row too.
+pub fn Stretches.add(edit self, latest: Recent, schools: Schools, rates: Limits) {
+  claim @follows(old self, latest.newest(), rates)
 
+  row = latest.newest()
   if row.rejection is some(reason) {
     @begin(:any_reason, row.place)
     @begin(:reason(reason), row.place)
   }
 
   @advance(row, rates)
-}
 
-// The row that was just added, here and to `latest`, is from a school that's in trouble.
-pub fn Stretches.suspect_last_row(edit self, latest: Recent, rates: Limits) {
-  claim every measure: Measure {
-    every amount: Int {
-      @covers(measure, amount) == (old self).covers(measure, amount)
-    }
+  // This comes last, because a new suspect catches up on `latest`, and would count the row twice.
+  if row.is_rejected() and row.school is some(school) and schools.troubles.has(school) {
+    @suspect(school, latest, rates)
   }
-
-  row = latest.rows.last() else panic("a row was just added")
-  school = row.school else panic("the row is a school's")
-  for edit stretch in @open {
-    if stretch.measure.counts(row) {
-      stretch.suspects.include(school, latest, stretch.measure, rates)
-    }
-  }
-}
-
-// Like `add`, but follows only one measure.
-pub fn Stretches.add_for(edit self, measure: Measure, row: Row, rates: Limits) {
-  if measure.counts(row) { @begin(measure, row.place) }
-  @advance(row, rates)
 }
 
 fn Stretches.begin(edit self, take measure: Measure, start: Place) {
   if not @open.any(stretch => stretch.measure == measure) {
-    @open.push(Stretch { measure, start, last_rise: @rows, suspects: Suspects.new(start) })
+    @open.push(Stretch { ..Stretch.new(measure, start), last_rise: @rows })
   }
 }
 
@@ -75,8 +71,7 @@ fn Stretches.advance(edit self, row: Row, rates: Limits) {
   for edit stretch in @open {
     change = rates.excess(row, stretch.measure)
     if change > 0 { stretch.last_rise = @rows }
-    stretch.excess.add(change)
-    stretch.peak = max(stretch.peak, stretch.excess.amount)
+    stretch.add(change)
     stretch.suspects.add(row, change, @window_size)
   }
 
@@ -87,23 +82,29 @@ fn Stretches.advance(edit self, row: Row, rates: Limits) {
   while @ended.first() is some(oldest) and not @is_in_window(oldest) { _ = @ended.pop_front() }
 }
 
+fn Stretches.suspect(edit self, school: Str, latest: Recent, rates: Limits) {
+  claim every measure: Measure {
+    every amount: Int {
+      @covers(measure, amount) == (old self).covers(measure, amount)
+    }
+  }
+
+  row = latest.newest()
+  for edit stretch in @open {
+    if stretch.measure.counts(row) {
+      stretch.suspects.include(school, latest, stretch.measure, rates)
+    }
+  }
+}
+
+// The stretches by this measure whose excess rose within the window, whether or not they've ended.
+pub fn Stretches.in_window(self, measure: Measure) -> List<Stretch> {
+  kept = @ended.map(stretch => stretch) + @open
+  kept.filter(stretch => stretch.measure == measure and @is_in_window(stretch))
+}
+
 fn Stretches.is_in_window(self, stretch: Stretch) -> Bool {
   @rows - stretch.last_rise < @window_size
-}
-
-pub fn Stretches.trouble_since(self, measure: Measure) -> Place { @trouble(measure).start }
-
-pub fn Stretches.suspects_in_trouble(self, measure: Measure) -> Suspects {
-  @trouble(measure).suspects
-}
-
-// The window has to be over the limit. Of the stretches that reach into it, this gives the latest
-// that's clearly trouble, or else the worst.
-fn Stretches.trouble(self, measure: Measure) -> Stretch {
-  kept = @ended.map(stretch => stretch) + @open
-  in_window = kept.filter(stretch => stretch.measure == measure and @is_in_window(stretch))
-  in_window.max_by(stretch => (min(stretch.peak, excess.clear), stretch.start.line))
-    else panic("a window that's over the limit has a row that's over it")
 }
 
 // Some open stretch has at least this much excess, if it's any at all.
