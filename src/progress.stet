@@ -1,7 +1,7 @@
 // Turns the importer's output, which arrives in pieces, into rows for the monitor.
+import ./lines { Lines }
 import ./monitor { Monitor }
-import ./results { Place }
-import ./run_together { Watch }
+import ./results
 import ./totals { Tally }
 
 // The tally has each of the result lines in `output` once, as accepted or as rejected.
@@ -27,41 +27,39 @@ pub spec fn lines_in(output: [u8]) -> [[u8]] {
   if output.size == 0 or output.last() == '\n' { parts[..parts.size - 1] } else { parts }
 }
 
-pub data UnknownStatuses { count: Int, first_line: Size } where count > 0
-
-pub spec fn count_of(unknown: UnknownStatuses?) -> Int { unknown?.count else 0 }
-
 pub type Progress {
   pub readonly monitor: Monitor,
-  pub readonly last_row: Place? = none,
-  pub readonly other_lines: Size = 0,
-  pub readonly unknown_statuses: UnknownStatuses? = none,  // These are among the other lines.
-  pub readonly watch: Watch?,  // None unless the output comes through a terminal.
+  pub readonly lines: Lines,
   whole_lines: ProofOnly<List<u8>> = proof_only([]),
   unfinished_line: List<u8> = [],
 }
   claim is_tally_of(@monitor.totals.all, @whole_lines)
-  claim count_of(@unknown_statuses) == unknown_statuses_in(@whole_lines)
-  claim if @watch is some(watch) { watch.seen == lines_in(@whole_lines) }
+  claim lines.count_of(@lines.unknown_statuses) == unknown_statuses_in(@whole_lines)
+  claim if @lines.watch is some(watch) { watch.seen == lines_in(@whole_lines) }
   claim @whole_lines.size == 0 or @whole_lines.last() == '\n'
   claim not @unfinished_line.has('\n')
 
 // All that has been added.
 pub spec fn Progress.output(self) -> [u8] { @whole_lines + @unfinished_line }
 
+// It goes by the same rules as `earlier`, and hasn't forgotten a failure or found one too soon.
+spec fn Progress.continues(self, earlier: Progress) -> Bool {
+  @monitor.continues(earlier.monitor)
+    and (@lines.watch is none) == (earlier.lines.watch is none)
+    and (@monitor.has_not_failed_early() or not earlier.monitor.has_not_failed_early())
+}
+
 pub fn Progress.new(take monitor: Monitor, is_from_terminal: Bool = false) -> Progress {
   proved require monitor.totals.all.rows == 0
   claim result.output().size == 0 and identical(result.monitor, monitor)
-  claim (result.watch is not none) == is_from_terminal
+  claim (result.lines.watch is not none) == is_from_terminal
 
-  Progress { monitor, watch: if is_from_terminal { Watch.new() } else { none } }
+  Progress { monitor, lines: Lines.new(is_from_terminal) }
 }
 
 pub fn Progress.add(edit self, bytes: [u8]) {
   claim @output() == (old self).output() + bytes
-  claim @monitor.continues(old @monitor) and (@watch is none) == (old @watch is none)
-  claim if (old @monitor).has_not_failed_early() { @monitor.has_not_failed_early() }
-  claim @monitor.unjudged == old @monitor.unjudged
+  claim @continues(old self) and @monitor.unjudged == old @monitor.unjudged
 
   var rest = bytes
   while rest.cut('\n') is (end_of_line, some(after)) {
@@ -70,9 +68,10 @@ pub fn Progress.add(edit self, bytes: [u8]) {
     // Copying every line would be slower.
     if @is_in_mid_line() {
       @unfinished_line.extend(end_of_line)
-      @end_line(was_cut_short: false)
+      line = replace(edit @unfinished_line, [])
+      @add_line(line)
     } else {
-      @add_line(end_of_line, was_cut_short: false)
+      @add_line(end_of_line)
     }
 
     rest = after
@@ -86,62 +85,48 @@ pub fn Progress.is_in_mid_line(self) -> Bool { not @unfinished_line.is_empty() }
 // Counts a last line that has no line ending, and judges the last rows.
 pub fn Progress.finish(edit self, was_cut_short: Bool) {
   claim is_tally_of(@monitor.totals.all, (old self).output())
-  claim count_of(@unknown_statuses) == unknown_statuses_in((old self).output())
-  claim (@watch is none) == (old @watch is none)
-  claim if @watch is some(watch) { watch.seen == lines_in((old self).output()) }
+  claim lines.count_of(@lines.unknown_statuses) == unknown_statuses_in((old self).output())
+  claim (@lines.watch is none) == (old @lines.watch is none)
+  claim if @lines.watch is some(watch) { watch.seen == lines_in((old self).output()) }
   claim @monitor.has_missed_nothing() and @monitor.continues(old @monitor)
   claim was_cut_short or @monitor.unjudged == old @monitor.unjudged
 
   proof one_more_line(@whole_lines, @unfinished_line)
-  if @is_in_mid_line() { @end_line(was_cut_short) }
+  if @is_in_mid_line() {
+    line = replace(edit @unfinished_line, [])
+    if was_cut_short { @add_broken_line(line) } else { @add_line(line) }
+  }
+
   @monitor.judge()
 }
 
-fn Progress.end_line(edit self, was_cut_short: Bool) {
-  claim @whole_lines == (old self).output() + ['\n'] and @unfinished_line.size == 0
-  claim @monitor.continues(old @monitor) and (@watch is none) == (old @watch is none)
-  claim if (old @monitor).has_not_failed_early() { @monitor.has_not_failed_early() }
-  claim was_cut_short or @monitor.unjudged == old @monitor.unjudged
-
-  line = replace(edit @unfinished_line, [])
-  @add_line(line, was_cut_short)
-}
-
-fn Progress.add_line(edit self, line: [u8], was_cut_short: Bool) {
+fn Progress.add_line(edit self, line: [u8]) {
   proved require not line.has('\n')
   claim before Monitor.add(_, row) { last results.parse returned some(parsed) and parsed == row }
   claim @whole_lines == old @whole_lines + line + ['\n']
     and @unfinished_line == old @unfinished_line
-  claim @monitor.continues(old @monitor) and (@watch is none) == (old @watch is none)
-  claim if (old @monitor).has_not_failed_early() { @monitor.has_not_failed_early() }
-  claim was_cut_short or @monitor.unjudged == old @monitor.unjudged
+  claim @continues(old self) and @monitor.unjudged == old @monitor.unjudged
 
   proof one_more_line(@whole_lines, line)
-  fields = if was_cut_short { results.whole_fields(line) } else { line }
-  line_number = @monitor.totals.all.rows + @other_lines + 1
-  parsed_row = results.parse(fields, line_number)
-  if edit @watch is some(watch) { watch.add(line, is_result: parsed_row is not none) }
-  match take parsed_row {
-    some(row) => {
-      @last_row = row.place
-      if was_cut_short and not results.has_whole_school(line) {
-        @monitor.add_unjudged(row)
-      } else {
-        @monitor.add(row)
-      }
-    }
-    none => {
-      @other_lines += 1
-      if results.has_unknown_status(line) {
-        @unknown_statuses = UnknownStatuses {
-          count: (@unknown_statuses?.count else 0) + 1,
-          first_line: @unknown_statuses?.first_line else line_number,
-        }
-      }
-    }
-  }
-
   @whole_lines = proof_only(@whole_lines + line + ['\n'])
+  parsed_row = results.parse(line, @lines.next_number())
+  @lines.add(line, parsed_row?.place)
+  if take parsed_row is some(row) { @monitor.add(row) }
+}
+
+// The last line, if the importer was cut off in it. Its last field can't be trusted, and a row that
+// has no school without that field isn't judged.
+fn Progress.add_broken_line(edit self, line: [u8]) {
+  proved require not line.has('\n')
+  claim before Monitor.add(_, row) { last results.parse returned some(parsed) and parsed == row }
+  claim @whole_lines == old @whole_lines + line + ['\n'] and @continues(old self)
+
+  proof one_more_line(@whole_lines, line)
+  @whole_lines = proof_only(@whole_lines + line + ['\n'])
+  parsed_row = results.parse(results.whole_fields(line), @lines.next_number())
+  @lines.add(line, parsed_row?.place)
+  row = parsed_row else return
+  if results.has_whole_school(line) { @monitor.add(row) } else { @monitor.add_unjudged(row) }
 }
 
 proof fn one_more_line(whole_lines: [u8], line: [u8]) {

@@ -4,8 +4,9 @@ import io
 import sockets
 import unix
 import ./importer { Ending, Importer }
+import ./lines { UnknownStatuses }
 import ./monitor { Monitor }
-import ./progress { Progress, UnknownStatuses }
+import ./progress { Progress }
 import ./results { Place }
 import ./run_together
 import ./workers
@@ -107,7 +108,7 @@ pub fn supervise(
 
   // The totals have each result line in the importer's output once, whenever it came.
   claim progress.is_tally_of(result.monitor.totals.all, output_read())
-  claim progress.count_of(result.unknown_statuses) == progress.unknown_statuses_in(output_read())
+  claim lines.count_of(result.unknown_statuses) == progress.unknown_statuses_in(output_read())
 
   // Results that ran together are looked for just if they came through a terminal.
   claim if running.prints_to_terminal {
@@ -122,7 +123,7 @@ pub fn supervise(
     invariant supervisor.progress.output() == output_read()
     invariant supervisor.progress.monitor.continues(old judge)
     invariant supervisor.progress.monitor.unjudged.size == 0
-    invariant (supervisor.progress.watch is not none) == (old running).prints_to_terminal
+    invariant (supervisor.progress.lines.watch is not none) == (old running).prints_to_terminal
     invariant (supervisor.progress.monitor.general_failure is not none)
       == has_found_general_failure()
     invariant (supervisor.stop is not none) == has_cause_to_stop()
@@ -149,8 +150,7 @@ pub fn supervise(
 
 fn Supervisor.finish(take self, ending: Ending) -> Outcome {
   claim progress.is_tally_of(result.monitor.totals.all, @progress.output())
-  claim progress.count_of(result.unknown_statuses)
-    == progress.unknown_statuses_in(@progress.output())
+  claim lines.count_of(result.unknown_statuses) == progress.unknown_statuses_in(@progress.output())
   claim result.monitor.has_missed_nothing() and result.monitor.continues(@progress.monitor)
   claim result.was_cut_short or result.monitor.unjudged == @progress.monitor.unjudged
   claim (result.monitor.general_failure is not none) == has_found_general_failure()
@@ -160,7 +160,7 @@ fn Supervisor.finish(take self, ending: Ending) -> Outcome {
     result.monitor.general_failure is not none
   }
 
-  claim if @progress.watch is not none {
+  claim if @progress.lines.watch is not none {
     run_together.is_first_to_run_together(
       progress.lines_in(@progress.output()),
       result.ran_together_at,
@@ -176,10 +176,10 @@ fn Supervisor.finish(take self, ending: Ending) -> Outcome {
   @act_on_findings()
   Outcome {
     monitor: @progress.monitor,
-    last_row: @progress.last_row,
-    other_lines: @progress.other_lines,
-    unknown_statuses: @progress.unknown_statuses,
-    ran_together_at: @progress.watch?.found,
+    last_row: @progress.lines.last_row,
+    other_lines: @progress.lines.others,
+    unknown_statuses: @progress.lines.unknown_statuses,
+    ran_together_at: @progress.lines.watch?.found,
     was_cut_short,
     stop: @stop,
     ending,
@@ -237,7 +237,7 @@ fn Supervisor.announce_unlisted(edit self) {
 
 fn Supervisor.announce_unknown_status(edit self) {
   if @has_announced_unknown_status { return }
-  unknown = @progress.unknown_statuses else return
+  unknown = @progress.lines.unknown_statuses else return
   Log.line("import-guard: line {unknown.first_line} of the results has an unknown status")
   @has_announced_unknown_status = true
 }
