@@ -6,9 +6,9 @@ part of monitor
 // rejections than the margin allows in that many. An unjudged row doesn't count toward either.
 pub proof fn no_failure_too_soon_or_for_one_school(monitor: Monitor, school: Text) {
   require monitor.general_failure?.evidence is some(:rate(_))
-  claim monitor.reported.size - monitor.totals.of_school(school).rows >= monitor.recent.window_size
+  claim monitor.judgeable.size - monitor.totals.of_school(school).rows >= monitor.recent.window_size
   claim (
-    monitor.reported.count(row => row.is_rejected()) - monitor.totals.of_school(school).rejected
+    monitor.judgeable.count(row => row.is_rejected()) - monitor.totals.of_school(school).rejected
   ) * 100 > monitor.rates.margin * monitor.recent.window_size
 
   window = monitor.window_without(school)
@@ -19,7 +19,7 @@ pub proof fn no_failure_too_soon_or_for_one_school(monitor: Monitor, school: Tex
 
 // An import in which only one school's rows were rejected isn't stopped, however it was spelled.
 pub proof fn no_failure_for_one_school_under_any_spellings(monitor: Monitor, school: Text) {
-  require every row in monitor.reported {
+  require every row in monitor.judgeable {
     if row.is_rejected() { school_list.school_of(monitor.list, row.school) == school }
   }
 
@@ -36,15 +36,15 @@ pub proof fn no_failure_for_one_school_under_any_spellings(monitor: Monitor, sch
 pub proof fn no_named_failure_for_few_rows_or_one_school(monitor: Monitor, school: Text) {
   claim if monitor.general_failure?.evidence is some(:named_reason(counted)) {
     monitor.named.names.has(counted.reason)
-      and monitor.reported.count(row => row.rejection == counted.reason) >= 10
-      and monitor.reported.count(
+      and monitor.judgeable.count(row => row.rejection == counted.reason) >= 10
+      and monitor.judgeable.count(
         row => row.rejection == counted.reason
           and school_list.school_of(monitor.list, row.school) != school
       ) > 0
   }
 
   if monitor.general_failure?.evidence is some(:named_reason(counted)) {
-    all = monitor.reported.map(row => school_list.identified(monitor.list, row))
+    all = monitor.judgeable.map(row => school_list.identified(monitor.list, row))
     judged = monitor.recent.seen
     prove all == judged + all[judged.size..]
     prove named_reasons.count_of(all, counted.reason) >= 10
@@ -86,7 +86,7 @@ pub proof fn total_loss_is_a_failure(monitor: Monitor) {
 // even if they all have one name, and whatever came before them.
 pub proof fn unlisted_loss_is_a_failure(monitor: Monitor, before: [Row], lost: [Row]) {
   require monitor.has_missed_no_rate(), monitor.rates.stated_usual(none, :any_reason) < limits.one
-  require monitor.reported == before + lost, lost.size == monitor.min_rows()
+  require monitor.judgeable == before + lost, lost.size == monitor.min_rows()
   require every row in lost {
     row.is_rejected() and school_list.is_unlisted(monitor.list, row.school)
   }

@@ -21,41 +21,42 @@ pub type Monitor {
   pub readonly general_failure: Diagnosis? = none,
   pub readonly schools: Schools = Schools.new(),
   pub readonly named: NamedReasons,
-  reported: ProofOnly<List<Row>> = proof_only([]),  // With the importer's own spellings.
-  pub readonly unjudged: ProofOnly<List<Row>> = proof_only([]),  // These aren't among `reported`.
+  // Every reported row is in one of these two, with the importer's own spelling. Only a last row
+  // whose school was cut off is unjudged.
+  judgeable: ProofOnly<List<Row>> = proof_only([]),
+  pub readonly unjudged: ProofOnly<List<Row>> = proof_only([]),
   recent: Recent,
   stretches: Stretches,
   first_rejection: Place? = none,
   first_burst: Place? = none,
 }
   // Every row is counted and judged as the list says.
-  claim @totals.all.rows == @reported.size + @unjudged.size
-  claim @totals.all.rejected
-    == @reported.count(row => row.is_rejected()) + @unjudged.count(row => row.is_rejected())
+  claim @totals.all.rows == @reported().size
+  claim @totals.all.rejected == @reported().count(row => row.is_rejected())
   claim every school: Text {
-    @totals.of_school(school).rejected == @reported.count(
+    @totals.of_school(school).rejected == @judgeable.count(
       row => row.is_rejected() and school_list.school_of(@list, row.school) == school
     )
   }
 
   claim if @general_failure is none {
-    @recent.seen == @reported.map(row => school_list.identified(@list, row))
+    @recent.seen == @judgeable.map(row => school_list.identified(@list, row))
   }
 
-  claim @recent.seen.is_prefix_of(@reported.map(row => school_list.identified(@list, row)))
+  claim @recent.seen.is_prefix_of(@judgeable.map(row => school_list.identified(@list, row)))
 
-  claim has_counted(@unlisted, @reported, @list)
+  claim has_counted(@unlisted, @judgeable, @list)
 
   // The rows with no school are the unlisted ones, the blank ones and the unjudged ones.
   claim @totals.without_school.rows
-    == @unlisted.rows + @reported.count(row => row.school is none) + @unjudged.size
+    == @unlisted.rows + @judgeable.count(row => row.school is none) + @unjudged.size
   claim 0
     <= @totals.without_school.rejected - @unlisted.rejected
     <= @totals.without_school.rows - @unlisted.rows
 
   // Apart from the unjudged rows, those that are counted are judged, up to a general failure.
-  claim if @general_failure is none { @recent.seen.size == @reported.size }
-  claim @recent.seen.size <= @reported.size
+  claim if @general_failure is none { @recent.seen.size == @judgeable.size }
+  claim @recent.seen.size <= @judgeable.size
   claim every school: Text {
     others = recent.remaining(@recent.seen, school)
     others.size + @unjudged.size <= @totals.all.rows - @totals.of_school(school).rows
@@ -101,6 +102,8 @@ pub fn Monitor.new(
   }
 }
 
+spec fn Monitor.reported(self) -> [Row] { @judgeable + @unjudged }
+
 pub spec fn Monitor.min_rows(self) -> Int { @recent.window_size }
 
 // It judges by the same rules as `earlier`, and hasn't forgotten a failure.
@@ -119,7 +122,7 @@ const judgments_per_window = 10
 pub fn Monitor.add(edit self, take row: Row) {
   spec identified = school_list.identified(old @list, old row)
   claim @continues(old self) and @totals.follows(old @totals, identified)
-  claim @reported == old @reported + [old row] and @unjudged == old @unjudged
+  claim @judgeable == old @judgeable + [old row] and @unjudged == old @unjudged
   claim @totals.all.rows == old @totals.all.rows + 1
   claim @totals.all.rejected == old @totals.all.rejected + if row.rejection is none { 0 } else { 1 }
   claim if old @general_failure is none {
@@ -134,11 +137,11 @@ pub fn Monitor.add(edit self, take row: Row) {
 
   claim if (old self).has_not_failed_early() { @has_not_failed_early() }
 
-  @reported = proof_only(@reported + [row])
+  @judgeable = proof_only(@judgeable + [row])
 
   // This comes first, so that all the rest have the row under its school's name in the list.
   if school_list.identify(@list, edit row) is some(name) { @unlisted.add(name, row) }
-  proof one_more_name(old @unlisted, @unlisted, old @reported, old row, @list)
+  proof one_more_name(old @unlisted, @unlisted, old @judgeable, old row, @list)
   @totals.add(row)
   if @general_failure is not none { return }
 
@@ -249,14 +252,14 @@ pub spec fn Monitor.is_short_and_mostly_lost(self) -> Bool {
 pub spec fn Monitor.has_doubtful_name(self) -> Bool {
   any name: Text {
     school_list.is_unlisted(@list, name)
-      and ((any row in @reported { row.school == name and row.rejection is none })
-        or @reported.count(row => row.school == name) >= 10)
+      and ((any row in @judgeable { row.school == name and row.rejection is none })
+        or @judgeable.count(row => row.school == name) >= 10)
   }
 }
 
 pub spec fn Monitor.has_ten_for_a_named_reason(self) -> Bool {
   any reason: Text {
-    @named.names.has(reason) and (@reported + @unjudged).count(row => row.rejection == reason) >= 10
+    @named.names.has(reason) and @reported().count(row => row.rejection == reason) >= 10
   }
 }
 

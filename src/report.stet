@@ -20,7 +20,6 @@ pub table Verdict | exit_code: u8 | headline: Str {
 }
 
 pub fn verdict(outcome: Outcome) -> Verdict {
-  proved require outcome.was_cut_short or outcome.monitor.unjudged.size == 0
   claim (result.exit_code == 1) == (outcome.monitor.general_failure is not none)
 
   // Nothing that went wrong passes as a good import.
@@ -60,8 +59,6 @@ pub fn verdict(outcome: Outcome) -> Verdict {
 }
 
 pub fn write(outcome: Outcome) -> Text {
-  proved require outcome.was_cut_short or outcome.monitor.unjudged.size == 0
-
   monitor = outcome.monitor
   found = verdict(outcome)
   var summary: List<Text> = [found.headline]

@@ -17,17 +17,19 @@ pub type StopCause = general_failure | interrupted(unix.SignalKind) | needs_term
 pub data Stop { cause: StopCause, rows_before: Size, had_already_ended: Bool }
 
 // All that's known about an import once it's over.
-pub data Outcome {
-  monitor: Monitor,
-  last_row: Place?,
-  other_lines: Size,
-  unknown_statuses: UnknownStatuses?,
-  ran_together_at: Size?,  // The first line where results did.
-  was_cut_short: Bool,     // The output broke off partway through a line.
-  stop: Stop?,
-  ending: Ending,
-  save_failure: io.Error?,
+pub type Outcome {
+  pub readonly monitor: Monitor,
+  pub readonly last_row: Place?,
+  pub readonly other_lines: Size,
+  pub readonly unknown_statuses: UnknownStatuses?,
+  pub readonly ran_together_at: Size?,  // The first line where results did.
+  pub readonly was_cut_short: Bool,     // The output broke off partway through a line.
+  pub readonly stop: Stop?,
+  pub readonly ending: Ending,
+  pub readonly save_failure: io.Error?,
 }
+  // Every row was judged, unless the output broke off.
+  claim @was_cut_short or @monitor.unjudged.size == 0
 
 pub data ResultsFile { path: Path, file: io.File }
 
@@ -101,7 +103,6 @@ pub fn supervise(
   }
 
   claim result.monitor.has_missed_nothing() and result.monitor.continues(judge)
-  claim result.was_cut_short or result.monitor.unjudged.size == 0
 
   // Returning sooner would lose rows, and kill the importer.
   claim last Importer.next returned :ended(_)
@@ -149,10 +150,10 @@ pub fn supervise(
 }
 
 fn Supervisor.finish(take self, ending: Ending) -> Outcome {
+  proved require @progress.monitor.unjudged.size == 0
   claim progress.is_tally_of(result.monitor.totals.all, @progress.output())
   claim lines.count_of(result.unknown_statuses) == progress.unknown_statuses_in(@progress.output())
   claim result.monitor.has_missed_nothing() and result.monitor.continues(@progress.monitor)
-  claim result.was_cut_short or result.monitor.unjudged == @progress.monitor.unjudged
   claim (result.monitor.general_failure is not none) == has_found_general_failure()
   claim (result.stop is not none) == (@stop is not none or has_found_general_failure())
   claim (Importer.stop returned _) == (@stop is none and has_found_general_failure())
