@@ -14,6 +14,7 @@ import ./run_together
 import ./school_list { SchoolList }
 import ./supervisor { ResultsFile }
 import ./totals { Totals }
+import ./verdict
 import ./workers
 
 // Runs an importer, and stops it if its rejections show that the whole file is wrong.
@@ -73,7 +74,7 @@ claim before report.write(reported) {
   last supervisor.supervise returned outcome and identical(outcome, reported)
 }
 
-claim before report.verdict(judged) {
+claim before verdict.of(judged) {
   last supervisor.supervise returned outcome and identical(outcome, judged)
 }
 
@@ -123,7 +124,7 @@ fn guard(
     }
   }
 
-  claim if result == 0 { io.write_stdout returned _ and report.verdict returned :fine }
+  claim if result == 0 { io.write_stdout returned _ and verdict.of returned :fine }
 
   // No row passes as imported because its line couldn't be read.
   claim if result == 0 { progress.unknown_statuses_in(supervisor.output_read()) == 0 }
@@ -156,15 +157,15 @@ fn guard(
   judge = Monitor.new(rates, options.min_rows, list, options.stop_on)
   results_file = ResultsFile { path, file }
   outcome = supervisor.supervise(running, judge, results_file, signals)
-  var verdict = report.verdict(outcome)
+  var found = verdict.of(outcome)
   io.write_stdout(report.write(outcome)) catch e {
     Log.line("import-guard: the report was lost: {e}")
-    if verdict is not :general_failure { verdict = :incomplete }
+    if found is not :general_failure { found = :incomplete }
   }
 
   // Shells expect a program to end by the signal that interrupted it.
   if outcome.stop?.cause is some(:interrupted(signal)) { Signals.exit_with_signal(signal) }
-  verdict.exit_code
+  found.exit_code
 }
 
 fn main() -> u8 {

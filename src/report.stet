@@ -1,4 +1,4 @@
-// The report on an import, and its exit code.
+// Words the report on an import. Nothing here affects the exit code, which verdict.stet decides.
 import printf
 import unicode
 import ./diagnosis { Diagnosis, Window }
@@ -8,60 +8,12 @@ import ./results { Place }
 import ./supervisor { Outcome, Stop }
 import ./totals { Measure, Tally, Totals }
 import ./unlisted { Unlisted }
-
-pub table Verdict | exit_code: u8 | headline: Str {
-  fine            | 0             | "OK: the import finished."
-  general_failure | 1             | "GENERAL FAILURE: the rejections aren't confined to one school."
-  school_trouble  | 3             | "SCHOOL TROUBLE: the import finished, with trouble only in the schools below."
-  undecided       | 3             | "TROUBLE: the import finished, with too few rows from different schools to tell if the trouble is general."
-  burst           | 3             | "TROUBLE: the import finished, but a burst of its rows was rejected."
-  not_listed      | 3             | "TROUBLE: the import finished, but with schools that aren't listed."
-  incomplete      | 4             | "CHECK: the import didn't go as it should."
-}
-
-pub fn verdict(outcome: Outcome) -> Verdict {
-  claim (result.exit_code == 1) == (outcome.monitor.general_failure is not none)
-
-  // Nothing that went wrong passes as a good import.
-  claim if result.exit_code == 0 {
-    outcome.stop is none
-      and outcome.ending.exit == :exited(0)
-      and outcome.ending.was_read_to_end
-      and outcome.save_failure is none
-      and outcome.unknown_statuses is none
-      and outcome.ran_together_at is none
-      and outcome.monitor.totals.all.rows > 0
-      and outcome.monitor.schools.troubles.is_empty()
-      and not outcome.monitor.is_undecided()
-  }
-
-  // Nor do rows that were lost, whatever was noticed about them.
-  claim if result.exit_code == 0 { outcome.monitor.has_seen_no_burst() }
-  claim if result.exit_code == 0 { not outcome.monitor.is_short_and_mostly_lost() }
-
-  // Nor do schools that aren't listed, and the report never says so without cause.
-  claim if result.exit_code == 0 { not outcome.monitor.has_doubtful_name() }
-  claim if result is :not_listed { outcome.monitor.has_doubtful_name() }
-
-  // Nor do ten rows for a named reason, once the last row has been judged.
-  claim if result.exit_code == 0 and outcome.monitor.has_missed_nothing() {
-    not outcome.monitor.has_ten_for_a_named_reason()
-  }
-
-  proof monitor.doubt_is_exact(outcome.monitor)
-  if outcome.monitor.general_failure is not none { return :general_failure }
-  if not faults(outcome).is_empty() { return :incomplete }
-  if outcome.monitor.is_undecided() { return :undecided }
-  if not outcome.monitor.schools.troubles.is_empty() { return :school_trouble }
-  if outcome.monitor.has_had_burst() { return :burst }
-  if not outcome.monitor.named.in_single_schools().is_empty() { return :school_trouble }
-  if outcome.monitor.unlisted.first_in_doubt is not none { :not_listed } else { :fine }
-}
+import ./verdict { Fault, Verdict }
 
 pub fn write(outcome: Outcome) -> Text {
   monitor = outcome.monitor
-  found = verdict(outcome)
-  var summary: List<Text> = [found.headline]
+  found = verdict.of(outcome)
+  var summary: List<Text> = [headline(found)]
   if monitor.general_failure is some(failure) { summary += explain(failure) }
   if found is :undecided | :burst and monitor.schools.troubles.is_empty() {
     began = monitor.doubtful_since() else panic("an import that's in doubt has a rejected row")
@@ -69,7 +21,7 @@ pub fn write(outcome: Outcome) -> Text {
   }
 
   sections: List<Text> = [
-    paragraph(summary + faults(outcome)),
+    paragraph(summary + verdict.faults(outcome).map(fault_text)),
     paragraph(school_troubles(monitor) + named_in_single_schools(monitor)),
     paragraph(overall(outcome)),
     reason_table(monitor.totals.all, monitor.rates),
@@ -78,6 +30,16 @@ pub fn write(outcome: Outcome) -> Text {
   ]
 
   sections.filter(section => not section.is_empty()).join("\n")
+}
+
+table headline(found: Verdict) -> Str {
+  :fine            => "OK: the import finished."
+  :general_failure => "GENERAL FAILURE: the rejections aren't confined to one school."
+  :school_trouble  => "SCHOOL TROUBLE: the import finished, with trouble only in the schools below."
+  :undecided       => "TROUBLE: the import finished, with too few rows from different schools to tell if the trouble is general."
+  :burst           => "TROUBLE: the import finished, but a burst of its rows was rejected."
+  :not_listed      => "TROUBLE: the import finished, but with schools that aren't listed."
+  :incomplete      => "CHECK: the import didn't go as it should."
 }
 
 fn explain(failure: Diagnosis) -> List<Text> {
@@ -151,47 +113,22 @@ fn paragraph(lines: [Text]) -> Text {
   lines.map(line => "{printf.replace_control_chars(line)}\n").join("")
 }
 
-// What went wrong with the importer, or with watching it, whatever its rows were like.
-fn faults(outcome: Outcome) -> List<Text> {
-  var lines = List<Text>()
-  if outcome.stop is some(stop) { lines.push(stop_text(stop)) }
-  if outcome.ending.outlasted_grace {
-    lines.push(
-      "The importer didn't shut down in time and was killed, so it may not have reported its last rows."
-    )
-  }
-
-  match outcome.ending.exit {
-    :exited(0) => {}
-    :exited(_) | :killed(_) if outcome.stop?.had_already_ended == false => {}
-    :exited(code) => lines.push("The importer failed with exit code {code}.")
-    :killed(signal) => lines.push("The importer was killed by signal {signal}.")
-    :unknown => lines.push("The importer wasn't seen to end, and may still be running.")
-  }
-
-  if outcome.was_cut_short {
-    lines.push("Its output broke off in mid-line, so it may not have reported its last rows.")
-  }
-
-  if not outcome.ending.was_read_to_end {
-    lines.push(
+fn fault_text(fault: Fault) -> Text {
+  match fault {
+    :stopped(stop) => stop_text(stop)
+    :outlasted_grace => "The importer didn't shut down in time and was killed, so it may not have reported its last rows."
+    :failed(code) => "The importer failed with exit code {code}."
+    :killed(signal) => "The importer was killed by signal {signal}."
+    :not_seen_to_end => "The importer wasn't seen to end, and may still be running."
+    :cut_short => "Its output broke off in mid-line, so it may not have reported its last rows."
+    :not_read_to_end =>
       "Its output didn't end. Part of it may still be running, with rows not counted here."
-    )
+    :no_results => "It printed no result lines."
+    :not_saved(e) => "Its results weren't all saved: {e}"
+    :unknown_statuses(unknown) => "Lines with an unknown status: {unknown.count.with_commas()}, from line {unknown.first_line} of the results."
+    :ran_together(line) =>
+      "Results ran together at line {line} of the results, so the totals may be short."
   }
-
-  if outcome.monitor.totals.all.rows == 0 { lines.push("It printed no result lines.") }
-  if outcome.save_failure is some(e) { lines.push("Its results weren't all saved: {e}") }
-  if outcome.unknown_statuses is some(unknown) {
-    lines.push(
-      "Lines with an unknown status: {unknown.count.with_commas()}, from line {unknown.first_line} of the results."
-    )
-  }
-
-  if outcome.ran_together_at is some(line) {
-    lines.push("Results ran together at line {line} of the results, so the totals may be short.")
-  }
-
-  lines
 }
 
 fn stop_text(stop: Stop) -> Text {
