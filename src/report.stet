@@ -1,13 +1,11 @@
 // Words the report on an import. Nothing here affects the exit code, which verdict.stet decides.
 import printf
-import unicode
 import ./diagnosis { Diagnosis, Window }
-import ./limits { Limits, Rate }
 import ./monitor { Monitor }
 import ./results { Place }
 import ./supervisor { Outcome, Stop }
-import ./totals { Measure, Tally, Totals }
-import ./unlisted { Unlisted }
+import ./tables { percent, rate_text }
+import ./totals { Measure }
 import ./verdict { Fault, Verdict }
 
 pub fn write(outcome: Outcome) -> Text {
@@ -24,9 +22,9 @@ pub fn write(outcome: Outcome) -> Text {
     paragraph(summary + verdict.faults(outcome).map(fault_text)),
     paragraph(school_troubles(monitor) + named_in_single_schools(monitor)),
     paragraph(overall(outcome)),
-    reason_table(monitor.totals.all, monitor.rates),
-    format_table("School", school_entries(monitor)),
-    unlisted_table(monitor.unlisted),
+    tables.by_reason(monitor.totals.all, monitor.rates),
+    tables.by_school(monitor),
+    tables.by_unlisted_name(monitor.unlisted),
   ]
 
   sections.filter(section => not section.is_empty()).join("\n")
@@ -172,124 +170,3 @@ fn overall(outcome: Outcome) -> List<Text> {
 
   lines
 }
-
-// A line of a table, whose rate is `rejected` out of `rows`.
-data Entry { name: Text, rows: Size, rejected: Size, usual: Rate? = none }
-
-// A shifted column can make up a school or a reason for every row.
-const max_entries = 20
-
-fn worst_first(entries: [Entry]) -> List<Entry> {
-  entries.sorted_by(entry => (-entry.rejected, entry.name[..]))
-}
-
-fn reason_table(all: Tally, rates: Limits) -> Text {
-  var entries = worst_first(all.by_reason.map((name, rejected) => {
-    Entry { name, rows: all.rows, rejected, usual: rates.usual(none, :reason(name)) }
-  }))
-
-  if entries.size > max_entries {
-    rest = entries.split_off(max_entries - 1)
-    rejected = rest.sum(entry => entry.rejected)
-    entries.push(Entry { name: "({rest.size.with_commas()} more)", rows: all.rows, rejected })
-  }
-
-  format_table("Reason", entries)
-}
-
-fn school_entries(monitor: Monitor) -> List<Entry> {
-  // Every row is in the table once, whatever the list says.
-  claim result.sum(entry => entry.rows) == monitor.totals.all.rows
-  claim result.sum(entry => entry.rejected) == monitor.totals.all.rejected
-
-  counted = monitor.totals
-  schools = counted.by_school.map((name, tally) => {
-    Entry {
-      name,
-      rows: tally.rows,
-      rejected: tally.rejected,
-      usual: monitor.rates.usual(name, :any_reason),
-    }
-  })
-
-  prove schools.sum(entry => entry.rejected)
-    == counted.by_school.values().sum(tally => tally.rejected)
-  var entries = shortened(worst_first(schools))
-  prove entries.sum(entry => entry.rejected) == schools.sum(entry => entry.rejected)
-  not_listed = monitor.unlisted
-  if not_listed.rows > 0 {
-    entries.push(Entry {
-      name: "(not listed)",
-      rows: not_listed.rows,
-      rejected: not_listed.rejected,
-    })
-  }
-
-  blank = Entry {
-    name: "(no school)",
-    rows: counted.without_school.rows - not_listed.rows,
-    rejected: counted.without_school.rejected - not_listed.rejected,
-  }
-
-  if blank.rows > 0 { entries.push(blank) }
-
-  entries
-}
-
-fn shortened(take entries: List<Entry>) -> List<Entry> {
-  claim result.sum(entry => entry.rows) == (old entries).sum(entry => entry.rows)
-  claim result.sum(entry => entry.rejected) == (old entries).sum(entry => entry.rejected)
-
-  if entries.size > max_entries {
-    rest = entries.split_off(max_entries - 1)
-    entries.push(Entry {
-      name: "({rest.size.with_commas()} more)",
-      rows: rest.sum(entry => entry.rows),
-      rejected: rest.sum(entry => entry.rejected),
-    })
-  }
-
-  entries
-}
-
-fn format_table(title: Str, entries: [Entry]) -> Text {
-  if entries.is_empty() { return "" }
-  var rows: List<List<Text>> = [[title, "Rejected", "Out of", "Rate", "Usual"]]
-  for entry in entries {
-    rows.push([
-      entry.name,
-      entry.rejected.with_commas(),
-      entry.rows.with_commas(),
-      percent(entry.rejected, entry.rows),
-      entry.usual.map(rate => rate_text(rate)) else "",
-    ])
-  }
-
-  unicode.format_table(rows, [:left, :right, :right, :right, :right])
-}
-
-fn unlisted_table(not_listed: Unlisted) -> Text {
-  if not_listed.by_name.is_empty() { return "" }
-  var entries = not_listed.by_name.map((name, counts) => (name, counts))
-  entries.sort_by(((_, counts)) => (-counts.accepted, -counts.rejected, counts.first.line))
-  if entries.size > max_entries {
-    rest = entries.split_off(max_entries - 1).map(((_, counts)) => counts)
-    entries.push(("({rest.size.with_commas()} more)", unlisted.combined(rest)))
-  }
-
-  var rows: List<List<Text>> = [["Not listed", "Accepted", "Rejected", "First"]]
-  for (name, counts) in entries {
-    rows.push([
-      name,
-      counts.accepted.with_commas(),
-      counts.rejected.with_commas(),
-      "{counts.first}",
-    ])
-  }
-
-  unicode.format_table(rows, [:left, :right, :right, :right])
-}
-
-fn percent(part: Int, whole: Int) -> Text { "{(100.0 * F64(part) / F64(whole)).to_fixed(1)}%" }
-
-fn rate_text(rate: Rate) -> Text { percent(rate, limits.one) }
