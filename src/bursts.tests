@@ -6,7 +6,7 @@ import ./samples { limits_after }
 fn first_burst(runs: [(Int, Str)], usual_percent: Int = 0) -> Int? {
   var monitor = Monitor.new(limits_after([("North", 100, usual_percent)]), 100)
   for (length, reason) in runs { feed(edit monitor, "", reason, length) }
-  if monitor.has_had_burst() { monitor.doubtful_since()?.line } else { none }
+  if monitor.has_had_burst() { monitor.burst_or_first_rejection()?.line } else { none }
 }
 
 test "scattered mistakes are no burst" {

@@ -33,7 +33,7 @@ type Output = open | closed | broken
 pub type Importer {
   child: exec.Child,
   stream: net.Conn,
-  pub readonly prints_to_terminal: Bool,
+  pub readonly line_buffered: Bool,
   grace: Duration,
   phase: Phase = :running,
   output: Output = :open,
@@ -46,19 +46,19 @@ const chunk_bytes = 64 << 10
 
 pub data Options {
   grace: Duration,  // How long it gets to shut down, between SIGTERM and SIGKILL.
-  // Most programs hold back their output to a pipe, and lose it when they're stopped. To a
-  // terminal, they print each line at once.
-  prints_to_terminal: Bool,
+  // Gives it a terminal to print to. Most programs hold back their output to a pipe, and lose it
+  // when they're stopped. To a terminal, they print each line at once.
+  line_buffered: Bool,
 }
 
 pub fn Importer.start(program: Setting, arguments: [Text], options: Options) -> Importer {
   claim if succeeds {
     not result.was_told_to_stop()
       and result.grace == options.grace
-      and result.prints_to_terminal == options.prints_to_terminal
+      and result.line_buffered == options.line_buffered
   }
 
-  (stream, far_end) = if options.prints_to_terminal { open_terminal() } else { open_pipe() }
+  (stream, far_end) = if options.line_buffered { open_terminal() } else { open_pipe() }
   start = exec.Start {
     // It runs in the background, where reading a terminal would suspend it.
     input: if Terminal.is_terminal(:input) { :discard } else { :inherit },
@@ -79,7 +79,7 @@ pub fn Importer.start(program: Setting, arguments: [Text], options: Options) -> 
   }
 
   // This drops our copy of `far_end`, so the stream closes with the importer's.
-  Importer { child, stream, prints_to_terminal: options.prints_to_terminal, grace: options.grace }
+  Importer { child, stream, line_buffered: options.line_buffered, grace: options.grace }
 }
 
 // Returns the end to read, and the end for the importer.

@@ -1,4 +1,6 @@
-// import-guard [--good PATH]... [--schools FILE] --results FILE IMPORTER [ARGUMENT...]
+// import-guard [options] IMPORTER [ARGUMENT...]
+//
+// The options are the fields of `Options`, whose comments are printed by --help.
 import cli
 import io
 import sockets
@@ -148,7 +150,7 @@ fn guard(
   }
 
   arguments = options.arguments.texts()
-  how = importer.Options { grace: options.grace, prints_to_terminal: options.line_buffered }
+  how = importer.Options { grace: options.grace, line_buffered: options.line_buffered }
   running = Importer.start(options.importer.setting(), arguments, how) catch e {
     io.remove(path) catch removal { Log.line("import-guard: {removal}") }
     return io.report(not_started, "import-guard: can't run {options.importer.text()}: {e.reason}")

@@ -8,7 +8,7 @@ import ./named_reasons { NamedReasons }
 import ./recent { Recent, WindowSize }
 import ./results { Place, Row }
 import ./school_list { SchoolList }
-import ./schools { Schools }
+import ./school_trouble { SchoolTroubles }
 import ./stretches { Stretches }
 import ./totals { Measure, Totals }
 import ./unlisted { Unlisted }
@@ -19,7 +19,7 @@ pub type Monitor {
   pub readonly totals: Totals = Totals.new(),
   pub readonly unlisted: Unlisted = Unlisted.new(),  // The totals have these rows under no school.
   pub readonly general_failure: Diagnosis? = none,
-  pub readonly schools: Schools = Schools.new(),
+  pub readonly troubles: SchoolTroubles = SchoolTroubles.new(),
   pub readonly named: NamedReasons,
   // Every reported row is in one of these two, with the importer's own spelling. Only a last row
   // whose school was cut off is unjudged.
@@ -149,14 +149,16 @@ pub fn Monitor.add(edit self, take row: Row) {
   @named.add(row)
 
   // This needs the school's totals to include the row.
-  if row.school is some(school) { @schools.add(school, row, @totals.by_school[school], @rates) }
+  if row.school is some(school) {
+    @troubles.add(school, row, @totals.by_school[school], @rates)
+  }
 
   // This takes the row, so what follows reads it from there, which saves a copy.
   @recent.add(row)
 
   // This needs to know if the row has just put its school in trouble.
   spec stretches_before = @stretches
-  @stretches.add(@recent, @schools, @rates)
+  @stretches.add(@recent, @troubles, @rates)
   if @first_burst is none { @first_burst = bursts.current(@stretches) }
   prove @first_burst is not none or bursts.has_missed_none(@stretches, @recent.seen, @rates) by {
     if @first_burst is none {
@@ -221,7 +223,7 @@ pub fn Monitor.judge(edit self) {
 pub fn Monitor.is_undecided(self) -> Bool {
   has_too_few_rows = @totals.all.rows - @totals.most_rows_in_a_school() < @recent.window_size
   has_too_few_rows
-    and (@has_had_burst() or not @schools.troubles.is_empty() or @has_lost_most_rows())
+    and (@has_had_burst() or not @troubles.by_school.is_empty() or @has_lost_most_rows())
 }
 
 // A tiny file can lose every row without having enough for a burst.
@@ -234,7 +236,7 @@ fn Monitor.has_lost_most_rows(self) -> Bool {
 pub fn Monitor.has_had_burst(self) -> Bool { @first_burst is not none }
 
 // Where the trouble began, if it's neither a general failure nor any one school's.
-pub fn Monitor.doubtful_since(self) -> Place? { @first_burst else @first_rejection }
+pub fn Monitor.burst_or_first_rejection(self) -> Place? { @first_burst else @first_rejection }
 
 pub spec fn Monitor.has_seen_no_burst(self) -> Bool { bursts.has_no_burst(@recent.seen, @rates) }
 
@@ -249,7 +251,7 @@ pub spec fn Monitor.is_short_and_mostly_lost(self) -> Bool {
 }
 
 // A row was accepted under a name that isn't on the list, or one such name had ten rows.
-pub spec fn Monitor.has_doubtful_name(self) -> Bool {
+pub spec fn Monitor.has_unlisted_doubt(self) -> Bool {
   any name: Text {
     school_list.is_unlisted(@list, name)
       and ((any row in @judgeable { row.school == name and row.rejection is none })
@@ -292,6 +294,6 @@ proof fn one_more_name(
   claim has_counted(after, rows + [row], list)
 }
 
-pub proof fn doubt_is_exact(monitor: Monitor) {
-  claim (monitor.unlisted.first_in_doubt is not none) == monitor.has_doubtful_name()
+pub proof fn unlisted_doubt_is_exact(monitor: Monitor) {
+  claim (monitor.unlisted.first_in_doubt is not none) == monitor.has_unlisted_doubt()
 }

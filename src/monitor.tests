@@ -53,13 +53,13 @@ pub fn import_file(order: Order, seed: Int, is_broken: fn(Int, Int) -> Bool) -> 
 
 test "the usual mistakes aren't a failure, even where several poor schools come together" {
   monitor = import_file(each(Order.all), each(0..5), (_, _) => false)
-  expect monitor.general_failure is none and monitor.schools.troubles.is_empty()
+  expect monitor.general_failure is none and monitor.troubles.by_school.is_empty()
 }
 
 test "one school's bad rows aren't a general failure" {
   broken = each(0..school_count)
   monitor = import_file(each(Order.all), 1, (_, school) => school == broken)
-  expect monitor.general_failure is none and monitor.schools.troubles.keys() == ["{broken}"]
+  expect monitor.general_failure is none and monitor.troubles.by_school.keys() == ["{broken}"]
 }
 
 test "a column that shifts late in the file is soon found, and later rows are still counted" {
@@ -89,7 +89,7 @@ test "two bad schools are a general failure if they're mixed or neighbors" {
 test "bad schools with large good ones between them are only each in trouble" {
   monitor = import_file(:sorted, 0, (_, school) => school % 2 == 1)
   expect monitor.general_failure is none
-  expect monitor.schools.troubles.keys() == ["1", "3", "5", "7", "9"]
+  expect monitor.troubles.by_school.keys() == ["1", "3", "5", "7", "9"]
 }
 
 test "a shift that blanks the school is general, and one that puts one word there is not" {
@@ -98,7 +98,7 @@ test "a shift that blanks the school is general, and one that puts one word ther
   for number in 1..=1000 { feed(edit monitor, "{number % school_count}") }
   feed(edit monitor, school, "bad_date", count: 4000)
   expect (monitor.general_failure is not none) == school.is_empty()
-  expect monitor.schools.troubles.keys() == if school.is_empty() { [] } else { ["yes"] }
+  expect monitor.troubles.by_school.keys() == if school.is_empty() { [] } else { ["yes"] }
 }
 
 test "the last rows are judged too" {
@@ -154,7 +154,7 @@ test "an import that's too short to judge is in doubt just if it's clearly or mo
   }
 
   expect monitor.is_undecided()
-    == (worst >= 1000 or not monitor.schools.troubles.is_empty() or is_mostly_lost(runs))
+    == (worst >= 1000 or not monitor.troubles.by_school.is_empty() or is_mostly_lost(runs))
 }
 
 fn is_mostly_lost(runs: [Run]) -> Bool {
@@ -206,7 +206,7 @@ test "a doubt dates from the first burst by any rate, or else from the first rej
   expect monitor.has_had_burst() == (first_burst is not none)
   first_rejected =
     runs.find_where(run => run.reason != 0).map(at => runs[..at].sum(run => run.length) + 1)
-  expect monitor.doubtful_since()?.line
+  expect monitor.burst_or_first_rejection()?.line
     == (first_burst.map(((_, start)) => start) else first_rejected)
 }
 

@@ -49,12 +49,12 @@ spec fn Progress.continues(self, earlier: Progress) -> Bool {
     and (@monitor.has_not_failed_early() or not earlier.monitor.has_not_failed_early())
 }
 
-pub fn Progress.new(take monitor: Monitor, is_from_terminal: Bool = false) -> Progress {
+pub fn Progress.new(take monitor: Monitor, line_buffered: Bool = false) -> Progress {
   proved require monitor.totals.all.rows == 0
   claim result.output().size == 0 and identical(result.monitor, monitor)
-  claim (result.lines.watch is not none) == is_from_terminal
+  claim (result.lines.watch is not none) == line_buffered
 
-  Progress { monitor, lines: Lines.new(is_from_terminal) }
+  Progress { monitor, lines: Lines.new(line_buffered) }
 }
 
 pub fn Progress.add(edit self, bytes: [u8]) {

@@ -13,8 +13,9 @@ pub fn write(outcome: Outcome) -> Text {
   found = verdict.of(outcome)
   var summary: List<Text> = [headline(found)]
   if monitor.general_failure is some(failure) { summary += explain(failure) }
-  if found is :undecided | :burst and monitor.schools.troubles.is_empty() {
-    began = monitor.doubtful_since() else panic("an import that's in doubt has a rejected row")
+  if found is :undecided | :burst and monitor.troubles.by_school.is_empty() {
+    began =
+      monitor.burst_or_first_rejection() else panic("an import that's in doubt has a rejected row")
     summary.push("The trouble began at about {began}.")
   }
 
@@ -79,7 +80,7 @@ fn list_reasons(reasons: [Text]) -> Text {
 }
 
 fn school_troubles(monitor: Monitor) -> List<Text> {
-  monitor.schools.troubles.filter_map((school, trouble) => {
+  monitor.troubles.by_school.filter_map((school, trouble) => {
     // Once a general failure has begun, every school has trouble.
     if monitor.general_failure is some(failure) and trouble.noticed_at.line >= failure.began.line {
       return none

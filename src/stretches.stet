@@ -5,7 +5,7 @@ import ./excess { Excess }
 import ./limits { Limits }
 import ./recent { Recent, WindowSize }
 import ./results { Place, Row }
-import ./schools { Schools }
+import ./school_trouble { SchoolTroubles }
 import ./suspects { Suspects }
 import ./totals { Measure }
 
@@ -37,8 +37,8 @@ pub type Stretches {
 
 pub fn Stretches.new(window_size: WindowSize) -> Stretches { Stretches { window_size } }
 
-// Adds the newest of the `latest` rows. `schools` has to have had that row too.
-pub fn Stretches.add(edit self, latest: Recent, schools: Schools, rates: Limits) {
+// Adds the newest of the `latest` rows. `troubles` has to have had that row too.
+pub fn Stretches.add(edit self, latest: Recent, troubles: SchoolTroubles, rates: Limits) {
   claim @follows(old self, latest.newest(), rates)
 
   row = latest.newest()
@@ -50,7 +50,7 @@ pub fn Stretches.add(edit self, latest: Recent, schools: Schools, rates: Limits)
   @advance(row, rates)
 
   // This comes last, because a new suspect catches up on `latest`, and would count the row twice.
-  if row.is_rejected() and row.school is some(school) and schools.troubles.has(school) {
+  if row.is_rejected() and row.school is some(school) and troubles.by_school.has(school) {
     @suspect(school, latest, rates)
   }
 }

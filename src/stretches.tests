@@ -7,7 +7,7 @@ pub fn stretches_after(window_size: WindowSize, runs: [(Int, Str)]) -> Stretches
   for (length, reason) in runs {
     for _ in 0..length {
       latest.add(row(found.rows + 1, "", reason))
-      found.add(latest, Schools.new(), rates)
+      found.add(latest, SchoolTroubles.new(), rates)
     }
   }
 

@@ -112,19 +112,19 @@ pub fn supervise(
   claim lines.count_of(result.unknown_statuses) == progress.unknown_statuses_in(output_read())
 
   // Results that ran together are looked for just if they came through a terminal.
-  claim if running.prints_to_terminal {
+  claim if running.line_buffered {
     run_together.is_first_to_run_together(progress.lines_in(output_read()), result.ran_together_at)
   } else {
     result.ran_together_at is none
   }
 
-  counted = Progress.new(judge, is_from_terminal: running.prints_to_terminal)
+  counted = Progress.new(judge, line_buffered: running.line_buffered)
   var supervisor = Supervisor { importer: running, progress: counted }
   loop {
     invariant supervisor.progress.output() == output_read()
     invariant supervisor.progress.monitor.continues(old judge)
     invariant supervisor.progress.monitor.unjudged.size == 0
-    invariant (supervisor.progress.lines.watch is not none) == (old running).prints_to_terminal
+    invariant (supervisor.progress.lines.watch is not none) == (old running).line_buffered
     invariant (supervisor.progress.monitor.general_failure is not none)
       == has_found_general_failure()
     invariant (supervisor.stop is not none) == has_cause_to_stop()
@@ -220,7 +220,7 @@ fn Supervisor.act_on_findings(edit self) {
 
 // The report may be hours away, and the operator may want to act sooner.
 fn Supervisor.announce_troubles(edit self) {
-  troubles = @progress.monitor.schools.troubles
+  troubles = @progress.monitor.troubles.by_school
   if troubles.size == @troubles_announced { return }
   for entry in troubles.entry_list()[@troubles_announced..] {
     Log.line("import-guard: too many rejections for {entry.key}, from {entry.value.first()}")

@@ -26,7 +26,7 @@ pub fn of(outcome: Outcome) -> Verdict {
       and outcome.unknown_statuses is none
       and outcome.ran_together_at is none
       and outcome.monitor.totals.all.rows > 0
-      and outcome.monitor.schools.troubles.is_empty()
+      and outcome.monitor.troubles.by_school.is_empty()
       and not outcome.monitor.is_undecided()
   }
 
@@ -35,19 +35,19 @@ pub fn of(outcome: Outcome) -> Verdict {
   claim if result.exit_code == 0 { not outcome.monitor.is_short_and_mostly_lost() }
 
   // Nor do schools that aren't listed, and the report never says so without cause.
-  claim if result.exit_code == 0 { not outcome.monitor.has_doubtful_name() }
-  claim if result is :not_listed { outcome.monitor.has_doubtful_name() }
+  claim if result.exit_code == 0 { not outcome.monitor.has_unlisted_doubt() }
+  claim if result is :not_listed { outcome.monitor.has_unlisted_doubt() }
 
   // Nor do ten rows for a named reason, once the last row has been judged.
   claim if result.exit_code == 0 and outcome.monitor.has_missed_nothing() {
     not outcome.monitor.has_ten_for_a_named_reason()
   }
 
-  proof monitor.doubt_is_exact(outcome.monitor)
+  proof monitor.unlisted_doubt_is_exact(outcome.monitor)
   if outcome.monitor.general_failure is not none { return :general_failure }
   if not faults(outcome).is_empty() { return :incomplete }
   if outcome.monitor.is_undecided() { return :undecided }
-  if not outcome.monitor.schools.troubles.is_empty() { return :school_trouble }
+  if not outcome.monitor.troubles.by_school.is_empty() { return :school_trouble }
   if outcome.monitor.has_had_burst() { return :burst }
   if not outcome.monitor.named.in_single_schools().is_empty() { return :school_trouble }
   if outcome.monitor.unlisted.first_in_doubt is not none { :not_listed } else { :fine }

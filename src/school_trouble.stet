@@ -8,7 +8,7 @@ import ./totals { Measure, Tally }
 data Start { place: Place, rows_before: Size, rejected_before: Size }
 
 // From the first of a school's bad stretches to the end of its last.
-pub type Trouble {
+pub type SchoolTrouble {
   start: Start,
   pub readonly noticed_at: Place,
   pub readonly last: Place,
@@ -17,7 +17,7 @@ pub type Trouble {
   pub readonly reasons: List<Text>,  // Those that were over their own limits.
 }
 
-pub fn Trouble.first(self) -> Place { @start.place }
+pub fn SchoolTrouble.first(self) -> Place { @start.place }
 
 // The latest stretch of one school's rows, by one measure. There's one for each pair of a school
 // and a reason, which is too many to visit for every row as the stretches module does. So the
@@ -49,15 +49,15 @@ fn SchoolStretch.reject(edit self, here: Start, limit: limits.Rate) -> Bool {
   @excess.is_clear()
 }
 
-pub type Schools {
+pub type SchoolTroubles {
   stretches: Map<(Text, Measure), SchoolStretch> = Map(),
-  pub readonly troubles: Map<Text, Trouble> = Map(),  // In the order that they were found.
+  pub readonly by_school: Map<Text, SchoolTrouble> = Map(),  // In the order that they were found.
 }
 
-pub fn Schools.new() -> Schools { Schools {} }
+pub fn SchoolTroubles.new() -> SchoolTroubles { SchoolTroubles {} }
 
 // `tally` is the school's, and already includes the row.
-pub fn Schools.add(edit self, school: Str, row: Row, tally: Tally, rates: Limits) {
+pub fn SchoolTroubles.add(edit self, school: Str, row: Row, tally: Tally, rates: Limits) {
   reason = row.rejection else return
   here = Start {
     place: row.place,
@@ -74,8 +74,8 @@ pub fn Schools.add(edit self, school: Str, row: Row, tally: Tally, rates: Limits
 
     if not stretch.reject(here, rates.limit(school, measure)) { continue }
 
-    edit trouble = @troubles.get_or_insert_by(school, () => {
-      Trouble {
+    edit trouble = @by_school.get_or_insert_by(school, () => {
+      SchoolTrouble {
         start: stretch.start,
         noticed_at: row.place,
         last: row.place,
@@ -90,7 +90,7 @@ pub fn Schools.add(edit self, school: Str, row: Row, tally: Tally, rates: Limits
   }
 }
 
-fn Trouble.extend(edit self, start: Start, last: Place, tally: Tally) {
+fn SchoolTrouble.extend(edit self, start: Start, last: Place, tally: Tally) {
   if start.rows_before < @start.rows_before { @start = start }
   @last = last
   @rows = tally.rows - @start.rows_before

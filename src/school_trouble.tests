@@ -2,21 +2,23 @@ import ./samples { limits_after, row }
 
 // Runs of North's rows, each a length and a reason. North usually loses 20% to no_email, so its
 // limit is 50% for that or for any reason, and 10% for another reason.
-fn trouble_after(runs: [(Int, Str)]) -> Trouble? {
+fn trouble_after(runs: [(Int, Str)]) -> SchoolTrouble? {
   rates = limits_after([("North", 100, 20)])
-  var schools = Schools.new(), counted = totals.Totals.new()
+  var troubles = SchoolTroubles.new(), counted = totals.Totals.new()
   for (length, reason) in runs {
     for _ in 0..length {
       next = row(counted.all.rows + 1, "North", reason)
       counted.add(next)
-      schools.add("North", next, counted.all, rates)
+      troubles.add("North", next, counted.all, rates)
     }
   }
 
-  schools.troubles.get("North")
+  troubles.by_school.get("North")
 }
 
-fn span(trouble: Trouble?) -> (Int, Int)? { trouble.map(it => (it.first().line, it.last.line)) }
+fn span(trouble: SchoolTrouble?) -> (Int, Int)? {
+  trouble.map(it => (it.first().line, it.last.line))
+}
 
 fn repeated(times: Int, runs: List<(Int, Str)>) -> List<(Int, Str)> {
   List.filled(times, runs).join([])
