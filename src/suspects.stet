@@ -65,7 +65,8 @@ fn Culprit.add(edit self, row: Row, change: Int, window_size: WindowSize) {
 pub type Suspects {
   // Where the latest clear trouble began. What the stretch has before that was single schools'.
   pub readonly began: Place,
-  culprit: Culprit? = none,      // The latest one.
+  // The latest one. Most stretches have none, and the box keeps those small and quick to move.
+  culprit: Box<Culprit>? = none,
   unproven: List<Suspect> = [],  // The others haven't yet been fine without any of these.
 }
 
@@ -98,6 +99,7 @@ fn rows_since(since: Place, school: Str, latest: Recent) -> [Row] {
 
 // `change` is how far the row is over its limit.
 pub fn Suspects.add(edit self, row: Row, change: Int, window_size: WindowSize) {
+  if @culprit is none and @unproven.is_empty() { return }  // This is usual, and has to be quick.
   @settle(window_size)
   for edit suspect in @unproven { suspect.add(row, change) }
   edit culprit = @culprit else return
@@ -120,7 +122,7 @@ fn Suspects.settle(edit self, window_size: WindowSize) {
 
     // Whatever came before this school's trouble was an earlier culprit's.
     @began = later_of(@began, suspect.since)
-    @culprit = Culprit { suspect }
+    @culprit = Box.of(Culprit { suspect })
   }
 }
 
