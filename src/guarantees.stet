@@ -26,6 +26,8 @@ pub proof fn no_failure_for_one_school_under_any_spellings(monitor: Monitor, sch
   claim monitor.general_failure is none
 
   if monitor.general_failure?.evidence is some(:rate(_)) {
+    prove monitor.judgeable.count(row => row.is_rejected())
+      == monitor.totals.of_school(school).rejected
     no_failure_too_soon_or_for_one_school(monitor, school)
   }
 

@@ -39,7 +39,7 @@ pub fn Stretches.new(window_size: WindowSize) -> Stretches { Stretches { window_
 
 // Adds the newest of the `latest` rows. `troubles` has to have had that row too.
 pub fn Stretches.add(edit self, latest: Recent, troubles: SchoolTroubles, rates: Limits) {
-  claim @follows(old self, latest.newest(), rates)
+  claim latest.seen.last() is some(added) and @follows(old self, added, rates)
 
   row = latest.newest()
   if row.rejection is some(reason) {

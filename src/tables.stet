@@ -55,12 +55,11 @@ fn school_entries(monitor: Monitor) -> List<Entry> {
     }
   })
 
+  prove schools.sum(entry => entry.rows) == counted.by_school.values().sum(tally => tally.rows)
   prove schools.sum(entry => entry.rejected)
     == counted.by_school.values().sum(tally => tally.rejected)
-  var entries = shortened(worst_first(schools), (name, rest) => {
-    Entry { name, rows: rest.sum(entry => entry.rows), rejected: rest.sum(entry => entry.rejected) }
-  })
-
+  var entries = shortened_schools(worst_first(schools))
+  prove entries.sum(entry => entry.rows) == schools.sum(entry => entry.rows)
   prove entries.sum(entry => entry.rejected) == schools.sum(entry => entry.rejected)
   not_listed = monitor.unlisted
   if not_listed.rows > 0 {
@@ -80,6 +79,15 @@ fn school_entries(monitor: Monitor) -> List<Entry> {
   if blank.rows > 0 { entries.push(blank) }
 
   entries
+}
+
+fn shortened_schools(take entries: List<Entry>) -> List<Entry> {
+  claim result.sum(entry => entry.rows) == (old entries).sum(entry => entry.rows)
+  claim result.sum(entry => entry.rejected) == (old entries).sum(entry => entry.rejected)
+
+  shortened(entries, (name, rest) => {
+    Entry { name, rows: rest.sum(entry => entry.rows), rejected: rest.sum(entry => entry.rejected) }
+  })
 }
 
 fn format_table(title: Str, entries: [Entry]) -> Text {
