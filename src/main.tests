@@ -6,6 +6,7 @@ import unix
 import server/scenarios {
   CommandResult, main_host, read_file, run_command, start_command, write_file,
 }
+import ./samples { in_turn, no_reason, reason_if, result_line, result_lines }
 
 with scenarios
 
@@ -29,6 +30,12 @@ fn with_importer(script: Script, scene: fn()) {
 }
 
 fn printing(output: Str) -> Script { Script { steps: [:stdout(output)] } }
+
+const three_schools = ["South", "West", "North"]
+
+fn all_rejected(first: Int, last: Int) -> Text {
+  result_lines(first, last, row => (in_turn(three_schools, row), "bad_date"))
+}
 
 test "a finished import is saved and reported" {
   output = "starting\nok\t1\tNorth\nrejected\t2\tSouth\tbad_date\r\nok\t3\tSouth\nok\t4\t"
@@ -74,7 +81,7 @@ test "a line counts once, wherever the output is split" {
 }
 
 test "long tables are cut short, and still add up" {
-  output = List.filled_by(30, n => "rejected\t{n}\tschool {n}\treason {n}\n").join("")
+  output = result_lines(1, 30, row => ("school {row}", "reason {row}"))
   with_importer(printing(output), () => {
     printed = run_command("--results out importer").stdout
     expect printed.contains("\n(11 more)        11      30  36.7%\n")
@@ -174,23 +181,11 @@ test "nothing is imported if the history or the options are wrong" {
   })
 }
 
-// Result lines for these row numbers, from North, South and West in turn.
-fn result_lines(first: Int, last: Int, is_rejected: fn(Str) -> Bool) -> Text {
-  var lines = ""
-  for number in first..=last {
-    school = ["North", "South", "West"][number % 3]
-    status = if is_rejected(school) { "rejected" } else { "ok" }
-    lines.add("{status}\t{number}\t{school}\tbad_date\n")
-  }
-
-  lines
-}
-
 test "a general failure stops the importer, and rows printed during its shutdown are included" {
   steps: List<ScriptStep> = [
-    :stdout(result_lines(1, 90, _ => false) + result_lines(91, 111, _ => true)),
+    :stdout(result_lines(1, 111, row => (in_turn(three_schools, row), reason_if(row > 90)))),
     :sleep(1s),
-    :stdout(result_lines(112, 120, _ => true)),
+    :stdout(all_rejected(112, 120)),
   ]
 
   with_importer(Script { steps, ignores_signals: true }, () => {
@@ -221,7 +216,7 @@ test "a general failure stops the importer, and rows printed during its shutdown
 }
 
 test "a general failure that shows only at the very end is reported as too late to stop" {
-  with_importer(printing(result_lines(1, 47, _ => true)), () => {
+  with_importer(printing(all_rejected(1, 47)), () => {
     run = run_command("--results out --min-rows 31 importer")
     expect run.exit_code == 1 and Exec.signals.is_empty()
     expect run.stdout.contains("The importer had already ended, so it couldn't be stopped.")
@@ -229,7 +224,11 @@ test "a general failure that shows only at the very end is reported as too late 
 }
 
 test "one school's trouble is announced and reported, and the import goes on" {
-  output = result_lines(1, 30, _ => false) + result_lines(31, 120, school => school == "West")
+  output = result_lines(1, 120, row => {
+    school = in_turn(three_schools, row)
+    (school, reason_if(row > 30 and school == "West"))
+  })
+
   with_importer(Script { steps: [:stdout(output), :sleep(1m)] }, () => {
     run = run_command("--good good --results out --min-rows 30 importer")
     expect run.exit_code == 3 and Exec.signals.is_empty()
@@ -252,7 +251,11 @@ test "a name can't control the terminal" {
 }
 
 test "a school's earlier trouble is reported apart from a general failure" {
-  output = result_lines(1, 300, school => school == "West") + result_lines(301, 900, _ => true)
+  output = result_lines(1, 900, row => {
+    school = in_turn(three_schools, row)
+    (school, reason_if(row > 300 or school == "West"))
+  })
+
   with_importer(printing(output), () => {
     printed = run_command("--results out importer").stdout
     expect printed.contains("The trouble began at about row 301.")
@@ -262,8 +265,8 @@ test "a school's earlier trouble is reported apart from a general failure" {
 
 test "a bad import that's too short to judge isn't stopped, and doesn't pass as good" {
   output = each(
-    result_lines(1, 749, _ => true),
-    List.filled_by(499, n => "rejected\t{n}\tapplicant {n}\tbad_date\n").join(""),
+    all_rejected(1, 749),
+    result_lines(1, 499, row => ("applicant {row}", "bad_date")),
     "rejected\t1\tNorth\tbad_date\n".repeat(2000),
   )
 
@@ -289,7 +292,7 @@ test "nor does a good start, or a poor history, let such an import pass as good"
 }
 
 test "an importer that has ended by its deadline isn't said to have been killed" {
-  with_importer(Script { steps: [:stdout(result_lines(1, 900, _ => true)), :sleep(1h)] }, () => {
+  with_importer(Script { steps: [:stdout(all_rejected(1, 900)), :sleep(1h)] }, () => {
     run = run_command("--results out --grace 0s importer")
     expect run.exit_code == 1 and not run.stdout.contains("killed")
   })
@@ -306,15 +309,6 @@ test "a row whose line breaks off is counted, without the field that was cut" {
   })
 }
 
-// 100 rows, each from a school of its own. The first `rejected` of them are rejected.
-fn hundred_rows(rejected: Int) -> Text {
-  lines = List.filled_by(100, n => {
-    "{if n < rejected { "rejected" } else { "ok" }}\t{n + 1}\tschool {n}\tbad_date\n"
-  })
-
-  lines.join("")
-}
-
 test "--factor and --margin set the limit, and one rejection more than that stops the import" {
   // The earlier imports lost 10% of their rows.
   (options, limit) = each(
@@ -329,7 +323,9 @@ test "--factor and --margin set the limit, and one rejection more than that stop
 
   // Leaving out one school excuses one rejection.
   is_over = each(false, true)
-  output = hundred_rows(0) + hundred_rows(limit + if is_over { 2 } else { 1 })
+  rejected = limit + if is_over { 2 } else { 1 }
+  output =
+    result_lines(1, 200, row => ("school {row % 100}", reason_if(100 < row <= 100 + rejected)))
   with_importer(Script { steps: [:stdout(output), :sleep(1m)] }, () => {
     run = run_command("--good good --results out --min-rows 100 {options} importer")
     expect Exec.signals.has(:term) == is_over and (run.exit_code == 1) == is_over
@@ -338,7 +334,7 @@ test "--factor and --margin set the limit, and one rejection more than that stop
 }
 
 test "a signal during the shutdown changes neither its cause nor its deadline" {
-  steps: List<ScriptStep> = [:stdout(result_lines(1, 900, _ => true)), :sleep(1h)]
+  steps: List<ScriptStep> = [:stdout(all_rejected(1, 900)), :sleep(1h)]
   with_importer(Script { steps, ignores_signals: true }, () => {
     process = start_command("--results out --grace 30s importer")
     _ = tasks.sleep(20s)
@@ -358,6 +354,8 @@ test "a row after a byte-order mark counts, now and as history" {
   })
 }
 
+const poor_and_clean = ["Poor", "Clean"]
+
 // Poor usually loses 20% of its rows to no_email and Clean none, which makes 5% over all.
 fn write_uneven_history() {
   write_file(
@@ -369,12 +367,13 @@ fn write_uneven_history() {
 }
 
 test "the same rejections are trouble for a clean school, and not for a poor one" {
-  rows = List.filled_by(100, n => {
-    status = if n % 5 < 2 { "rejected" } else { "ok" }
-    "{status}\t{2 * n + 1}\tPoor\tno_email\n{status}\t{2 * n + 2}\tClean\tno_email\n"
-  })
-
-  with_importer(printing(rows.join("") + "rejected\t201\tNew\tbad_date\n"), () => {
+  // Each school loses two rows in five.
+  rows = result_lines(
+    1,
+    200,
+    row => (in_turn(poor_and_clean, row), reason_if(row % 10 is 1..=4, "no_email")),
+  )
+  with_importer(printing(rows + "rejected\t201\tNew\tbad_date\n"), () => {
     write_uneven_history()
     expect run_command("--good uneven --results out --min-rows 100 importer") == CommandResult {
       exit_code: 3,
@@ -402,41 +401,30 @@ test "the same rejections are trouble for a clean school, and not for a poor one
   })
 }
 
-// Rows from Poor and Clean in turn. `reason` takes a row's number, and is empty for a good one.
-fn poor_and_clean(count: Int, reason: fn(Int) -> Text) -> Text {
-  lines = List.filled_by(count, n => {
-    status = if reason(n + 1).is_empty() { "ok" } else { "rejected" }
-    "{status}\t{n + 1}\t{["Poor", "Clean"][n % 2]}\t{reason(n + 1)}\n"
-  })
-
-  lines.join("")
-}
-
 test "a general failure is explained by the usual rates and the limits of its own schools" {
   // Poor's limit is 50% and Clean's is 10%.
-  with_importer(
-    printing(poor_and_clean(400, row => if row > 200 { "no_email" } else { "" })),
-    () => {
-      write_uneven_history()
-      printed = run_command("--good uneven --results out --min-rows 100 importer").stdout
-      expect printed.contains("""
-        At row 310, 100 of the last 100 rows had been rejected.
-        That's 100.0%, where 10.0% is usual and 30.0% is the limit.
-        """)
-    },
-  )
+  output =
+    result_lines(1, 400, row => (in_turn(poor_and_clean, row), reason_if(row > 200, "no_email")))
+  with_importer(printing(output), () => {
+    write_uneven_history()
+    printed = run_command("--good uneven --results out --min-rows 100 importer").stdout
+    expect printed.contains("""
+      At row 310, 100 of the last 100 rows had been rejected.
+      That's 100.0%, where 10.0% is usual and 30.0% is the limit.
+      """)
+  })
 }
 
 test "a failure for one reason names that reason, and counts only its rows" {
   // Past row 200, each school loses one row in five to bad_date, and Poor has its usual mistakes.
-  output = poor_and_clean(400, row => {
-    if row > 200 and row % 10 is 1 | 2 {
+  output = result_lines(1, 400, row => {
+    reason = if row > 200 and row % 10 is 1 | 2 {
       "bad_date"
-    } else if row % 10 == 5 {
-      "no_email"
     } else {
-      ""
+      reason_if(row % 10 == 5, "no_email")
     }
+
+    (in_turn(poor_and_clean, row), reason)
   })
 
   with_importer(printing(output), () => {
@@ -452,17 +440,19 @@ test "a failure for one reason names that reason, and counts only its rows" {
 
 test "the three commonest reasons are named" {
   reasons = "rare few few some some some most most most most".words().list()
-  with_importer(printing(poor_and_clean(200, row => reasons[(row - 1) % 10])), () => {
+  output = result_lines(1, 200, row => (in_turn(poor_and_clean, row), reasons[(row - 1) % 10]))
+  with_importer(printing(output), () => {
     printed = run_command("--results out --min-rows 100 importer").stdout
     expect printed.contains("Look for: most, some, few and others.\n")
   })
 }
 
 test "each school's trouble is announced once" {
+  // West's rows are rejected throughout, and South's from row 61 on.
   steps: List<ScriptStep> = [
-    :stdout(result_lines(1, 60, school => school == "West")),
+    :stdout(result_lines(1, 60, row => (in_turn(three_schools, row), reason_if(row % 3 == 2)))),
     :sleep(1s),
-    :stdout(result_lines(61, 120, school => school != "North")),
+    :stdout(result_lines(61, 120, row => (in_turn(three_schools, row), reason_if(row % 3 != 0)))),
   ]
 
   with_importer(Script { steps }, () => {
@@ -534,7 +524,7 @@ test "an importer that isn't seen to end may still be running" {
 }
 
 test "a last line with no line ending is whole if the importer finished before it could be stopped" {
-  with_importer(printing(result_lines(1, 900, _ => true).trim_end()), () => {
+  with_importer(printing(all_rejected(1, 900).trim_end()), () => {
     printed = run_command("--results out importer").stdout
     expect printed.contains("The importer had already ended, so it couldn't be stopped.\n\n")
     expect printed.contains("\nbad_date       900     900  100.0%")
@@ -545,7 +535,8 @@ test "however the import ends, its last field is dropped only if the importer wa
   is_bad = each(false, true)
   lingers = each(false, true)
   code = each(0, 1)
-  var steps: List<ScriptStep> = [:stdout(result_lines(1, 900, _ => is_bad) + "ok\t901\tEast")]
+  rows = result_lines(1, 900, row => (in_turn(three_schools, row), reason_if(is_bad)))
+  var steps: List<ScriptStep> = [:stdout(rows + "ok\t901\tEast")]
   if lingers { steps.push(:sleep(5s)) }
   with_importer(Script { steps, code, ignores_signals: true }, () => {
     process = start_command("--results out importer")
@@ -561,15 +552,10 @@ test "however the import ends, its last field is dropped only if the importer wa
   })
 }
 
-// Rows 1 to `count`, from schools S0, S1 and so on in turn. `status` takes a row's number.
-fn rows_in_turn(count: Int, schools: Int, status: fn(Int) -> Text) -> Text {
-  lines = List.filled_by(count, n => "{status(n + 1)}\t{n + 1}\tS{(n + 1) % schools}\tbad_date\n")
-  lines.join("")
-}
-
 test "rejections that can't be read don't pass as a good import" {
   unreadable = each("\u{1b}[31mrejected\u{1b}[0m", "REJECTED")
-  output = rows_in_turn(3000, 5, row => if row > 1000 { unreadable } else { "ok" })
+  output = result_lines(1, 3000, row => ("S{row % 5}", reason_if(row > 1000)))
+    .replace("rejected", unreadable)
   with_importer(printing(output), () => {
     expect run_command("--results out importer") == CommandResult {
       exit_code: 4,
@@ -655,7 +641,7 @@ test "an unknown status ends the first paragraph, whatever else went wrong" {
     ("", 0, 4, "It printed no result lines."),
     ("ok\t1\tA\n", 7, 4, "The importer failed with exit code 7."),
     ("rejected\t1\tA\tx\n".repeat(20), 0, 4, "CHECK: the import didn't go as it should."),
-    (result_lines(1, 1200, _ => true), 0, 1, "The importer was told to stop."),
+    (all_rejected(1, 1200), 0, 1, "The importer was told to stop."),
   )
 
   // In a general failure, this line is printed during the shutdown.
@@ -683,7 +669,7 @@ test "an unknown status in an earlier good import is skipped" {
 }
 
 test "a burst at the end of a long import doesn't pass as good" {
-  output = rows_in_turn(2000, 5, row => if row > 1950 { "rejected" } else { "ok" })
+  output = result_lines(1, 2000, row => ("S{row % 5}", reason_if(row > 1950)))
   with_importer(printing(output), () => {
     expect run_command("--results out importer") == CommandResult {
       exit_code: 3,
@@ -712,8 +698,8 @@ test "a burst at the end of a long import doesn't pass as good" {
 
 test "the trouble began with the first burst, and a burst doesn't stop the importer" {
   // The first 11 rejections are only 9.9 more than the limit allows.
-  output = rows_in_turn(3000, 5, row => {
-    if row is 701..=711 | 1501..=1512 | 2401..=2430 { "rejected" } else { "ok" }
+  output = result_lines(1, 3000, row => {
+    ("S{row % 5}", reason_if(row is 701..=711 | 1501..=1512 | 2401..=2430))
   })
 
   with_importer(Script { steps: [:stdout(output), :sleep(1m)] }, () => {
@@ -758,8 +744,8 @@ test "a burst changes nothing in the report if a school is in trouble, or the im
     ),
   )
 
-  output = rows_in_turn(3000, 5, row => {
-    if row > 2950 or (is_school_bad and row < 100 and row % 5 == 0) { "rejected" } else { "ok" }
+  output = result_lines(1, 3000, row => {
+    ("S{row % 5}", reason_if(row > 2950 or (is_school_bad and row < 100 and row % 5 == 0)))
   })
 
   with_importer(Script { steps: [:stdout(output)], code }, () => {
@@ -770,7 +756,7 @@ test "a burst changes nothing in the report if a school is in trouble, or the im
 
 test "a short import's burst is located, unless the report names a school" {
   (schools, next_lines) = each((20, "The trouble began at about row 101.\n\nRows "), (2, "\nS1: "))
-  output = rows_in_turn(140, schools, row => if row == 5 or row > 100 { "rejected" } else { "ok" })
+  output = result_lines(1, 140, row => ("S{row % schools}", reason_if(row == 5 or row > 100)))
   with_importer(printing(output), () => {
     printed = run_command("--results out importer").stdout
     expect printed.starts_with("TROUBLE: the import finished, with too few rows")
@@ -779,33 +765,31 @@ test "a short import's burst is located, unless the report names a school" {
 }
 
 test "a tiny file that lost every row doesn't pass as good" {
-  with_importer(
-    Script { steps: [:stdout(rows_in_turn(11, 3, _ => "rejected")), :sleep(1m)] },
-    () => {
-      expect run_command("--results out importer") == CommandResult {
-        exit_code: 3,
-        stdout: """
-          TROUBLE: the import finished, with too few rows from different schools to tell if the trouble is general.
-          The trouble began at about row 1.
+  output = result_lines(1, 11, row => ("S{row % 3}", "bad_date"))
+  with_importer(Script { steps: [:stdout(output), :sleep(1m)] }, () => {
+    expect run_command("--results out importer") == CommandResult {
+      exit_code: 3,
+      stdout: """
+        TROUBLE: the import finished, with too few rows from different schools to tell if the trouble is general.
+        The trouble began at about row 1.
 
-          Rows reported: 11 (0 accepted, 11 rejected)
-          Last reported: row 11
-          No earlier good imports were given, so no rejections count as usual.
+        Rows reported: 11 (0 accepted, 11 rejected)
+        Last reported: row 11
+        No earlier good imports were given, so no rejections count as usual.
 
-          Reason    Rejected  Out of    Rate  Usual
-          bad_date        11      11  100.0%   0.0%
+        Reason    Rejected  Out of    Rate  Usual
+        bad_date        11      11  100.0%   0.0%
 
-          School  Rejected  Out of    Rate  Usual
-          S1             4       4  100.0%   0.0%
-          S2             4       4  100.0%   0.0%
-          S0             3       3  100.0%   0.0%
+        School  Rejected  Out of    Rate  Usual
+        S1             4       4  100.0%   0.0%
+        S2             4       4  100.0%   0.0%
+        S0             3       3  100.0%   0.0%
 
-          """,
-      }
+        """,
+    }
 
-      expect Exec.signals.is_empty()
-    },
-  )
+    expect Exec.signals.is_empty()
+  })
 }
 
 test "nor does one that lost most of them, and its trouble began at the first" {
@@ -842,12 +826,13 @@ test "nor does one that lost most of them, and its trouble began at the first" {
 }
 
 test "19 good rows between two bad schools don't move the beginning" {
-  lines = List.filled_by(1100, n => {
-    school = if n < 600 { "A" } else if n < 1000 { "B" } else { "C" }
-    "{if school == "B" or n >= 1019 { "rejected" } else { "ok" }}\t{n + 1}\t{school}\tbad_date\n"
+  output = result_lines(1, 1100, row => match row {
+    1..=600 => ("A", "")
+    601..=1000 => ("B", "bad_date")
+    else => ("C", reason_if(row > 1019))
   })
 
-  with_importer(Script { steps: [:stdout(lines.join("")), :sleep(5s)] }, () => {
+  with_importer(Script { steps: [:stdout(output), :sleep(5s)] }, () => {
     run = run_command("--results out importer")
     expect run.exit_code == 1 and run.stdout == """
       GENERAL FAILURE: the rejections aren't confined to one school.
@@ -874,13 +859,13 @@ test "19 good rows between two bad schools don't move the beginning" {
 }
 
 test "two schools' earlier troubles are each reported apart from a general failure" {
-  lines = List.filled_by(1400, n => {
-    school = ["A", "B", "C", "D"][n % 4]
-    is_bad = (600 <= n < 700 and school == "A") or (n >= 700 and school == "B") or n >= 1300
-    "{if is_bad { "rejected" } else { "ok" }}\t{n + 1}\t{school}\tbad_date\n"
+  output = result_lines(1, 1400, row => {
+    school = in_turn(["A", "B", "C", "D"], row)
+    is_bad = (600 < row <= 700 and school == "A") or (row > 700 and school == "B") or row > 1300
+    (school, reason_if(is_bad))
   })
 
-  with_importer(Script { steps: [:stdout(lines.join("")), :sleep(5s)] }, () => {
+  with_importer(Script { steps: [:stdout(output), :sleep(5s)] }, () => {
     run = run_command("--results out importer")
     expect run.exit_code == 1 and run.stdout == """
       GENERAL FAILURE: the rejections aren't confined to one school.
@@ -940,20 +925,13 @@ fn with_list(script: Script, scene: fn()) {
   })
 }
 
-// Rows 1 to `count`. `fields` takes a row's number and the school whose turn it is, and gives the
-// name to print and the reason, which is empty for a good row.
-fn named_rows(count: Int, fields: fn(Int, Text) -> (Text, Text)) -> Text {
-  lines = List.filled_by(count, n => {
-    (name, reason) = fields(n + 1, four_schools[n % 4])
-    "{if reason.is_empty() { "ok" } else { "rejected" }}\t{n + 1}\t{name}\t{reason}\n"
+test "a shift that puts one word in every school field is stopped if there's a list" {
+  output = result_lines(1, 700, row => if row > 600 {
+    ("2027", "bad_date")
+  } else {
+    (in_turn(four_schools, row), "")
   })
 
-  lines.join("")
-}
-
-test "a shift that puts one word in every school field is stopped if there's a list" {
-  output =
-    named_rows(700, (row, school) => if row > 600 { ("2027", "bad_date") } else { (school, "") })
   with_list(Script { steps: [:stdout(output), :sleep(5s)] }, () => {
     expect run_command("--results unchecked importer").exit_code == 3 and Exec.signals.is_empty()
     expect run_command("--schools schools --results out importer") == CommandResult {
@@ -990,10 +968,10 @@ test "a shift that puts one word in every school field is stopped if there's a l
 }
 
 test "a listed school's bad rows don't stop an import, however it's spelled" {
-  output = named_rows(1200, (row, school) => match row {
+  output = result_lines(1, 1200, row => match row {
     601..=900 => (["Dale Sixth Form", "DALE COLLEGE", "dale coll."][row % 3], "bad_course")
     1000 => ("Fern Academy", "")
-    else => (school, "")
+    else => (in_turn(four_schools, row), "")
   })
 
   with_list(Script { steps: [:stdout(output), :sleep(5s)] }, () => {
@@ -1035,20 +1013,18 @@ test "a listed school's bad rows don't stop an import, however it's spelled" {
 }
 
 test "in earlier imports, a school's spellings count together, and an unlisted name only over all" {
-  earlier = named_rows(400, (row, _) => match row {
+  earlier = result_lines(1, 400, row => match row {
     1..=120 => (
       if row <= 60 { "Dale College" } else { "DALE COLL." },
-      if row % 10 is 1..=3 { "no_email" } else { "" },
+      reason_if(row % 10 is 1..=3, "no_email"),
     )
     121..=300 => (four_schools[(row - 1) % 3], "")
-    else => ("Closed School", if row <= 304 { "no_email" } else { "" })
+    else => ("Closed School", reason_if(row <= 304, "no_email"))
   })
 
-  output = named_rows(800, (row, school) => {
-    (
-      if row % 4 == 0 { "Dale Sixth Form" } else { school },
-      if row % 8 == 0 { "no_email" } else { "" },
-    )
+  output = result_lines(1, 800, row => {
+    school = if row % 4 == 0 { "Dale Sixth Form" } else { in_turn(four_schools, row) }
+    (school, reason_if(row % 8 == 0, "no_email"))
   })
 
   with_importer(printing(output), () => {
@@ -1082,20 +1058,18 @@ test "in earlier imports, a school's spellings count together, and an unlisted n
 
 test "an unlisted name is held to the rate over all schools, whatever its own used to be" {
   // Poor loses 40%. Its own limit was 50%, and the one over all schools is 20%.
-  with_list(
-    printing(named_rows(200, (row, _) => ("Poor", if row % 5 < 2 { "no_email" } else { "" }))),
-    () => {
-      write_uneven_history()
-      run = run_command("--schools schools --good uneven --results out --min-rows 100 importer")
-      expect run.exit_code == 1 and not run.stderr.contains("too many rejections")
-      expect run.stdout.contains("That's 40.0%, where 5.0% is usual and 20.0% is the limit.")
-    },
-  )
+  output = result_lines(1, 200, row => ("Poor", reason_if(row % 5 < 2, "no_email")))
+  with_list(printing(output), () => {
+    write_uneven_history()
+    run = run_command("--schools schools --good uneven --results out --min-rows 100 importer")
+    expect run.exit_code == 1 and not run.stderr.contains("too many rejections")
+    expect run.stdout.contains("That's 40.0%, where 5.0% is usual and 20.0% is the limit.")
+  })
 }
 
 test "the unlisted and the blank rows follow the twenty lines of schools" {
   names = List.filled_by(21, n => "S{n + 10}")
-  output = names.map(name => "ok\t1\t{name}\n").join("")
+  output = result_lines(1, 21, row => (names[row - 1], ""))
     + "ok\t1\t\nrejected\t1\t \tx\nok\t1\t\nrejected\t1\tT\tx\nrejected\t1\tU\tx\n"
   with_importer(printing(output), () => {
     write_file("schools", names.join("\n"))
@@ -1110,10 +1084,14 @@ test "the unlisted and the blank rows follow the twenty lines of schools" {
 }
 
 test "rejected mistypings are ordinary mistakes, and are reported just as they were written" {
-  output = named_rows(800, (row, school) => match row {
+  output = result_lines(1, 800, row => match row {
     301 => ("", "")
     400 => ("FERN ACADEMY", "bad_school")
-    else => if row % 80 == 0 { ("Fern Academy", "bad_school") } else { (school, "") }
+    else => if row % 80 == 0 {
+      ("Fern Academy", "bad_school")
+    } else {
+      (in_turn(four_schools, row), "")
+    }
   })
 
   with_list(printing(output), () => {
@@ -1171,7 +1149,7 @@ test "the twentieth line sums up the rest only if there are over twenty unlisted
     (21, "(2 more)           2         0  row 80"),
   )
 
-  output = List.filled_by(names, n => "ok\t{99 - n}\tN{n + 1}\n").join("")
+  output = List.filled_by(names, n => result_line(99 - n, "N{n + 1}")).join("")
   with_list(printing(output), () => {
     printed = run_command("--schools schools --results out importer").stdout
     expect printed.ends_with("\nN19                1         0  row 81\n{last_line}\n")
@@ -1179,11 +1157,11 @@ test "the twentieth line sums up the rest only if there are over twenty unlisted
 }
 
 test "an accepted row of an unlisted name doesn't pass as a good import" {
-  output = named_rows(800, (row, school) => match row {
+  output = result_lines(1, 800, row => match row {
     40 => ("Ashbey High", "bad_school")
     150 | 611 => ("Fern Academy", "")
     301 => ("", "")
-    else => (school, "")
+    else => (in_turn(four_schools, row), "")
   })
 
   with_list(printing(output), () => {
@@ -1218,10 +1196,10 @@ test "an accepted row of an unlisted name doesn't pass as a good import" {
 }
 
 test "nor do ten rejected rows under one unlisted name" {
-  output = named_rows(800, (row, school) => if row % 80 == 0 {
+  output = result_lines(1, 800, row => if row % 80 == 0 {
     ("Fern Academy", "bad_school")
   } else {
-    (school, "")
+    (in_turn(four_schools, row), "")
   })
 
   with_list(printing(output), () => {
@@ -1254,10 +1232,10 @@ test "nor do ten rejected rows under one unlisted name" {
 }
 
 test "a long table of unlisted names ends with the sums of the rest, and their earliest place" {
-  output = named_rows(800, (row, school) => match row {
+  output = result_lines(1, 800, row => match row {
     5 => ("Ashbey High", "bad_school")
     780..=800 => ("Applicant {1000 - row}", "")
-    else => (school, "")
+    else => (in_turn(four_schools, row), "")
   })
 
   applicants = List.filled_by(19, n => "Applicant {220 - n}         1         0  row {780 + n}")
@@ -1324,8 +1302,7 @@ test "a name in doubt changes no other headline or exit code, even if it comes i
     (800, 601, 0, 1, "GENERAL FAILURE: "),
   )
 
-  rows =
-    named_rows(count, (row, school) => (school, if row >= first_bad { "bad_date" } else { "" }))
+  rows = result_lines(1, count, row => (in_turn(four_schools, row), reason_if(row >= first_bad)))
   steps: List<ScriptStep> = [:stdout(rows), :sleep(1s), :stdout("ok\t900\tFern\t{each("\n", "")}")]
   with_list(Script { steps, code, ignores_signals: true }, () => {
     run = run_command("--schools schools --results out importer")
@@ -1342,20 +1319,10 @@ test "a name that was cut short isn't taken for an unlisted one" {
   })
 }
 
-// Rows 1 to `count`, from five schools in turn. `reason` takes a row's number, and is empty for a
-// good one.
-fn five_schools(count: Int, reason: fn(Int) -> Text) -> Text {
-  named_rows(count, (row, _) => ("S{row % 5}", reason(row)))
-}
-
 fn still_running_after(output: Str) -> Script { Script { steps: [:stdout(output), :sleep(5s)] } }
 
-fn bad_encoding_if(is_rejected: Bool) -> Text {
-  if is_rejected { "bad_encoding" } else { "" }
-}
-
 test "a named reason stops the import once it has the minimum number of rows" {
-  output = five_schools(500, row => bad_encoding_if(row % 33 == 0))
+  output = result_lines(1, 500, row => ("S{row % 5}", reason_if(row % 33 == 0, "bad_encoding")))
   with_importer(still_running_after(output), () => {
     expect run_command("--stop-on bad_encoding --results out importer") == CommandResult {
       exit_code: 1,
@@ -1388,12 +1355,9 @@ test "a named reason stops the import once it has the minimum number of rows" {
 }
 
 test "it's found at the next check, and rows printed during the shutdown are only in the totals" {
-  output = five_schools(750, row => if row % 73 == 0 {
-    "bad_encoding"
-  } else if row % 49 == 0 {
-    "no_email"
-  } else {
-    ""
+  output = result_lines(1, 750, row => {
+    reason = if row % 73 == 0 { "bad_encoding" } else { reason_if(row % 49 == 0, "no_email") }
+    ("S{row % 5}", reason)
   })
 
   steps: List<ScriptStep> = [
@@ -1432,14 +1396,16 @@ test "it's found at the next check, and rows printed during the shutdown are onl
 }
 
 test "named reasons are matched exactly, and nine rows of each are no trouble" {
-  output = five_schools(1000, row => if row % 101 == 0 {
-    "bad_encoding"
-  } else if row % 103 == 0 {
-    "wrong_columns"
-  } else if row % 79 == 0 {
-    "BAD_ENCODING"
-  } else {
-    ""
+  output = result_lines(1, 1000, row => {
+    reason = if row % 101 == 0 {
+      "bad_encoding"
+    } else if row % 103 == 0 {
+      "wrong_columns"
+    } else {
+      reason_if(row % 79 == 0, "BAD_ENCODING")
+    }
+
+    ("S{row % 5}", reason)
   })
 
   with_importer(printing(output), () => {
@@ -1470,7 +1436,7 @@ test "named reasons are matched exactly, and nine rows of each are no trouble" {
 }
 
 test "a short import fails for a named reason after its last row, and isn't stopped" {
-  output = five_schools(160, row => bad_encoding_if(row % 16 == 7))
+  output = result_lines(1, 160, row => ("S{row % 5}", reason_if(row % 16 == 7, "bad_encoding")))
   with_importer(still_running_after(output), () => {
     expect run_command("--stop-on bad_encoding --results out importer") == CommandResult {
       exit_code: 1,
@@ -1502,12 +1468,16 @@ test "a short import fails for a named reason after its last row, and isn't stop
 }
 
 test "of the named reasons with ten rows, the one that came first is reported" {
-  output = five_schools(500, row => if row == 3 {
-    "no_id"
-  } else if row % 47 == 12 {
-    "wrong_columns"
-  } else {
-    bad_encoding_if(row % 31 == 0)
+  output = result_lines(1, 500, row => {
+    reason = if row == 3 {
+      "no_id"
+    } else if row % 47 == 12 {
+      "wrong_columns"
+    } else {
+      reason_if(row % 31 == 0, "bad_encoding")
+    }
+
+    ("S{row % 5}", reason)
   })
 
   named = "--stop-on bad_encoding --stop-on wrong_columns --stop-on no_id"
@@ -1543,10 +1513,13 @@ test "of the named reasons with ten rows, the one that came first is reported" {
 }
 
 test "a named reason's usual rate doesn't excuse it" {
-  output = five_schools(330, row => bad_encoding_if(row % 33 == 0))
+  output = result_lines(1, 330, row => ("S{row % 5}", reason_if(row % 33 == 0, "bad_encoding")))
   options = "--stop-on bad_encoding --good usual --min-rows 100 {each("--factor 2", "--factor 100 --margin 50")}"
   with_importer(still_running_after(output), () => {
-    write_file("usual", five_schools(200, row => bad_encoding_if(row % 33 == 0)))
+    write_file(
+      "usual",
+      result_lines(1, 200, row => ("S{row % 5}", reason_if(row % 33 == 0, "bad_encoding"))),
+    )
     expect run_command("{options} --results out importer") == CommandResult {
       exit_code: 1,
       stdout: """
@@ -1576,10 +1549,8 @@ test "a named reason's usual rate doesn't excuse it" {
 }
 
 test "if a rate fails at the same check as a named reason, the report is on the rate" {
-  output = five_schools(800, row => match row {
-    1..=700 => ""
-    701..=750 => "bad_date"
-    else => "bad_encoding"
+  output = result_lines(1, 800, row => {
+    ("S{row % 5}", if row > 750 { "bad_encoding" } else { reason_if(row > 700) })
   })
 
   with_importer(still_running_after(output), () => {
@@ -1614,7 +1585,7 @@ test "if a rate fails at the same check as a named reason, the report is on the 
 }
 
 test "one school's rows for a named reason don't stop the import, and don't pass as good" {
-  output = five_schools(1000, row => bad_encoding_if(row % 100 == 1))
+  output = result_lines(1, 1000, row => ("S{row % 5}", reason_if(row % 100 == 1, "bad_encoding")))
   with_importer(still_running_after(output), () => {
     expect run_command("--stop-on bad_encoding --results out importer") == CommandResult {
       exit_code: 3,
@@ -1653,10 +1624,10 @@ test "a listed school's spellings are one school for a named reason, and other n
     ("", "", 1),
   )
 
-  output = named_rows(1000, (row, school) => if row % 75 == 0 {
+  output = result_lines(1, 1000, row => if row % 75 == 0 {
     (if row % 2 == 1 { odd } else { even }, "bad_encoding")
   } else {
-    (school, "")
+    (in_turn(four_schools, row), "")
   })
 
   with_list(still_running_after(output), () => {
@@ -1673,10 +1644,14 @@ test "one school's named reason hides no other trouble, and isn't in a general f
     (601, 0, 1, "GENERAL FAILURE: "),
   )
 
-  output = five_schools(800, row => if row >= first_bad {
-    "bad_date"
-  } else {
-    bad_encoding_if(row % 60 == 1 and row < 600)
+  output = result_lines(1, 800, row => {
+    reason = if row >= first_bad {
+      "bad_date"
+    } else {
+      reason_if(row % 60 == 1 and row < 600, "bad_encoding")
+    }
+
+    ("S{row % 5}", reason)
   })
 
   with_importer(Script { steps: [:stdout(output)], code }, () => {
@@ -1688,11 +1663,10 @@ test "one school's named reason hides no other trouble, and isn't in a general f
 
 test "--stop-on takes its value as it is" {
   (named, reason, exit_code) =
-    each(("(no reason given)", "", 1), ("", "", 0), (" x", " x", 0), ("x", " x ", 1))
+    each(("(no reason given)", no_reason, 1), ("", no_reason, 0), (" x", " x", 0), ("x", " x ", 1))
 
-  output =
-    List.filled_by(200, n => "{if n % 20 == 0 { "rejected" } else { "ok" }}\t{n}\t\t{reason}\n")
-  with_importer(printing(output.join("")), () => {
+  output = result_lines(1, 200, row => ("", reason_if(row % 20 == 1, reason)))
+  with_importer(printing(output), () => {
     expect run_command("--stop-on '{named}' --results out importer").exit_code == exit_code
   })
 }
@@ -1705,13 +1679,12 @@ fn offer_terminal() {
 }
 
 test "results that ran together don't pass as a good import" {
-  lines = List.filled_by(1000, n => match n + 1 {
-    600 => "ok\t600\tSc"
-    602 => "ok\t602\tSchool 2\nhool 0\n"
-    else => "ok\t{n + 1}\tSchool {(n + 1) % 4}\n"
-  })
+  // Rows 601 and 602 land in the middle of row 600.
+  output = result_lines(1, 1000, row => ("School {row % 4}", ""))
+    .replace("\t600\tSchool 0\n", "\t600\tSc")
+    .replace("\t602\tSchool 2\n", "\t602\tSchool 2\nhool 0\n")
 
-  with_importer(still_running_after(lines.join("")), () => {
+  with_importer(still_running_after(output), () => {
     offer_terminal()
     expect run_command("--line-buffered --results out importer") == CommandResult {
       exit_code: 4,
@@ -1734,18 +1707,18 @@ test "results that ran together don't pass as a good import" {
         """,
     }
 
-    expect Exec.signals.is_empty() and read_file("out") == lines.join("")
+    expect Exec.signals.is_empty() and read_file("out") == output
     expect run_command("--results piped importer").exit_code == 0
   })
 }
 
 test "a school that ends in ok isn't taken for a result, if only results follow" {
-  lines = List.filled_by(1000, n => {
-    school = if (n + 1) % 4 == 0 { "Holbrook" } else { "S{(n + 1) % 4}" }
-    "ok\t{n + 1}\t{school}\t{88_001 + n}\tnew\n"
+  // Each line has two further fields.
+  output = result_lines(1, 1000, row => {
+    ("{in_turn(["S1", "S2", "S3", "Holbrook"], row)}\t{88_000 + row}\tnew", "")
   })
 
-  with_importer(printing("Importing applications\n" + lines.join("")), () => {
+  with_importer(printing("Importing applications\n" + output), () => {
     offer_terminal()
     expect run_command("--line-buffered --results out importer") == CommandResult {
       stdout: """
@@ -1768,8 +1741,7 @@ test "a school that ends in ok isn't taken for a result, if only results follow"
 }
 
 test "results that ran together during a shutdown are reported with the general failure" {
-  output =
-    named_rows(1100, (row, _) => ("School {row % 4}", if row > 1000 { "bad_date" } else { "" }))
+  output = result_lines(1, 1100, row => ("School {row % 4}", reason_if(row > 1000)))
   steps: List<ScriptStep> = [
     :stdout(output),
     :sleep(1s),
@@ -1842,7 +1814,7 @@ test "the first line to run together ends the first paragraph, whatever else wen
 }
 
 test "a shift in a sorted file isn't dated from an earlier school's trouble" {
-  output = named_rows(4100, (row, _) => match row {
+  output = result_lines(1, 4100, row => match row {
     1..=400 => ("A", "unknown_course")
     401..=500 => ("B", "")
     501..=4000 => ("B", "bad_date")
@@ -1879,9 +1851,9 @@ test "a shift in a sorted file isn't dated from an earlier school's trouble" {
 }
 
 test "nor is one in a mixed file, once the window has passed that trouble" {
-  output = named_rows(4170, (row, _) => match row {
+  output = result_lines(1, 4170, row => match row {
     1001..=4000 => ("A", "unknown_course")
-    else => ("S{row % 4}", if row > 4150 { "bad_date" } else { "" })
+    else => ("S{row % 4}", reason_if(row > 4150))
   })
 
   with_importer(still_running_after(output), () => {
@@ -1916,8 +1888,8 @@ test "nor is one in a mixed file, once the window has passed that trouble" {
 }
 
 test "a school's line includes the last of its trouble, but not a lone mistake after it" {
-  output = rows_in_turn(8000, 4, row => {
-    if row % 4 == 0 and row is 1..=400 | 1001..=1060 | 1400 { "rejected" } else { "ok" }
+  output = result_lines(1, 8000, row => {
+    ("S{row % 4}", reason_if(row % 4 == 0 and row is 1..=400 | 1001..=1060 | 1400))
   })
 
   with_importer(printing(output), () => {
@@ -1945,7 +1917,7 @@ test "a school's line includes the last of its trouble, but not a lone mistake a
 }
 
 test "a second list of schools is refused" {
-  output = rows_in_turn(2000, 4, row => if row % 4 == 0 and row > 1000 { "rejected" } else { "ok" })
+  output = result_lines(1, 2000, row => ("S{row % 4}", reason_if(row % 4 == 0 and row > 1000)))
   with_importer(printing(output), () => {
     write_file("north.txt", "S0\nS1\n")
     write_file("south.txt", "S2\nS3\n")
@@ -1973,13 +1945,13 @@ test "however the options are written, an import goes ahead just if it has at mo
 }
 
 test "a last row that lost its school isn't taken for a second school's" {
-  lines = List.filled_by(1000, n => if (n + 1) % 100 == 0 {
-    "rejected\t{n + 1}\tDale"
+  output = result_lines(1, 1000, row => if row % 100 == 0 {
+    ("Dale", no_reason)
   } else {
-    "ok\t{n + 1}\tS{(n + 1) % 4}"
+    ("S{row % 4}", "")
   })
 
-  with_importer(Script { steps: [:stdout(lines.join("\n"))], code: 1 }, () => {
+  with_importer(Script { steps: [:stdout(output.trim_end())], code: 1 }, () => {
     run = run_command("--stop-on '(no reason given)' --results out importer")
     expect run.exit_code == 4 and run.stdout == """
       CHECK: the import didn't go as it should.
