@@ -29,7 +29,11 @@ fn with_importer(script: Script, scene: fn()) {
   })
 }
 
-fn printing(output: Str) -> Script { Script { steps: [:stdout(output)] } }
+// An importer that prints this, and exits.
+fn printing(output: Str, code: Int = 0) -> Script { Script { steps: [:stdout(output)], code } }
+
+// An importer that prints this, and then goes on for long enough to be stopped.
+fn still_running_after(output: Str) -> Script { Script { steps: [:stdout(output), :sleep(1m)] } }
 
 const three_schools = ["South", "West", "North"]
 
@@ -68,16 +72,14 @@ test "a finished import is saved and reported" {
 test "a line counts once, wherever the output is split" {
   output = "ok\t1\tNorth\r\nrejected\t2\tNorth\tbad_date\n"
   at = each(0..output.size)
-  with_importer(
-    Script { steps: [:stdout(output[..at]), :sleep(1s), :stdout(output[at..])] },
-    () => {
-      printed = run_command("--results out importer").stdout
-      expect printed.contains(
-        "Rows reported: 2 (1 accepted, 1 rejected)\nLast reported: row 2\nNo earlier good imports"
-      )
-      expect printed.ends_with("\nNorth          1       2  50.0%   0.0%\n")
-    },
-  )
+  script = Script { steps: [:stdout(output[..at]), :sleep(1s), :stdout(output[at..])] }
+  with_importer(script, () => {
+    printed = run_command("--results out importer").stdout
+    expect printed.contains(
+      "Rows reported: 2 (1 accepted, 1 rejected)\nLast reported: row 2\nNo earlier good imports"
+    )
+    expect printed.ends_with("\nNorth          1       2  50.0%   0.0%\n")
+  })
 }
 
 test "long tables are cut short, and still add up" {
@@ -90,7 +92,7 @@ test "long tables are cut short, and still add up" {
 }
 
 test "an importer that fails, or prints no results, isn't reported as fine" {
-  with_importer(Script { steps: [:stdout("hello\n")], code: 7 }, () => {
+  with_importer(printing("hello\n", code: 7), () => {
     run = run_command("--results out importer")
     expect run.exit_code == 4
     expect run.stdout.contains("The importer failed with exit code 7.\nIt printed no result lines.")
@@ -98,15 +100,13 @@ test "an importer that fails, or prints no results, isn't reported as fine" {
 }
 
 test "a full disk is reported, and doesn't stop the import" {
-  with_importer(
-    Script { steps: [:stdout("ok\t1\tA\n"), :sleep(1s), :stdout("ok\t2\tA\n")] },
-    () => {
-      main_host().edit_disk(disk => disk.free_bytes = 0)
-      run = run_command("--results out importer")
-      expect run.exit_code == 4 and run.stdout.contains("Its results weren't all saved: ")
-      expect run.stdout.contains("Rows reported: 2 ")
-    },
-  )
+  script = Script { steps: [:stdout("ok\t1\tA\n"), :sleep(1s), :stdout("ok\t2\tA\n")] }
+  with_importer(script, () => {
+    main_host().edit_disk(disk => disk.free_bytes = 0)
+    run = run_command("--results out importer")
+    expect run.exit_code == 4 and run.stdout.contains("Its results weren't all saved: ")
+    expect run.stdout.contains("Rows reported: 2 ")
+  })
 }
 
 test "earlier results are never replaced" {
@@ -229,7 +229,7 @@ test "one school's trouble is announced and reported, and the import goes on" {
     (school, reason_if(row > 30 and school == "West"))
   })
 
-  with_importer(Script { steps: [:stdout(output), :sleep(1m)] }, () => {
+  with_importer(still_running_after(output), () => {
     run = run_command("--good good --results out --min-rows 30 importer")
     expect run.exit_code == 3 and Exec.signals.is_empty()
     expect run.stderr == "import-guard: too many rejections for West, from row 32\n"
@@ -270,7 +270,7 @@ test "a bad import that's too short to judge isn't stopped, and doesn't pass as 
     "rejected\t1\tNorth\tbad_date\n".repeat(2000),
   )
 
-  with_importer(Script { steps: [:stdout(output), :sleep(1m)] }, () => {
+  with_importer(still_running_after(output), () => {
     run = run_command("--results out importer")
     expect run.exit_code == 3 and Exec.signals.is_empty()
     expect run.stdout.starts_with("TROUBLE: the import finished, with too few rows")
@@ -292,7 +292,7 @@ test "nor does a good start, or a poor history, let such an import pass as good"
 }
 
 test "an importer that has ended by its deadline isn't said to have been killed" {
-  with_importer(Script { steps: [:stdout(all_rejected(1, 900)), :sleep(1h)] }, () => {
+  with_importer(still_running_after(all_rejected(1, 900)), () => {
     run = run_command("--results out --grace 0s importer")
     expect run.exit_code == 1 and not run.stdout.contains("killed")
   })
@@ -301,7 +301,7 @@ test "an importer that has ended by its deadline isn't said to have been killed"
 test "a row whose line breaks off is counted, without the field that was cut" {
   (fragment, place) =
     each(("rejected\t12", "line 2 of the results"), ("rejected\t1234\tNor", "row 1234"))
-  with_importer(Script { steps: [:stdout("ok\t1233\tNorth\n{fragment}")], code: 1 }, () => {
+  with_importer(printing("ok\t1233\tNorth\n{fragment}", code: 1), () => {
     printed = run_command("--results out importer").stdout
     expect printed.contains("Its output broke off in mid-line")
     expect printed.contains("Rows reported: 2 (1 accepted, 1 rejected)\nLast reported: {place}\n")
@@ -326,7 +326,7 @@ test "--factor and --margin set the limit, and one rejection more than that stop
   rejected = limit + if is_over { 2 } else { 1 }
   output =
     result_lines(1, 200, row => ("school {row % 100}", reason_if(100 < row <= 100 + rejected)))
-  with_importer(Script { steps: [:stdout(output), :sleep(1m)] }, () => {
+  with_importer(still_running_after(output), () => {
     run = run_command("--good good --results out --min-rows 100 {options} importer")
     expect Exec.signals.has(:term) == is_over and (run.exit_code == 1) == is_over
     expect run.stdout.contains("where 10.0% is usual and {limit}.0% is the limit.") == is_over
@@ -515,7 +515,7 @@ test "a stopped importer's last field isn't trusted, even if it exits with 0" {
 }
 
 test "an importer that isn't seen to end may still be running" {
-  with_importer(Script { steps: [:stdout("ok\t1\tA\n"), :sleep(1h)] }, () => {
+  with_importer(still_running_after("ok\t1\tA\n"), () => {
     Exec.wait.answer_next(each(:closed, :malformed))
     run = run_command("--results out importer")
     expect run.exit_code == 4
@@ -702,7 +702,7 @@ test "the trouble began with the first burst, and a burst doesn't stop the impor
     ("S{row % 5}", reason_if(row is 701..=711 | 1501..=1512 | 2401..=2430))
   })
 
-  with_importer(Script { steps: [:stdout(output), :sleep(1m)] }, () => {
+  with_importer(still_running_after(output), () => {
     expect run_command("--results out importer") == CommandResult {
       exit_code: 3,
       stdout: """
@@ -748,7 +748,7 @@ test "a burst changes nothing in the report if a school is in trouble, or the im
     ("S{row % 5}", reason_if(row > 2950 or (is_school_bad and row < 100 and row % 5 == 0)))
   })
 
-  with_importer(Script { steps: [:stdout(output)], code }, () => {
+  with_importer(printing(output, code), () => {
     printed = run_command("--results out importer").stdout
     expect printed.starts_with(beginning) and not printed.contains("began")
   })
@@ -766,7 +766,7 @@ test "a short import's burst is located, unless the report names a school" {
 
 test "a tiny file that lost every row doesn't pass as good" {
   output = result_lines(1, 11, row => ("S{row % 3}", "bad_date"))
-  with_importer(Script { steps: [:stdout(output), :sleep(1m)] }, () => {
+  with_importer(still_running_after(output), () => {
     expect run_command("--results out importer") == CommandResult {
       exit_code: 3,
       stdout: """
@@ -832,7 +832,7 @@ test "19 good rows between two bad schools don't move the beginning" {
     else => ("C", reason_if(row > 1019))
   })
 
-  with_importer(Script { steps: [:stdout(output), :sleep(5s)] }, () => {
+  with_importer(still_running_after(output), () => {
     run = run_command("--results out importer")
     expect run.exit_code == 1 and run.stdout == """
       GENERAL FAILURE: the rejections aren't confined to one school.
@@ -865,7 +865,7 @@ test "two schools' earlier troubles are each reported apart from a general failu
     (school, reason_if(is_bad))
   })
 
-  with_importer(Script { steps: [:stdout(output), :sleep(5s)] }, () => {
+  with_importer(still_running_after(output), () => {
     run = run_command("--results out importer")
     expect run.exit_code == 1 and run.stdout == """
       GENERAL FAILURE: the rejections aren't confined to one school.
@@ -932,7 +932,7 @@ test "a shift that puts one word in every school field is stopped if there's a l
     (in_turn(four_schools, row), "")
   })
 
-  with_list(Script { steps: [:stdout(output), :sleep(5s)] }, () => {
+  with_list(still_running_after(output), () => {
     expect run_command("--results unchecked importer").exit_code == 3 and Exec.signals.is_empty()
     expect run_command("--schools schools --results out importer") == CommandResult {
       exit_code: 1,
@@ -974,7 +974,7 @@ test "a listed school's bad rows don't stop an import, however it's spelled" {
     else => (in_turn(four_schools, row), "")
   })
 
-  with_list(Script { steps: [:stdout(output), :sleep(5s)] }, () => {
+  with_list(still_running_after(output), () => {
     expect run_command("--schools schools --results out importer") == CommandResult {
       exit_code: 3,
       stderr: """
@@ -1313,13 +1313,11 @@ test "a name in doubt changes no other headline or exit code, even if it comes i
 }
 
 test "a name that was cut short isn't taken for an unlisted one" {
-  with_list(Script { steps: [:stdout("ok\t1\tAshby High\nok\t2\tAsh")], code: 1 }, () => {
+  with_list(printing("ok\t1\tAshby High\nok\t2\tAsh", code: 1), () => {
     run = run_command("--schools schools --results out importer")
     expect run.stderr == "" and run.stdout.ends_with("\n(no school)         0       1  0.0%\n")
   })
 }
-
-fn still_running_after(output: Str) -> Script { Script { steps: [:stdout(output), :sleep(5s)] } }
 
 test "a named reason stops the import once it has the minimum number of rows" {
   output = result_lines(1, 500, row => ("S{row % 5}", reason_if(row % 33 == 0, "bad_encoding")))
@@ -1654,7 +1652,7 @@ test "one school's named reason hides no other trouble, and isn't in a general f
     ("S{row % 5}", reason)
   })
 
-  with_importer(Script { steps: [:stdout(output)], code }, () => {
+  with_importer(printing(output, code), () => {
     run = run_command("--stop-on bad_encoding --results out importer")
     expect run.exit_code == exit_code and run.stdout.starts_with(headline)
     expect run.stdout.contains("which --stop-on names") == (exit_code != 1)
@@ -1801,7 +1799,7 @@ test "wherever one worker's line lands in another's, the missing row doesn't pas
 
 test "the first line to run together ends the first paragraph, whatever else went wrong" {
   output = "starting\nok\t1\tAok\t2\tB\nok\t3\tAok\t4\tB\nskipped\t5\tA{each("\n", "")}"
-  with_importer(Script { steps: [:stdout(output)], code: each(0, 7) }, () => {
+  with_importer(printing(output, code: each(0, 7)), () => {
     offer_terminal()
     run = run_command("--line-buffered --results out importer")
     expect run.exit_code == 4 and run.stdout.contains("""
@@ -1951,7 +1949,7 @@ test "a last row that lost its school isn't taken for a second school's" {
     ("S{row % 4}", "")
   })
 
-  with_importer(Script { steps: [:stdout(output.trim_end())], code: 1 }, () => {
+  with_importer(printing(output.trim_end(), code: 1), () => {
     run = run_command("--stop-on '(no reason given)' --results out importer")
     expect run.exit_code == 4 and run.stdout == """
       CHECK: the import didn't go as it should.
