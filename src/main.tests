@@ -1,16 +1,14 @@
-// These tests run the real main on a simulated machine, with a scripted importer. The scripts in
-// test/ use real processes.
+// The tests here and in end_to_end/ run the real main on a simulated machine, with a scripted
+// importer. This file has the helpers that they share, and the tests of starting an import. The
+// scripts in test/ use real processes.
 import exec { Script, ScriptStep }
 import tasks
-import unix
-import server/scenarios {
-  CommandResult, main_host, read_file, run_command, start_command, write_file,
-}
+import server/scenarios { CommandResult, read_file, run_command, start_command, write_file }
 import ./samples { in_turn, no_reason, reason_if, result_line, result_lines }
 
 with scenarios
 
-fn with_importer(script: Script, scene: fn()) {
+pub fn with_importer(script: Script, scene: fn()) {
   files: List<(Str, [u8])> = [
     ("taken", "earlier results"),
     ("good/2025", "ok\t1\tNorth\nok\t2\tSouth\nok\t3\tSouth\nok\t4\tSouth\nok\t5\tSouth\n"),
@@ -30,15 +28,42 @@ fn with_importer(script: Script, scene: fn()) {
 }
 
 // An importer that prints this, and exits.
-fn printing(output: Str, code: Int = 0) -> Script { Script { steps: [:stdout(output)], code } }
+pub fn printing(output: Str, code: Int = 0) -> Script { Script { steps: [:stdout(output)], code } }
 
 // An importer that prints this, and then goes on for long enough to be stopped.
-fn still_running_after(output: Str) -> Script { Script { steps: [:stdout(output), :sleep(1m)] } }
+pub fn still_running_after(output: Str) -> Script {
+  Script { steps: [:stdout(output), :sleep(1m)] }
+}
 
-const three_schools = ["South", "West", "North"]
+pub const three_schools = ["South", "West", "North"]
 
-fn all_rejected(first: Int, last: Int) -> Text {
+pub fn all_rejected(first: Int, last: Int) -> Text {
   result_lines(first, last, row => (in_turn(three_schools, row), "bad_date"))
+}
+
+pub const poor_and_clean = ["Poor", "Clean"]
+
+// Poor usually loses 20% of its rows to no_email and Clean none, which makes 5% over all.
+pub fn write_uneven_history() {
+  write_file(
+    "uneven",
+    "rejected\t1\tPoor\tno_email\n".repeat(20)
+      + "ok\t1\tPoor\n".repeat(80)
+      + "ok\t1\tClean\n".repeat(300),
+  )
+}
+
+pub const four_schools = ["Ashby High", "Brook School", "Cedar Academy", "Dale College"]
+
+// Like `with_importer`, with `four_schools` in the file `schools`.
+pub fn with_list(script: Script, scene: fn()) {
+  with_importer(script, () => {
+    write_file(
+      "schools",
+      "Ashby High\nBrook School\nCedar Academy\nDale College\tDale Coll.\tDale Sixth Form\n",
+    )
+    scene()
+  })
 }
 
 test "a finished import is saved and reported" {
@@ -91,24 +116,6 @@ test "long tables are cut short, and still add up" {
   })
 }
 
-test "an importer that fails, or prints no results, isn't reported as fine" {
-  with_importer(printing("hello\n", code: 7), () => {
-    run = run_command("--results out importer")
-    expect run.exit_code == 4
-    expect run.stdout.contains("The importer failed with exit code 7.\nIt printed no result lines.")
-  })
-}
-
-test "a full disk is reported, and doesn't stop the import" {
-  script = Script { steps: [:stdout("ok\t1\tA\n"), :sleep(1s), :stdout("ok\t2\tA\n")] }
-  with_importer(script, () => {
-    main_host().edit_disk(disk => disk.free_bytes = 0)
-    run = run_command("--results out importer")
-    expect run.exit_code == 4 and run.stdout.contains("Its results weren't all saved: ")
-    expect run.stdout.contains("Rows reported: 2 ")
-  })
-}
-
 test "earlier results are never replaced" {
   with_importer(printing("ok\t1\tNorth\n"), () => {
     expect run_command("--results taken importer").exit_code == 2
@@ -124,34 +131,6 @@ test "an importer that can't start leaves no results file" {
     }
 
     expect read_file("out") is none
-  })
-}
-
-test "a signal stops the importer, and what it prints until it's killed is counted" {
-  (signal, name, exit_code) = each(
-    (unix.SignalKind.hup, "SIGHUP", 129),
-    (unix.SignalKind.int, "SIGINT", 130),
-    (unix.SignalKind.quit, "SIGQUIT", 131),
-    (unix.SignalKind.term, "SIGTERM", 143),
-  )
-
-  steps: List<ScriptStep> = [
-    :stdout("ok\t1\tA\n"),
-    :sleep(5s),
-    :stdout("ok\t2\tA\n"),
-    :sleep(1h),
-    :stdout("ok\t3\tA\n"),
-  ]
-  with_importer(Script { steps, ignores_signals: true }, () => {
-    process = start_command("--results out importer")
-    _ = tasks.sleep(1s)
-    process.signal(signal)
-    expect process.wait_for_exit(9s) is none and not Exec.signals.has(:kill)
-    expect process.wait_for_exit(2s) == exit_code
-    expect process.stdout()
-      .contains("interrupted by {name}.\nThe importer didn't shut down in time")
-    expect process.stdout().contains("Rows reported: 2 ")
-    expect process.stdout().contains("read after it was told to stop: 1\n")
   })
 }
 
@@ -291,13 +270,6 @@ test "nor does a good start, or a poor history, let such an import pass as good"
   })
 }
 
-test "an importer that has ended by its deadline isn't said to have been killed" {
-  with_importer(still_running_after(all_rejected(1, 900)), () => {
-    run = run_command("--results out --grace 0s importer")
-    expect run.exit_code == 1 and not run.stdout.contains("killed")
-  })
-}
-
 test "a row whose line breaks off is counted, without the field that was cut" {
   (fragment, place) =
     each(("rejected\t12", "line 2 of the results"), ("rejected\t1234\tNor", "row 1234"))
@@ -333,18 +305,6 @@ test "--factor and --margin set the limit, and one rejection more than that stop
   })
 }
 
-test "a signal during the shutdown changes neither its cause nor its deadline" {
-  steps: List<ScriptStep> = [:stdout(all_rejected(1, 900)), :sleep(1h)]
-  with_importer(Script { steps, ignores_signals: true }, () => {
-    process = start_command("--results out --grace 30s importer")
-    _ = tasks.sleep(20s)
-    process.signal(:int)
-    expect process.wait_for_exit(9s) is none and Exec.signals == [:term, :cont]
-    expect process.wait_for_exit(2s) == 1 and Exec.signals == [:term, :cont, :kill]
-    expect process.stdout().contains("The importer was told to stop.\n")
-  })
-}
-
 test "a row after a byte-order mark counts, now and as history" {
   with_importer(printing("\u{feff}ok\t1\tA\r\nok\t2\tA\r\n\u{feff}rejected\t3\tB\tx\r\n"), () => {
     printed = run_command("--results first importer").stdout
@@ -352,18 +312,6 @@ test "a row after a byte-order mark counts, now and as history" {
     next_time = run_command("--good first --results second importer").stdout
     expect next_time.contains("Rows in earlier good imports: 3 (33.3% rejected)")
   })
-}
-
-const poor_and_clean = ["Poor", "Clean"]
-
-// Poor usually loses 20% of its rows to no_email and Clean none, which makes 5% over all.
-fn write_uneven_history() {
-  write_file(
-    "uneven",
-    "rejected\t1\tPoor\tno_email\n".repeat(20)
-      + "ok\t1\tPoor\n".repeat(80)
-      + "ok\t1\tClean\n".repeat(300),
-  )
 }
 
 test "the same rejections are trouble for a clean school, and not for a poor one" {
@@ -474,34 +422,6 @@ test "a school's trouble is only confined to it once the others have had the min
   })
 }
 
-test "the saved results survive a power cut once the report is printed" {
-  with_importer(printing("ok\t1\tA\n"), () => {
-    expect run_command("--results out importer").exit_code == 0
-    scenarios.power_loss()
-    expect read_file("out") == "ok\t1\tA\n"
-  })
-}
-
-test "the saved results have no gap, even if the disk has room again" {
-  steps: List<ScriptStep> = [
-    :stdout("ok\t1\tA\n"),
-    :sleep(2s),
-    :stdout("ok\t2\tA\n"),
-    :sleep(2s),
-    :stdout("ok\t3\tA\n"),
-  ]
-
-  with_importer(Script { steps }, () => {
-    process = start_command("--results out importer")
-    _ = tasks.sleep(1s)
-    main_host().edit_disk(disk => disk.free_bytes = 0)
-    _ = tasks.sleep(2s)
-    main_host().edit_disk(disk => disk.free_bytes = 1 << 20)
-    expect process.wait_for_exit(5s) == 4 and process.stdout().contains("Rows reported: 3 ")
-    expect read_file("out") == "ok\t1\tA\n"
-  })
-}
-
 test "a stopped importer's last field isn't trusted, even if it exits with 0" {
   steps: List<ScriptStep> = [:stdout("ok\t1\tNorth\n"), :sleep(2s), :stdout("ok\t2\tNor")]
   with_importer(Script { steps, ignores_signals: true }, () => {
@@ -511,15 +431,6 @@ test "a stopped importer's last field isn't trusted, even if it exits with 0" {
     expect process.wait_for_exit(5s) == 143
     expect process.stdout().contains("Its output broke off in mid-line")
     expect process.stdout().contains("\n(no school) ") and not process.stdout().contains("\nNor ")
-  })
-}
-
-test "an importer that isn't seen to end may still be running" {
-  with_importer(still_running_after("ok\t1\tA\n"), () => {
-    Exec.wait.answer_next(each(:closed, :malformed))
-    run = run_command("--results out importer")
-    expect run.exit_code == 4
-      and run.stdout.contains("wasn't seen to end, and may still be running")
   })
 }
 
@@ -909,19 +820,6 @@ test "nothing is imported or created if the list of schools is wrong" {
     expect run_command("--schools {path} --results out importer")
       == CommandResult { exit_code: 2, stderr: "import-guard: {message}\n" }
     expect read_file("out") is none and Exec.calls.is_empty()
-  })
-}
-
-const four_schools = ["Ashby High", "Brook School", "Cedar Academy", "Dale College"]
-
-// Like `with_importer`, with those four in the file `schools`.
-fn with_list(script: Script, scene: fn()) {
-  with_importer(script, () => {
-    write_file(
-      "schools",
-      "Ashby High\nBrook School\nCedar Academy\nDale College\tDale Coll.\tDale Sixth Form\n",
-    )
-    scene()
   })
 }
 
