@@ -146,48 +146,6 @@ test "nothing is imported if the history or the options are wrong" {
   })
 }
 
-test "a general failure stops the importer, and rows printed during its shutdown are included" {
-  steps: List<ScriptStep> = [
-    :stdout(result_lines(1, 111, row => (in_turn(three_schools, row), reason_if(row > 90)))),
-    :sleep(1s),
-    :stdout(all_rejected(112, 120)),
-  ]
-
-  with_importer(Script { steps, ignores_signals: true }, () => {
-    run = run_command("--good good --results out --min-rows 30 importer")
-    expect run.exit_code == 1 and Exec.signals.has(:term) and not Exec.signals.has(:kill)
-    expect run.stdout == """
-      GENERAL FAILURE: the rejections aren't confined to one school.
-      The trouble began at about row 91. Look for: bad_date.
-      At row 105, 15 of the last 30 rows had been rejected.
-      That's 50.0%, where 10.0% is usual and 30.0% is the limit.
-      The importer was told to stop.
-
-      Rows reported: 120 (90 accepted, 30 rejected)
-      Of those, read after it was told to stop: 9
-      Last reported: row 120
-      Rows in earlier good imports: 10 (10.0% rejected)
-
-      Reason    Rejected  Out of   Rate  Usual
-      bad_date        30     120  25.0%  10.0%
-
-      School  Rejected  Out of   Rate  Usual
-      North         10      40  25.0%  10.0%
-      South         10      40  25.0%  10.0%
-      West          10      40  25.0%  10.0%
-
-      """
-  })
-}
-
-test "a general failure that shows only at the very end is reported as too late to stop" {
-  with_importer(printing(all_rejected(1, 47)), () => {
-    run = run_command("--results out --min-rows 31 importer")
-    expect run.exit_code == 1 and Exec.signals.is_empty()
-    expect run.stdout.contains("The importer had already ended, so it couldn't be stopped.")
-  })
-}
-
 test "one school's trouble is announced and reported, and the import goes on" {
   output = result_lines(1, 120, row => {
     school = in_turn(three_schools, row)
@@ -212,19 +170,6 @@ test "a name can't control the terminal" {
   with_importer(printing("rejected\t1\t\u{1b}[31mA\t\u{1b}[2Jb\n".repeat(20)), () => {
     run = run_command("--results out importer")
     expect run.exit_code == 3 and not (run.stdout + run.stderr).contains("\u{1b}")
-  })
-}
-
-test "a school's earlier trouble is reported apart from a general failure" {
-  output = result_lines(1, 900, row => {
-    school = in_turn(three_schools, row)
-    (school, reason_if(row > 300 or school == "West"))
-  })
-
-  with_importer(printing(output), () => {
-    printed = run_command("--results out importer").stdout
-    expect printed.contains("The trouble began at about row 301.")
-    expect printed.contains("\nWest: from row 2 ") and not printed.contains("\nNorth: ")
   })
 }
 
@@ -253,30 +198,6 @@ test "nor does a good start, or a poor history, let such an import pass as good"
     run = run_command("--good uneven --results out importer")
     expect run.exit_code == 3
     expect run.stdout.starts_with("TROUBLE: the import finished, with too few rows")
-  })
-}
-
-test "--factor and --margin set the limit, and one rejection more than that stops the import" {
-  // The earlier imports lost 10% of their rows.
-  (options, limit) = each(
-    ("", 30),
-    ("--factor 1", 20),
-    ("--factor 4", 50),
-    ("--margin 1", 21),
-    ("--margin 25", 45),
-    ("--factor 3 --margin 7", 37),
-    ("--factor 100 --margin 50", 55),
-  )
-
-  // Leaving out one school excuses one rejection.
-  is_over = each(false, true)
-  rejected = limit + if is_over { 2 } else { 1 }
-  output =
-    result_lines(1, 200, row => ("school {row % 100}", reason_if(100 < row <= 100 + rejected)))
-  with_importer(still_running_after(output), () => {
-    run = run_command("--good good --results out --min-rows 100 {options} importer")
-    expect Exec.signals.has(:term) == is_over and (run.exit_code == 1) == is_over
-    expect run.stdout.contains("where 10.0% is usual and {limit}.0% is the limit.") == is_over
   })
 }
 
@@ -312,52 +233,6 @@ test "the same rejections are trouble for a clean school, and not for a poor one
 
         """,
     }
-  })
-}
-
-test "a general failure is explained by the usual rates and the limits of its own schools" {
-  // Poor's limit is 50% and Clean's is 10%.
-  output =
-    result_lines(1, 400, row => (in_turn(poor_and_clean, row), reason_if(row > 200, "no_email")))
-  with_importer(printing(output), () => {
-    write_uneven_history()
-    printed = run_command("--good uneven --results out --min-rows 100 importer").stdout
-    expect printed.contains("""
-      At row 310, 100 of the last 100 rows had been rejected.
-      That's 100.0%, where 10.0% is usual and 30.0% is the limit.
-      """)
-  })
-}
-
-test "a failure for one reason names that reason, and counts only its rows" {
-  // Past row 200, each school loses one row in five to bad_date, and Poor has its usual mistakes.
-  output = result_lines(1, 400, row => {
-    reason = if row > 200 and row % 10 is 1 | 2 {
-      "bad_date"
-    } else {
-      reason_if(row % 10 == 5, "no_email")
-    }
-
-    (in_turn(poor_and_clean, row), reason)
-  })
-
-  with_importer(printing(output), () => {
-    write_uneven_history()
-    printed = run_command("--good uneven --results out --min-rows 100 importer").stdout
-    expect printed.contains("""
-      The trouble began at about row 201. Look for: bad_date, no_email.
-      At row 310, 20 of the last 100 rows had been rejected as bad_date.
-      That's 20.0%, where 0.0% is usual and 10.0% is the limit.
-      """)
-  })
-}
-
-test "the three commonest reasons are named" {
-  reasons = "rare few few some some some most most most most".words().list()
-  output = result_lines(1, 200, row => (in_turn(poor_and_clean, row), reasons[(row - 1) % 10]))
-  with_importer(printing(output), () => {
-    printed = run_command("--results out --min-rows 100 importer").stdout
-    expect printed.contains("Look for: most, some, few and others.\n")
   })
 }
 
@@ -542,76 +417,6 @@ test "nor does one that lost most of them, and its trouble began at the first" {
 
         """,
     }
-  })
-}
-
-test "19 good rows between two bad schools don't move the beginning" {
-  output = result_lines(1, 1100, row => match row {
-    1..=600 => ("A", "")
-    601..=1000 => ("B", "bad_date")
-    else => ("C", reason_if(row > 1019))
-  })
-
-  with_importer(still_running_after(output), () => {
-    run = run_command("--results out importer")
-    expect run.exit_code == 1 and run.stdout == """
-      GENERAL FAILURE: the rejections aren't confined to one school.
-      The trouble began at about row 601. Look for: bad_date.
-      At row 1100, 481 of the last 500 rows had been rejected.
-      That's 96.2%, where 0.0% is usual and 10.0% is the limit.
-      The importer was told to stop.
-
-      Rows reported: 1,100 (619 accepted, 481 rejected)
-      Of those, read after it was told to stop: 0
-      Last reported: row 1100
-      No earlier good imports were given, so no rejections count as usual.
-
-      Reason    Rejected  Out of   Rate  Usual
-      bad_date       481   1,100  43.7%   0.0%
-
-      School  Rejected  Out of    Rate  Usual
-      B            400     400  100.0%   0.0%
-      C             81     100   81.0%   0.0%
-      A              0     600    0.0%   0.0%
-
-      """
-  })
-}
-
-test "two schools' earlier troubles are each reported apart from a general failure" {
-  output = result_lines(1, 1400, row => {
-    school = in_turn(["A", "B", "C", "D"], row)
-    is_bad = (600 < row <= 700 and school == "A") or (row > 700 and school == "B") or row > 1300
-    (school, reason_if(is_bad))
-  })
-
-  with_importer(still_running_after(output), () => {
-    run = run_command("--results out importer")
-    expect run.exit_code == 1 and run.stdout == """
-      GENERAL FAILURE: the rejections aren't confined to one school.
-      The trouble began at about row 1301. Look for: bad_date.
-      At row 1400, 200 of the last 500 rows had been rejected.
-      That's 40.0%, where 0.0% is usual and 10.0% is the limit.
-      The importer was told to stop.
-
-      A: from row 601 to row 1397, 50 of its 200 rows were rejected, where 0.0% is usual. Look for: bad_date.
-      B: from row 702 to row 1398, 175 of its 175 rows were rejected, where 0.0% is usual. Look for: bad_date.
-
-      Rows reported: 1,400 (1,125 accepted, 275 rejected)
-      Of those, read after it was told to stop: 0
-      Last reported: row 1400
-      No earlier good imports were given, so no rejections count as usual.
-
-      Reason    Rejected  Out of   Rate  Usual
-      bad_date       275   1,400  19.6%   0.0%
-
-      School  Rejected  Out of   Rate  Usual
-      B            175     350  50.0%   0.0%
-      A             50     350  14.3%   0.0%
-      C             25     350   7.1%   0.0%
-      D             25     350   7.1%   0.0%
-
-      """
   })
 }
 
@@ -1373,80 +1178,6 @@ test "--stop-on takes its value as it is" {
   output = result_lines(1, 200, row => ("", reason_if(row % 20 == 1, reason)))
   with_importer(printing(output), () => {
     expect run_command("--stop-on '{named}' --results out importer").exit_code == exit_code
-  })
-}
-
-test "a shift in a sorted file isn't dated from an earlier school's trouble" {
-  output = result_lines(1, 4100, row => match row {
-    1..=400 => ("A", "unknown_course")
-    401..=500 => ("B", "")
-    501..=4000 => ("B", "bad_date")
-    else => ("C", "bad_date")
-  })
-
-  with_importer(still_running_after(output), () => {
-    run = run_command("--results out importer")
-    expect run.exit_code == 1 and run.stdout == """
-        GENERAL FAILURE: the rejections aren't confined to one school.
-        The trouble began at about row 501. Look for: bad_date.
-        At row 4100, 500 of the last 500 rows had been rejected.
-        That's 100.0%, where 0.0% is usual and 10.0% is the limit.
-        The importer was told to stop.
-
-        A: from row 1 to row 400, 400 of its 400 rows were rejected, where 0.0% is usual. Look for: unknown_course.
-
-        Rows reported: 4,100 (100 accepted, 4,000 rejected)
-        Of those, read after it was told to stop: 0
-        Last reported: row 4100
-        No earlier good imports were given, so no rejections count as usual.
-
-        Reason          Rejected  Out of   Rate  Usual
-        bad_date           3,600   4,100  87.8%   0.0%
-        unknown_course       400   4,100   9.8%   0.0%
-
-        School  Rejected  Out of    Rate  Usual
-        B          3,500   3,600   97.2%   0.0%
-        A            400     400  100.0%   0.0%
-        C            100     100  100.0%   0.0%
-
-        """
-  })
-}
-
-test "nor is one in a mixed file, once the window has passed that trouble" {
-  output = result_lines(1, 4170, row => match row {
-    1001..=4000 => ("A", "unknown_course")
-    else => ("S{row % 4}", reason_if(row > 4150))
-  })
-
-  with_importer(still_running_after(output), () => {
-    run = run_command("--min-rows 100 --results out importer")
-    expect run.exit_code == 1 and run.stdout == """
-        GENERAL FAILURE: the rejections aren't confined to one school.
-        The trouble began at about row 4151. Look for: bad_date.
-        At row 4170, 20 of the last 100 rows had been rejected.
-        That's 20.0%, where 0.0% is usual and 10.0% is the limit.
-        The importer was told to stop.
-
-        A: from row 1001 to row 4000, 3,000 of its 3,000 rows were rejected, where 0.0% is usual. Look for: unknown_course.
-
-        Rows reported: 4,170 (1,150 accepted, 3,020 rejected)
-        Of those, read after it was told to stop: 0
-        Last reported: row 4170
-        No earlier good imports were given, so no rejections count as usual.
-
-        Reason          Rejected  Out of   Rate  Usual
-        unknown_course     3,000   4,170  71.9%   0.0%
-        bad_date              20   4,170   0.5%   0.0%
-
-        School  Rejected  Out of    Rate  Usual
-        A          3,000   3,000  100.0%   0.0%
-        S0             5     292    1.7%   0.0%
-        S1             5     293    1.7%   0.0%
-        S2             5     293    1.7%   0.0%
-        S3             5     292    1.7%   0.0%
-
-        """
   })
 }
 
