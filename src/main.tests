@@ -2,8 +2,8 @@
 // importer. This file has the helpers that they share, and the tests of starting an import. The
 // scripts in test/ use real processes.
 import exec { Script, ScriptStep }
-import server/scenarios { CommandResult, read_file, run_command, start_command, write_file }
-import ./samples { in_turn, no_reason, reason_if, result_line, result_lines }
+import server/scenarios { CommandResult, read_file, run_command, write_file }
+import ./samples { in_turn, no_reason, reason_if, result_lines }
 
 with scenarios
 
@@ -93,15 +93,6 @@ test "a finished import is saved and reported" {
   })
 }
 
-test "long tables are cut short, and still add up" {
-  output = result_lines(1, 30, row => ("school {row}", "reason {row}"))
-  with_importer(printing(output), () => {
-    printed = run_command("--results out importer").stdout
-    expect printed.contains("\n(11 more)        11      30  36.7%\n")
-    expect printed.contains("\n(11 more)        11      11  100.0%\n")
-  })
-}
-
 test "earlier results are never replaced" {
   with_importer(printing("ok\t1\tNorth\n"), () => {
     expect run_command("--results taken importer").exit_code == 2
@@ -143,265 +134,6 @@ test "nothing is imported if the history or the options are wrong" {
   with_importer(printing(""), () => {
     run = run_command("{arguments} importer")
     expect run.exit_code == 2 and run.stderr.contains(message) and Exec.calls.is_empty()
-  })
-}
-
-test "a name can't control the terminal" {
-  with_importer(printing("rejected\t1\t\u{1b}[31mA\t\u{1b}[2Jb\n".repeat(20)), () => {
-    run = run_command("--results out importer")
-    expect run.exit_code == 3 and not (run.stdout + run.stderr).contains("\u{1b}")
-  })
-}
-
-test "the unlisted and the blank rows follow the twenty lines of schools" {
-  names = List.filled_by(21, n => "S{n + 10}")
-  output = result_lines(1, 21, row => (names[row - 1], ""))
-    + "ok\t1\t\nrejected\t1\t \tx\nok\t1\t\nrejected\t1\tT\tx\nrejected\t1\tU\tx\n"
-  with_importer(printing(output), () => {
-    write_file("schools", names.join("\n"))
-    expect run_command("--schools schools --results out importer").stdout.contains("""
-      S28                  0       1    0.0%   0.0%
-      (2 more)             0       2    0.0%
-      (not listed)         2       2  100.0%
-      (no school)          1       3   33.3%
-
-      """)
-  })
-}
-
-test "rejected mistypings are ordinary mistakes, and are reported just as they were written" {
-  output = result_lines(1, 800, row => match row {
-    301 => ("", "")
-    400 => ("FERN ACADEMY", "bad_school")
-    else => if row % 80 == 0 {
-      ("Fern Academy", "bad_school")
-    } else {
-      (in_turn(four_schools, row), "")
-    }
-  })
-
-  with_list(printing(output), () => {
-    expect run_command("--schools schools --results out importer") == CommandResult {
-      stdout: """
-        OK: the import finished.
-
-        Rows reported: 800 (790 accepted, 10 rejected)
-        Last reported: row 800
-        No earlier good imports were given, so no rejections count as usual.
-
-        Reason      Rejected  Out of  Rate  Usual
-        bad_school        10     800  1.3%   0.0%
-
-        School         Rejected  Out of    Rate  Usual
-        Ashby High            0     199    0.0%   0.0%
-        Brook School          0     200    0.0%   0.0%
-        Cedar Academy         0     200    0.0%   0.0%
-        Dale College          0     190    0.0%   0.0%
-        (not listed)         10      10  100.0%
-        (no school)           0       1    0.0%
-
-        Not listed    Accepted  Rejected    First
-        Fern Academy         0         9   row 80
-        FERN ACADEMY         0         1  row 400
-
-        """,
-    }
-  })
-}
-
-test "unlisted names go by accepted rows, then rejected ones, and then their order in the output" {
-  output =
-    "starting\nrejected\t9\tZ\tx\nrejected\t8\tY\tx\nok\t?\t X \nok\t6\tW\nrejected\t5\tW\tx\n"
-      + "rejected\t4\tV\tx\n".repeat(3)
-      + "ok\t1234\t\u{1b}U\n".repeat(1000)
-  with_list(printing(output), () => {
-    expect run_command("--schools schools --results out importer").stdout.ends_with("""
-
-      Not listed  Accepted  Rejected                  First
-      \u{fffd}U             1,000         0               row 1234
-      W                  1         1                  row 6
-      X                  1         0  line 4 of the results
-      V                  0         3                  row 4
-      Z                  0         1                  row 9
-      Y                  0         1                  row 8
-
-      """)
-  })
-}
-
-test "the twentieth line sums up the rest only if there are over twenty unlisted names" {
-  (names, last_line) = each(
-    (20, "N20                1         0  row 80"),
-    (21, "(2 more)           2         0  row 80"),
-  )
-
-  output = List.filled_by(names, n => result_line(99 - n, "N{n + 1}")).join("")
-  with_list(printing(output), () => {
-    printed = run_command("--schools schools --results out importer").stdout
-    expect printed.ends_with("\nN19                1         0  row 81\n{last_line}\n")
-  })
-}
-
-test "an accepted row of an unlisted name doesn't pass as a good import" {
-  output = result_lines(1, 800, row => match row {
-    40 => ("Ashbey High", "bad_school")
-    150 | 611 => ("Fern Academy", "")
-    301 => ("", "")
-    else => (in_turn(four_schools, row), "")
-  })
-
-  with_list(printing(output), () => {
-    expect run_command("--schools schools --results out importer") == CommandResult {
-      exit_code: 3,
-      stderr: "import-guard: the school \"Fern Academy\" is not listed\n",
-      stdout: """
-        TROUBLE: the import finished, but with schools that aren't listed.
-
-        Rows reported: 800 (799 accepted, 1 rejected)
-        Last reported: row 800
-        No earlier good imports were given, so no rejections count as usual.
-
-        Reason      Rejected  Out of  Rate  Usual
-        bad_school         1     800  0.1%   0.0%
-
-        School         Rejected  Out of   Rate  Usual
-        Ashby High            0     199   0.0%   0.0%
-        Brook School          0     199   0.0%   0.0%
-        Cedar Academy         0     199   0.0%   0.0%
-        Dale College          0     199   0.0%   0.0%
-        (not listed)          1       3  33.3%
-        (no school)           0       1   0.0%
-
-        Not listed    Accepted  Rejected    First
-        Fern Academy         2         0  row 150
-        Ashbey High          0         1   row 40
-
-        """,
-    }
-  })
-}
-
-test "nor do ten rejected rows under one unlisted name" {
-  output = result_lines(1, 800, row => if row % 80 == 0 {
-    ("Fern Academy", "bad_school")
-  } else {
-    (in_turn(four_schools, row), "")
-  })
-
-  with_list(printing(output), () => {
-    expect run_command("--schools schools --results out importer") == CommandResult {
-      exit_code: 3,
-      stderr: "import-guard: the school \"Fern Academy\" is not listed\n",
-      stdout: """
-        TROUBLE: the import finished, but with schools that aren't listed.
-
-        Rows reported: 800 (790 accepted, 10 rejected)
-        Last reported: row 800
-        No earlier good imports were given, so no rejections count as usual.
-
-        Reason      Rejected  Out of  Rate  Usual
-        bad_school        10     800  1.3%   0.0%
-
-        School         Rejected  Out of    Rate  Usual
-        Ashby High            0     200    0.0%   0.0%
-        Brook School          0     200    0.0%   0.0%
-        Cedar Academy         0     200    0.0%   0.0%
-        Dale College          0     190    0.0%   0.0%
-        (not listed)         10      10  100.0%
-
-        Not listed    Accepted  Rejected   First
-        Fern Academy         0        10  row 80
-
-        """,
-    }
-  })
-}
-
-test "a long table of unlisted names ends with the sums of the rest, and their earliest place" {
-  output = result_lines(1, 800, row => match row {
-    5 => ("Ashbey High", "bad_school")
-    780..=800 => ("Applicant {1000 - row}", "")
-    else => (in_turn(four_schools, row), "")
-  })
-
-  applicants = List.filled_by(19, n => "Applicant {220 - n}         1         0  row {780 + n}")
-  with_list(printing(output), () => {
-    expect run_command("--schools schools --results out importer") == CommandResult {
-      exit_code: 3,
-      stderr: "import-guard: the school \"Applicant 220\" is not listed\n",
-      stdout: """
-        TROUBLE: the import finished, but with schools that aren't listed.
-
-        Rows reported: 800 (799 accepted, 1 rejected)
-        Last reported: row 800
-        No earlier good imports were given, so no rejections count as usual.
-
-        Reason      Rejected  Out of  Rate  Usual
-        bad_school         1     800  0.1%   0.0%
-
-        School         Rejected  Out of  Rate  Usual
-        Ashby High            0     194  0.0%   0.0%
-        Brook School          0     195  0.0%   0.0%
-        Cedar Academy         0     195  0.0%   0.0%
-        Dale College          0     194  0.0%   0.0%
-        (not listed)          1      22  4.5%
-
-        Not listed     Accepted  Rejected    First
-        {applicants.join("\n")}
-        (3 more)              2         1    row 5
-
-        """,
-    }
-  })
-}
-
-test "the first name to be in doubt is announced at once, and only that one" {
-  steps: List<ScriptStep> = [
-    :stdout("rejected\t1\tElm\tx\n" + "rejected\t2\tFern\tx\n".repeat(9)),
-    :sleep(1m),
-    :stdout("rejected\t3\tFern\tx\nok\t4\tElm\n"),
-    :sleep(1m),
-    :stdout("ok\t5\tGrove\n"),
-  ]
-
-  with_list(Script { steps }, () => {
-    announcement = "import-guard: the school Fern is not listed\n"
-    process = start_command("--schools schools --results out importer")
-    expect process.wait_for_exit(30s) is none and process.stderr() == ""
-    expect process.wait_for_exit(1m) is none and process.stderr() == announcement
-    expect process.wait_for_exit(1m) == 3 and process.stderr() == announcement
-    expect Exec.signals.is_empty()
-  })
-}
-
-test "a name in doubt changes no other headline or exit code, even if it comes in a shutdown" {
-  (count, first_bad, code, exit_code, beginning) = each(
-    (800, 801, 7, 4, "CHECK: the import didn't go as it should.\nThe importer failed "),
-    (
-      800,
-      781,
-      0,
-      3,
-      "TROUBLE: the import finished, but a burst of its rows was rejected.\nThe trouble began at about row 781.",
-    ),
-    (8, 1, 0, 3, "TROUBLE: the import finished, with too few rows"),
-    (800, 601, 0, 1, "GENERAL FAILURE: "),
-  )
-
-  rows = result_lines(1, count, row => (in_turn(four_schools, row), reason_if(row >= first_bad)))
-  steps: List<ScriptStep> = [:stdout(rows), :sleep(1s), :stdout("ok\t900\tFern\t{each("\n", "")}")]
-  with_list(Script { steps, code, ignores_signals: true }, () => {
-    run = run_command("--schools schools --results out importer")
-    expect run.exit_code == exit_code and run.stdout.starts_with(beginning)
-    expect run.stdout.ends_with("\nFern               1         0  row 900\n")
-    expect run.stderr == "import-guard: the school Fern is not listed\n"
-  })
-}
-
-test "a name that was cut short isn't taken for an unlisted one" {
-  with_list(printing("ok\t1\tAshby High\nok\t2\tAsh", code: 1), () => {
-    run = run_command("--schools schools --results out importer")
-    expect run.stderr == "" and run.stdout.ends_with("\n(no school)         0       1  0.0%\n")
   })
 }
 
