@@ -39,7 +39,7 @@ test "one school's rows alone aren't a general failure, whatever the others lost
   expect counted_after([(10, "a", "x"), (10, "b", "y")]).general_failure() is none
 }
 
-test "they are with one row from another school or from none, wherever it comes" {
+test "one row from another school or from none makes a named reason general, wherever it comes" {
   before = each(0, 4, 9)
   runs = [(before, "a", "x"), (1, each("b", ""), "x"), (9 - before, "a", "x")]
   expect counted_after(runs).general_failure()?.rows == 10
