@@ -13,7 +13,7 @@ fn counted_after(runs: [(Int, Str, Str)]) -> NamedReasons {
   named
 }
 
-test "it takes ten rows of one named reason, however far apart" {
+test "a named reason fails at its tenth row, however far apart its rows are" {
   later = each(8, 9, 10)
   found = counted_after([(3, "a", ""), (1, "a", "x"), (5000, "a", ""), (later, "b", "x")])
     .general_failure()

@@ -1,11 +1,11 @@
-test "an accepted row and a rejected one" {
+test "an accepted row and a rejected one are read with their fields" {
   expect parse("ok\t7\tNorth High", 9)
     == Row { place: Place { line: 9, row_number: 7 }, school: "North High", rejection: none }
   expect parse("rejected\t8\t North High \tbad_date\t31/31/2009", 10)
     == Row { place: Place { line: 10, row_number: 8 }, school: "North High", rejection: "bad_date" }
 }
 
-test "other lines aren't results" {
+test "a line that doesn't begin with a known status and a tab isn't a result" {
   expect parse(each("", "ok", "ok, starting", "okay\t1\tNorth", "1\tok\tNorth"), 1) is none
 }
 
@@ -34,7 +34,7 @@ test "a line has an unknown status if its second field is all digits, and it has
   )
 }
 
-test "other lines have no status" {
+test "a line with no plain row number or no third field has no unknown status" {
   number = each("", " ", "-7", "+7", "7.0", "1,000", "1 2", "50%", "\u{0667}")
   expect not has_unknown_status("progress\t{number}\t7")
   expect not has_unknown_status(each("", "7", "total\t7", "7\tNorth\t7", "skipped 7 North"))

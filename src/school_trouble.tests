@@ -24,7 +24,7 @@ fn repeated(times: Int, runs: List<(Int, Str)>) -> List<(Int, Str)> {
   List.filled(times, runs).join([])
 }
 
-test "it takes ten rejections more than the limit allows" {
+test "a school is in trouble at ten rejections more than the limit allows" {
   expect trouble_after([(19, "no_email")]) is none
   expect span(trouble_after([(20, "no_email")])) == (1, 20)
   expect trouble_after([(11, "bad_date")]) is none
