@@ -1,4 +1,5 @@
 // Where the report says that a general failure began. onset.tests tries many more layouts.
+import exec { Script }
 import server/scenarios { run_command }
 import /src/main { printing, still_running_after, three_schools, with_importer }
 import /src/samples { in_turn, reason_if, result_lines }
@@ -159,5 +160,153 @@ test "a shift in a mixed file isn't dated from a school's trouble that the windo
         S3             5     292    1.7%   0.0%
 
         """
+  })
+}
+
+test "a shift after two schools' troubles is dated from neither, and each has its line" {
+  output = result_lines(1, 1150, row => match row {
+    1..=600 => ("A", "unknown_course")
+    601..=650 => ("B", "")
+    651..=750 => (in_turn(["C", "D", "A", "B"], row), reason_if(row % 4 == 0, "no_email"))
+    else => ("S{row % 4}", "bad_date")
+  })
+
+  with_importer(still_running_after(output), () => {
+    run = run_command("--results out importer")
+    expect run.exit_code == 1 and run.stdout == """
+      GENERAL FAILURE: the rejections aren't confined to one school.
+      The trouble began at about row 751. Look for: bad_date.
+      At row 1150, 425 of the last 500 rows had been rejected.
+      That's 85.0%, where 0.0% is usual and 10.0% is the limit.
+      The importer was told to stop.
+
+      A: from row 1 to row 600, 600 of its 600 rows were rejected, where 0.0% is usual. Look for: unknown_course.
+      B: from row 652 to row 748, 25 of its 25 rows were rejected, where 0.0% is usual. Look for: no_email.
+
+      Rows reported: 1,150 (125 accepted, 1,025 rejected)
+      Of those, read after it was told to stop: 0
+      Last reported: row 1150
+      No earlier good imports were given, so no rejections count as usual.
+
+      Reason          Rejected  Out of   Rate  Usual
+      unknown_course       600   1,150  52.2%   0.0%
+      bad_date             400   1,150  34.8%   0.0%
+      no_email              25   1,150   2.2%   0.0%
+
+      School  Rejected  Out of    Rate  Usual
+      A            600     625   96.0%   0.0%
+      S0           100     100  100.0%   0.0%
+      S1           100     100  100.0%   0.0%
+      S2           100     100  100.0%   0.0%
+      S3           100     100  100.0%   0.0%
+      B             25      75   33.3%   0.0%
+      C              0      25    0.0%   0.0%
+      D              0      25    0.0%   0.0%
+
+      """
+  })
+}
+
+test "of two schools whose troubles meet, the first has its line and the second dates the failure" {
+  output = result_lines(1, 850, row => {
+    school = in_turn(["A", "B", "C", "D"], row)
+    (school, reason_if(school == if row <= 600 { "B" } else { "D" }))
+  })
+
+  with_importer(still_running_after(output), () => {
+    run = run_command("--results out importer")
+    expect run.exit_code == 1 and run.stdout == """
+      GENERAL FAILURE: the rejections aren't confined to one school.
+      The trouble began at about row 604. Look for: bad_date.
+      At row 850, 124 of the last 500 rows had been rejected.
+      That's 24.8%, where 0.0% is usual and 10.0% is the limit.
+      The importer was told to stop.
+
+      B: from row 2 to row 598, 150 of its 150 rows were rejected, where 0.0% is usual. Look for: bad_date.
+
+      Rows reported: 850 (638 accepted, 212 rejected)
+      Of those, read after it was told to stop: 0
+      Last reported: row 850
+      No earlier good imports were given, so no rejections count as usual.
+
+      Reason    Rejected  Out of   Rate  Usual
+      bad_date       212     850  24.9%   0.0%
+
+      School  Rejected  Out of   Rate  Usual
+      B            150     213  70.4%   0.0%
+      D             62     212  29.2%   0.0%
+      A              0     213   0.0%   0.0%
+      C              0     212   0.0%   0.0%
+
+      """
+  })
+}
+
+test "the report dates a failure from the worse of two short stretches after a school's trouble" {
+  output = result_lines(1, 300, row => match row {
+    1..=100 => ("A", "unknown_course")
+    else => ("S{row % 4}", reason_if(row is 201..=209 | 293..=300))
+  })
+
+  with_importer(still_running_after(output), () => {
+    run = run_command("--min-rows 100 --results out importer")
+    expect run.exit_code == 1 and run.stdout == """
+      GENERAL FAILURE: the rejections aren't confined to one school.
+      The trouble began at about row 201. Look for: bad_date.
+      At row 300, 17 of the last 100 rows had been rejected.
+      That's 17.0%, where 0.0% is usual and 10.0% is the limit.
+      The importer was told to stop.
+
+      A: from row 1 to row 100, 100 of its 100 rows were rejected, where 0.0% is usual. Look for: unknown_course.
+
+      Rows reported: 300 (183 accepted, 117 rejected)
+      Of those, read after it was told to stop: 0
+      Last reported: row 300
+      No earlier good imports were given, so no rejections count as usual.
+
+      Reason          Rejected  Out of   Rate  Usual
+      unknown_course       100     300  33.3%   0.0%
+      bad_date              17     300   5.7%   0.0%
+
+      School  Rejected  Out of    Rate  Usual
+      A            100     100  100.0%   0.0%
+      S1             5      50   10.0%   0.0%
+      S0             4      50    8.0%   0.0%
+      S2             4      50    8.0%   0.0%
+      S3             4      50    8.0%   0.0%
+
+      """
+  })
+}
+
+test "rows with no row number are found by their lines, even if the importer has to be killed" {
+  output = result_lines(1, 600, row => ("S{row % 4}", ""))
+    + List.filled_by(100, n => "rejected\tSmith\tS{(n + 1) % 4}\twrong_columns\n").join("")
+
+  with_importer(Script { ..still_running_after(output), ignores_signals: true }, () => {
+    run = run_command("--grace 300ms --results out importer")
+    expect run.exit_code == 1 and run.stdout == """
+      GENERAL FAILURE: the rejections aren't confined to one school.
+      The trouble began at about line 601 of the results. Look for: wrong_columns.
+      At line 700 of the results, 100 of the last 500 rows had been rejected.
+      That's 20.0%, where 0.0% is usual and 10.0% is the limit.
+      The importer was told to stop.
+      The importer didn't shut down in time and was killed, so it may not have reported its last rows.
+
+      Rows reported: 700 (600 accepted, 100 rejected)
+      Of those, read after it was told to stop: 0
+      Last reported: line 700 of the results
+      No earlier good imports were given, so no rejections count as usual.
+
+      Reason         Rejected  Out of   Rate  Usual
+      wrong_columns       100     700  14.3%   0.0%
+
+      School  Rejected  Out of   Rate  Usual
+      S0            25     175  14.3%   0.0%
+      S1            25     175  14.3%   0.0%
+      S2            25     175  14.3%   0.0%
+      S3            25     175  14.3%   0.0%
+
+      """
   })
 }

@@ -1,6 +1,6 @@
 // A rate that's over its limit whichever school is left out, and what the report says of it.
 import exec { Script, ScriptStep }
-import server/scenarios { run_command }
+import server/scenarios { run_command, write_file }
 import /src/main {
   all_rejected, printing, still_running_after, three_schools, with_importer, poor_and_clean,
   write_uneven_history,
@@ -118,5 +118,44 @@ test "the three commonest reasons are named" {
   with_importer(printing(output), () => {
     printed = run_command("--results out --min-rows 100 importer").stdout
     expect printed.contains("Look for: most, some, few and others.\n")
+  })
+}
+
+test "a new reason fails by the options given, against a folder of earlier imports" {
+  output = result_lines(1, 260, row => {
+    reason = if row > 200 and row % 10 is 1 | 2 {
+      "bad_date"
+    } else {
+      reason_if(row % 10 == 5, "no_email")
+    }
+
+    (in_turn(poor_and_clean, row), reason)
+  })
+
+  with_importer(still_running_after(output), () => {
+    write_file("good/2025", result_lines(1, 100, row => ("Poor", reason_if(row <= 20, "no_email"))))
+    write_file("good/2026", result_lines(1, 100, _ => ("Clean", "")))
+    run = run_command("--good good --min-rows 100 --factor 3 --margin 5 --results out importer")
+    expect run.exit_code == 1 and run.stdout == """
+      GENERAL FAILURE: the rejections aren't confined to one school.
+      The trouble began at about row 201. Look for: bad_date, no_email.
+      At row 260, 12 of the last 100 rows had been rejected as bad_date.
+      That's 12.0%, where 0.0% is usual and 5.0% is the limit.
+      The importer was told to stop.
+
+      Rows reported: 260 (222 accepted, 38 rejected)
+      Of those, read after it was told to stop: 0
+      Last reported: row 260
+      Rows in earlier good imports: 200 (10.0% rejected)
+
+      Reason    Rejected  Out of   Rate  Usual
+      no_email        26     260  10.0%  10.0%
+      bad_date        12     260   4.6%   0.0%
+
+      School  Rejected  Out of   Rate  Usual
+      Poor          32     130  24.6%  20.0%
+      Clean          6     130   4.6%   0.0%
+
+      """
   })
 }

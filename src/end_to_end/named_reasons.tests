@@ -355,3 +355,30 @@ test "--stop-on takes its value as it is" {
     expect run_command("--stop-on '{named}' --results out importer").exit_code == exit_code
   })
 }
+
+test "one school's line for a named reason counts its rows past the tenth" {
+  output = result_lines(1, 1200, row => ("S{row % 4}", reason_if(row % 100 == 2, "bad_encoding")))
+
+  with_importer(printing(output), () => {
+    run = run_command("--stop-on bad_encoding --results out importer")
+    expect run.exit_code == 3 and run.stdout == """
+      SCHOOL TROUBLE: the import finished, with trouble only in the schools below.
+
+      S2: from row 2 on, 12 of its rows were rejected as bad_encoding, which --stop-on names. No other school's were.
+
+      Rows reported: 1,200 (1,188 accepted, 12 rejected)
+      Last reported: row 1200
+      No earlier good imports were given, so no rejections count as usual.
+
+      Reason        Rejected  Out of  Rate  Usual
+      bad_encoding        12   1,200  1.0%   0.0%
+
+      School  Rejected  Out of  Rate  Usual
+      S2            12     300  4.0%   0.0%
+      S0             0     300  0.0%   0.0%
+      S1             0     300  0.0%   0.0%
+      S3             0     300  0.0%   0.0%
+
+      """
+  })
+}

@@ -229,3 +229,36 @@ test "a last row that lost its school isn't taken for a second school's" {
       """
   })
 }
+
+test "a last row that lost only its reason is judged, and can be a second school's" {
+  output =
+    result_lines(1, 599, row => if row % 60 == 0 { ("Dale", " ") } else { ("S{row % 4}", "") })
+
+  with_importer(printing(output + "rejected\t600\tAshby\tbad_da", code: 1), () => {
+    run = run_command("--stop-on '(no reason given)' --results out importer")
+    expect run.exit_code == 1 and run.stdout == """
+      GENERAL FAILURE: the rejections aren't confined to one school.
+      The trouble began at about row 60. Look for: (no reason given).
+      At row 600, 10 rows had been rejected as (no reason given), which --stop-on names.
+      The importer had already ended, so it couldn't be stopped.
+      The importer failed with exit code 1.
+      Its output broke off in mid-line, so it may not have reported its last rows.
+
+      Rows reported: 600 (590 accepted, 10 rejected)
+      Last reported: row 600
+      No earlier good imports were given, so no rejections count as usual.
+
+      Reason             Rejected  Out of  Rate  Usual
+      (no reason given)        10     600  1.7%   0.0%
+
+      School  Rejected  Out of    Rate  Usual
+      Dale           9       9  100.0%   0.0%
+      Ashby          1       1  100.0%   0.0%
+      S0             0     140    0.0%   0.0%
+      S1             0     150    0.0%   0.0%
+      S2             0     150    0.0%   0.0%
+      S3             0     150    0.0%   0.0%
+
+      """
+  })
+}

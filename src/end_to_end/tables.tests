@@ -1,7 +1,7 @@
 // The order of the report's tables, and how they're cut short.
 import server/scenarios { CommandResult, run_command, write_file }
 import /src/main { printing, with_importer, four_schools, with_list }
-import /src/samples { in_turn, result_line, result_lines }
+import /src/samples { in_turn, reason_if, result_line, result_lines }
 
 with scenarios
 
@@ -105,5 +105,70 @@ test "a name can't control the terminal" {
   with_importer(printing("rejected\t1\t\u{1b}[31mA\t\u{1b}[2Jb\n".repeat(20)), () => {
     run = run_command("--results out importer")
     expect run.exit_code == 3 and not (run.stdout + run.stderr).contains("\u{1b}")
+  })
+}
+
+test "a long table keeps its nineteen worst lines, and ties go by name" {
+  output = result_lines(1, 2200, row => {
+    hundred = row.ceil_div(100).zero_pad(2)
+    school = if row % 1000 == 1 { "" } else { "School {hundred}" }
+    (school, reason_if(row % 100 == 0 or row == 2150, "reason_{hundred}"))
+  })
+
+  with_importer(printing(output), () => {
+    run = run_command("--results out importer")
+    expect run.exit_code == 0 and run.stdout == """
+      OK: the import finished.
+
+      Rows reported: 2,200 (2,177 accepted, 23 rejected)
+      Last reported: row 2200
+      No earlier good imports were given, so no rejections count as usual.
+
+      Reason     Rejected  Out of  Rate  Usual
+      reason_22         2   2,200  0.1%   0.0%
+      reason_01         1   2,200  0.0%   0.0%
+      reason_02         1   2,200  0.0%   0.0%
+      reason_03         1   2,200  0.0%   0.0%
+      reason_04         1   2,200  0.0%   0.0%
+      reason_05         1   2,200  0.0%   0.0%
+      reason_06         1   2,200  0.0%   0.0%
+      reason_07         1   2,200  0.0%   0.0%
+      reason_08         1   2,200  0.0%   0.0%
+      reason_09         1   2,200  0.0%   0.0%
+      reason_10         1   2,200  0.0%   0.0%
+      reason_11         1   2,200  0.0%   0.0%
+      reason_12         1   2,200  0.0%   0.0%
+      reason_13         1   2,200  0.0%   0.0%
+      reason_14         1   2,200  0.0%   0.0%
+      reason_15         1   2,200  0.0%   0.0%
+      reason_16         1   2,200  0.0%   0.0%
+      reason_17         1   2,200  0.0%   0.0%
+      reason_18         1   2,200  0.0%   0.0%
+      (3 more)          3   2,200  0.1%
+
+      School       Rejected  Out of  Rate  Usual
+      School 22           2     100  2.0%   0.0%
+      School 01           1      99  1.0%   0.0%
+      School 02           1     100  1.0%   0.0%
+      School 03           1     100  1.0%   0.0%
+      School 04           1     100  1.0%   0.0%
+      School 05           1     100  1.0%   0.0%
+      School 06           1     100  1.0%   0.0%
+      School 07           1     100  1.0%   0.0%
+      School 08           1     100  1.0%   0.0%
+      School 09           1     100  1.0%   0.0%
+      School 10           1     100  1.0%   0.0%
+      School 11           1      99  1.0%   0.0%
+      School 12           1     100  1.0%   0.0%
+      School 13           1     100  1.0%   0.0%
+      School 14           1     100  1.0%   0.0%
+      School 15           1     100  1.0%   0.0%
+      School 16           1     100  1.0%   0.0%
+      School 17           1     100  1.0%   0.0%
+      School 18           1     100  1.0%   0.0%
+      (3 more)            3     299  1.0%
+      (no school)         0       3  0.0%
+
+      """
   })
 }
