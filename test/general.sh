@@ -43,10 +43,7 @@ expect_total reported
 
 echo "If the report can't be written, the exit code still tells of the general failure."
 seq 600 | sed 's/.*/rejected\t&\tSchool &\tbad_date/' > rows
-rm results
-code=0
-"$PROGRAM" --results results cat rows > /dev/full 2> errors || code=$?
-[ $code = 1 ] || fail "expected exit code 1, but got $code"
+(report_to=/dev/full; guard 1 cat rows)
 grep -q 'the report was lost' errors
 
 echo "A filter that's run as README.md says passes on the results printed during shutdown."

@@ -2,15 +2,38 @@
 
 fail() { echo "$*"; cat report errors 2> /dev/null; exit 1; }
 
-# guard CODE ARGUMENT...: runs the program and checks its exit code. It leaves the files results,
-# report and errors.
+# become_guard ARGUMENT...: replaces this shell with the program, so call it in a subshell. It leaves
+# the files results, report and errors. Set $report_to to send the report elsewhere, or $wrapper to
+# run the program under another command.
+become_guard() {
+  rm -f results
+  exec ${wrapper-} "$PROGRAM" --results results "$@" > "${report_to-report}" 2> errors
+}
+
+# run COMMAND...: runs the command in a subshell, and leaves its exit code in $code.
+run() { code=0; ("$@") || code=$?; }
+
+expect_code() { [ "$code" = "$1" ] || fail "expected exit code $1, but got $code"; }
+
+# guard CODE ARGUMENT...: runs the program, and checks its exit code.
 guard() {
   expected=$1
   shift
-  rm -f results
+  run become_guard "$@"
+  expect_code "$expected"
+}
+
+# start_guard ARGUMENT...: starts the program in the background, and leaves its id in $guard_pid.
+start_guard() {
+  become_guard "$@" &
+  guard_pid=$!
+}
+
+# finish_guard CODE: waits for the program that was started, and checks its exit code.
+finish_guard() {
   code=0
-  "$PROGRAM" --results results "$@" > report 2> errors || code=$?
-  [ "$code" = "$expected" ] || fail "expected exit code $expected, but got $code"
+  wait $guard_pid || code=$?
+  expect_code "$1"
 }
 
 expect_report() { grep -qF -- "$1" report || fail "the report lacks '$1'"; }

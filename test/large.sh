@@ -79,10 +79,8 @@ for is_small in 'row % 3 && row <= 14850' 'row % 10 == 0' 'row <= 9900' 'row > 8
         else print "ok\t" row "\tSchool 1"
       }
     }' > import
-    rm results
-    code=0
-    timeout -s KILL 30 "$PROGRAM" --results results --min-rows 10000 --margin 1 cat import > report || code=$?
-    [ $code = 3 ] || fail "expected exit code 3 within 30 seconds, but got $code ($is_small, $reasons reasons)"
+    echo "  $is_small, $reasons reasons"
+    (wrapper='timeout -s KILL 30'; guard 3 --min-rows 10000 --margin 1 cat import)
     expect_total import
   done
 done

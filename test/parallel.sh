@@ -27,14 +27,12 @@ expect_report 'Rows reported: 80,000 '
 
 echo "Through a terminal, lines may run together, and then the report says where."
 for _ in $(seq 10); do
-  rm results
-  code=0
-  "$PROGRAM" --results results --line-buffered sh importer > report 2> errors || code=$?
+  run become_guard --line-buffered sh importer
   line=$(awk '
     !/^ok\t/ && first { print first; exit }
     /^ok\t.*ok\t[0-9]+\t/ && !first { first = NR }
   ' results)
   [ "$(sed -n 's/^Results ran together at line \([0-9]*\) .*/\1/p' report)" = "$line" ] ||
     fail "the first line to run together was '$line'"
-  [ -z "$line" ] || [ $code = 4 ] || fail "expected exit code 4, but got $code"
+  [ -z "$line" ] || expect_code 4
 done

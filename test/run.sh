@@ -15,10 +15,7 @@ guard 0 sh -c 'cat <&4' 4< rows
 expect_total rows
 
 echo "A report that can't be written isn't taken for a good import."
-rm results
-code=0
-"$PROGRAM" --results results cat rows > /dev/full 2> errors || code=$?
-[ $code = 4 ] || fail "expected exit code 4, but got $code"
+(report_to=/dev/full; guard 4 cat rows)
 grep -q 'the report was lost' errors
 
 echo "A worker that outlives the importer's script is waited for."
@@ -49,14 +46,11 @@ expect_report 'Lines with an unknown status: 1, from line 2 of the results.'
 grep -q 'unknown status' errors
 
 echo "An unrelated process that holds the output open is reported, and not waited for."
-rm results
-"$PROGRAM" --results results sh -c 'echo $$ > pid; until [ -e held ]; do sleep 0.05; done; cat rows' > report &
+start_guard sh -c 'echo $$ > pid; until [ -e held ]; do sleep 0.05; done; cat rows'
 wait_for test -s pid
 exec 3> "/proc/$(cat pid)/fd/1"
 touch held
-code=0
-wait $! || code=$?
+finish_guard 4
 exec 3>&-
-[ $code = 4 ] || fail "expected exit code 4, but got $code"
 expect_report "Its output didn't end."
 expect_total rows

@@ -6,13 +6,11 @@ set -eu
 # interrupt SIGNAL CODE GRACE SCRIPT: runs the script as the importer, signals the program once the
 # script has written the file pid, and checks how the program ends.
 interrupt() {
-  rm -f results pid
-  "$PROGRAM" --results results --grace "$3" sh -c "$4" > report 2> errors &
+  rm -f pid
+  start_guard --grace "$3" sh -c "$4"
   wait_for test -s pid
-  kill "-$1" $!
-  code=0
-  wait $! || code=$?
-  [ "$code" = "$2" ] || fail "expected exit code $2, but got $code"
+  kill "-$1" $guard_pid
+  finish_guard "$2"
 }
 
 awk 'BEGIN { for (row = 1; row <= 50000; row++) print "ok\t" row "\tNorth" }' > rows

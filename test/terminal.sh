@@ -6,12 +6,11 @@ set -eu
 # on_terminal CODE SCRIPT: runs the script as the importer, with the program in the foreground of a
 # new terminal, and checks the exit code. An importer that's left suspended runs into the timeout.
 on_terminal() {
-  rm -f results pid
-  code=0
-  SHELL=/bin/sh IMPORTER=$2 timeout -s KILL 30 script -qec \
-    'exec "$PROGRAM" --results results --grace 1m sh -c "$IMPORTER" > report 2> errors' \
-    /dev/null < /dev/null || code=$?
-  [ "$code" = "$1" ] || fail "expected exit code $1, but got $code"
+  rm -f pid
+  run env SHELL=/bin/sh HELPERS="$(dirname "$0")/helpers.sh" IMPORTER="$2" \
+    timeout -s KILL 30 script -qec '. "$HELPERS"; become_guard --grace 1m sh -c "$IMPORTER"' \
+    /dev/null < /dev/null
+  expect_code "$1"
 }
 
 # expect_stopped: the importer was stopped for using the terminal, and then printed its rows.
