@@ -57,7 +57,7 @@ pub fn Stretches.add(edit self, latest: Recent, troubles: SchoolTroubles, rates:
 
 fn Stretches.begin(edit self, take measure: Measure, start: Place) {
   if not @open.any(stretch => stretch.measure == measure) {
-    @open.push(Stretch { ..Stretch.new(measure, start), last_rise: @rows })
+    @open.push(Stretch.new(measure, start))
   }
 }
 

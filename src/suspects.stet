@@ -22,7 +22,8 @@ data Suspect {
 const min_fine_rows = 20
 
 fn Suspect.are_others_fine(self, window_size: WindowSize) -> Bool {
-  @other_excess.is_used_up() and @other_rows >= min(min_fine_rows, window_size.ceil_div(2))
+  has_enough_rows = @other_rows >= min_fine_rows or 2 * @other_rows >= window_size
+  has_enough_rows and @other_excess.is_used_up()
 }
 
 // `change` is how far the row is over its limit.
